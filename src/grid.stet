@@ -33,6 +33,16 @@ pub fn OrbitKind.orbit_count(self, radius: Radius) -> Size {
   }
 }
 
+// The number of the first cell in the first orbit of this kind.
+pub fn OrbitKind.first_cell(self, radius: Radius) -> Size {
+  match self {
+    :centre => 0
+    :spine => 1
+    :seam => 1 + 6 * radius
+    :sector => 1 + 6 * radius + 6 * (radius / 2)
+  }
+}
+
 pub fn cell_count(radius: Radius) -> Size { 3 * radius * (radius + 1) + 1 }
 
 // The cell that's q steps east of the centre, and then r steps northeast.
@@ -68,11 +78,14 @@ pub fn Orbit.cell_number(self, sector: Sector, radius: Radius) -> Size {
 
   ring = @along + @aside
   if ring == 0 { return 0 }
-  if @aside == 0 { return 1 + 6 * (ring - 1) + (sector + 1) / 2 % 6 }
+  if @aside == 0 {
+    return OrbitKind.spine.first_cell(radius) + 6 * (ring - 1) + (sector + 1) / 2 % 6
+  }
 
-  seams_start = 1 + 6 * OrbitKind.spine.orbit_count(radius)
-  if @aside == @along { return seams_start + 6 * (@aside - 1) + sector / 2 }
+  if @aside == @along {
+    return OrbitKind.seam.first_cell(radius) + 6 * (@aside - 1) + sector / 2
+  }
 
-  sectors_start = seams_start + 6 * OrbitKind.seam.orbit_count(radius)
-  sectors_start + 12 * (OrbitKind.sector.orbit_count(ring - 1) + @aside - 1) + sector
+  earlier_orbits = OrbitKind.sector.orbit_count(ring - 1) + @aside - 1
+  OrbitKind.sector.first_cell(radius) + 12 * earlier_orbits + sector
 }

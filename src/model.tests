@@ -1,6 +1,8 @@
 // A slow and plain model of the spec. It moves cells by their coordinates, and knows nothing of
 // orbits, angles or tables.
+import ./flake { Flake }
 import ./grid { Cell }
+import ./helpers { all_cells }
 import ./symmetry { Symmetry }
 
 // One of the twelve ways to lay the grid on itself: an optional flip from north to south, and then
@@ -44,4 +46,22 @@ pub fn images(cell: Cell, among: [Move]) -> List<Cell> {
   var cells = List<Cell>()
   for move in among { cells.push_unique(move.apply(cell)) }
   cells
+}
+
+pub data Election { wedge_cells: Int, flaws: List<Size> }
+
+// Holds a vote for each cell among all the cells that match it.
+pub fn elect(flake: Flake, symmetry: Symmetry) -> Election {
+  allowed = moves(symmetry)
+  var wedge_cells = 0, flaws = List<Size>()
+  for cell in all_cells(flake.radius) {
+    number = cell.number(flake.radius)
+    voters = images(cell, allowed).map(image => image.number(flake.radius))
+    ice = voters.count(voter => flake.is_ice(voter))
+    air = voters.size - ice
+    if flake.is_ice(number) != (ice > air) { flaws.push(number) }
+    if voters.min() == number { wedge_cells += 1 }
+  }
+
+  Election { wedge_cells, flaws: flaws.sorted() }
 }
