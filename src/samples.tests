@@ -2,14 +2,14 @@
 // that no grown flake has.
 import random
 import ./flake { Flake }
-import ./grid
-import ./helpers { SmallRadius, all_cells }
+import ./grid { Radius }
+import ./helpers { all_cells }
 import ./model
 import ./symmetry { Symmetry }
 
 pub data Sample { symmetry: Symmetry, seed: u16, blemishes: List<u16> }
 
-pub fn Sample.flake(self, radius: SmallRadius) -> Flake {
+pub fn Sample.flake(self, radius: Radius) -> Flake {
   var flake = Flake.empty(radius), rng = random.new(@seed)
   moves = model.moves(@symmetry)
   for cell in all_cells(radius) {

@@ -2,7 +2,9 @@
 import ./grid { OrbitKind }
 
 // These are all sixteen subgroups of the hexagon's symmetry group, the strongest first. An archive
-// stores a symmetry as its position here, so the order is part of the format.
+// stores a symmetry as its position here, so the order is part of the format. It also settles ties,
+// so symmetries that are turned copies of each other are kept together. Otherwise turning a flake
+// could change its rank.
 //
 // A flake looks the same after each of `turns` equal turns. `mirror` is the direction of its first
 // mirror line, in degrees anticlockwise from the east. With one, it has as many mirrors as turns.
@@ -17,10 +19,10 @@ pub table Symmetry | turns: Turns | mirror: Degrees? | title: Str {
   three_turns      | 3            | none             | "three turns"
   two_turns        | 2            | none             | "two turns"
   mirror_0         | 1            | 0                | "one mirror at 0"
-  mirror_30        | 1            | 30               | "one mirror at 30"
   mirror_60        | 1            | 60               | "one mirror at 60"
-  mirror_90        | 1            | 90               | "one mirror at 90"
   mirror_120       | 1            | 120              | "one mirror at 120"
+  mirror_30        | 1            | 30               | "one mirror at 30"
+  mirror_90        | 1            | 90               | "one mirror at 90"
   mirror_150       | 1            | 150              | "one mirror at 150"
   lopsided         | 1            | none             | "lopsided"
 }

@@ -1,0 +1,68 @@
+import ./helpers { SmallRadius, all_cells }
+import ./model
+import ./samples { Sample }
+
+fn encoded(folded: Folded, radius: Radius) -> List<u8> {
+  var out = List<u8>()
+  write(edit out, folded, radius)
+  out
+}
+
+test "reading undoes writing" (sample: Sample, radius: SmallRadius, symmetry: Symmetry) {
+  folded = wedge.fold(sample.flake(radius), symmetry)
+  bytes = encoded(folded, radius)
+  var input = cursor.new(bytes)
+  expect read(edit input, radius) == folded
+  expect input.is_at_end()
+}
+
+test "the symmetry kept is the first of those that write fewest bytes" (
+  sample: Sample,
+  radius: SmallRadius,
+) {
+  flake = sample.flake(radius)
+  chosen = compress(flake)
+  chosen_size = encoded(chosen, radius).size
+  for other in Symmetry.all {
+    other_size = encoded(wedge.fold(flake, other), radius).size
+    expect other_size >= chosen_size
+    expect other_size > chosen_size or Int(other) >= Int(chosen.symmetry)
+  }
+}
+
+test "each symmetry is found beneath a few blemishes" {
+  symmetry = each(Symmetry.all)
+  flake = Sample { symmetry, seed: 1, blemishes: [100, 200] }.flake(9)
+  expect compress(flake).symmetry == symmetry
+}
+
+test "the flaws cost the same whichever way up a flake lies" (sample: Sample, radius: SmallRadius) {
+  flake = sample.flake(radius)
+  for move in model.moves(:full) { expect flaw_bytes(moved(flake, move)) == flaw_bytes(flake) }
+}
+
+// A mirror on a spine has a larger wedge than one on a seam, so if they tie, their flaws differ in
+// cost. Generated samples seldom tie, so these flakes have blemishes that suit one or the other.
+test "a tie between mirrors falls the same whichever way up a flake lies" {
+  var flake = Sample { symmetry: :two_mirrors_60, seed: 1, blemishes: [] }.flake(40)
+  for i, cell in all_cells(40).filter(cell => cell.q > cell.r > 0) {
+    mirror: Symmetry = if i < 191 { :mirror_60 } else { :mirror_150 }
+    for image in model.images(cell, model.moves(mirror)) { flake.flip(image.number(40)) }
+  }
+
+  sizes =
+    [Symmetry.mirror_60, :mirror_150].map(mirror => encoded(wedge.fold(flake, mirror), 40).size)
+  expect sizes.all(tied => tied == encoded(compress(flake), 40).size)
+  for move in model.moves(:full) { expect flaw_bytes(moved(flake, move)) == flaw_bytes(flake) }
+}
+
+fn flaw_bytes(flake: Flake) -> Size { flaw_list.size(compress(flake).flaws.size, flake.radius) }
+
+fn moved(flake: Flake, move: model.Move) -> Flake {
+  var image = Flake.empty(flake.radius)
+  for cell in all_cells(flake.radius) {
+    if flake.is_ice(cell.number(flake.radius)) { image.flip(move.apply(cell).number(flake.radius)) }
+  }
+
+  image
+}
