@@ -1,0 +1,80 @@
+// A winter's flakes in one file. Numbers are little-endian.
+//
+//   4 bytes   "SNO1"
+//   8 bytes   the size of the whole archive
+//   2 bytes   the radius of every flake
+//   a record for each flake (record.stet)
+//   4 bytes   the CRC-32 of all that's before it
+import crc
+import cursor
+import ./grid { Radius }
+import ./record
+import ./wedge { Folded }
+
+const signature = "SNO1"
+const size_offset = 4
+const radius_offset = 12
+const header_size = 14
+const checksum_size = 4
+
+pub data Archive { radius: Radius, flakes: List<Folded> }
+
+pub table Damage | message: Str {
+  not_an_archive | "this isn't a snowflake archive"
+  cut_short      | "the archive has been cut short"
+  trailing_bytes | "there's more data after the archive's end"
+  bad_checksum   | "the archive is damaged: its checksum is wrong"
+  bad_flake      | "the archive is damaged: it holds an impossible flake"
+}
+
+pub fn encode(archive: Archive) -> List<u8> {
+  claim result.starts_with(signature) and result.le64(size_offset) == u64(result.size)
+
+  var records = List<u8>()
+  for folded in archive.flakes { record.write(edit records, folded, archive.radius) }
+
+  var out = copy signature.bytes
+  out.put_le64(u64(header_size + records.size + checksum_size))
+  out.put_le16(u16(archive.radius))
+  out.append(records)
+  out.put_le32(crc.crc32(0, out))
+  out
+}
+
+pub fn decode(input: [u8]) -> Archive fails Damage {
+  claim never panics
+
+  check_envelope(input)
+  radius = Int(input.load_le16(radius_offset))
+  var records = cursor.new(input[header_size..input.size - checksum_size])
+  var flakes = List<Folded>()
+  while not records.is_at_end() {
+    folded = record.read(edit records, radius) catch _ { fail :bad_flake }
+    flakes.push(folded)
+  }
+
+  Archive { radius, flakes }
+}
+
+// The size is checked before the checksum, so a cut is always caught, and not just almost always.
+fn check_envelope(input: [u8]) fails Damage {
+  if not signature.bytes.starts_with(input.first_items(signature.size)) { fail :not_an_archive }
+  if input.size < header_size + checksum_size { fail :cut_short }
+
+  declared_size = input.load_le64(size_offset)
+  if u64(input.size) < declared_size { fail :cut_short }
+  if u64(input.size) > declared_size { fail :trailing_bytes }
+
+  end = input.size - checksum_size
+  if crc.crc32(0, input[..end]) != input.load_le32(end) { fail :bad_checksum }
+}
+
+// Any archive, cut at any byte, is refused as cut short. This is only here to be proved.
+pub fn is_refused_when_cut(archive: Archive, kept: Size) -> Bool {
+  claim result
+
+  bytes = encode(archive)
+  if kept >= bytes.size { return true }
+  _ = decode(bytes[..kept]) catch damage { return damage == :cut_short }
+  false
+}
