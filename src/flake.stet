@@ -36,6 +36,12 @@ pub fn Flake.is_ice(self, number: Size) -> Bool {
   (@bits[number / 8] >> (number % 8)) & 1 == 1
 }
 
+pub fn Flake.freeze(edit self, number: Size) {
+  require number < grid.cell_count(@radius)
+
+  @bits[number / 8] |= u8(1) << (number % 8)
+}
+
 // Turns ice to air, or air to ice.
 pub fn Flake.flip(edit self, number: Size) {
   require number < grid.cell_count(@radius)
