@@ -30,6 +30,11 @@ pub table Symmetry | turns: Turns | mirror: Degrees? | title: Str {
 pub type Turns = Int where 1 <= it <= 6
 pub type Degrees = Int where 0 <= it < 360
 
+// How many copies of the wedge make up the flake.
+pub fn Symmetry.copies(self) -> Int {
+  if @mirror is none { @turns } else { 2 * @turns }
+}
+
 // Splits an orbit into teams of cells that match each other. Each team is a mask of the orbit's
 // cells, and has one cell in the wedge. They're in the order of their first cells.
 pub fn Symmetry.teams(self, kind: OrbitKind) -> List<u16> {

@@ -29,6 +29,10 @@ test "the strongest symmetries come first" {
   expect Symmetry.all.map(symmetry => -model.moves(symmetry).size).is_sorted()
 }
 
+test "the wedge is copied once for each move" {
+  expect Symmetry.all.all(symmetry => symmetry.copies() == model.moves(symmetry).size)
+}
+
 test "a team is the cells that the symmetry's moves carry to each other" {
   symmetry = each(Symmetry.all)
 
