@@ -4,6 +4,7 @@ import io
 import parallel
 import system
 import ./archive { Archive }
+import ./flake { Flake }
 import ./grid { Radius }
 import ./growth
 import ./ranking
@@ -12,7 +13,9 @@ import ./record
 // Stores each snowflake as one voted wedge and its flaws, and ranks flakes by their flaws' bytes.
 type Command =
   | pack(archive: cli.File, Winter)  // grow a winter's flakes, save them and print their ranking
-  | rank(archive: cli.File)          // print an archive's ranking
+  | rank(archive: cli.File)  // print an archive's ranking
+  | unpack(archive: cli.File, Selection)  // draw an archive's flakes
+  | grow(Winter)  // draw a winter's flakes without packing them
 
 data Winter {
   flakes: Size = 100,   // how many flakes to grow
@@ -20,7 +23,14 @@ data Winter {
   seed: u64 = 1,        // which winter to grow
 }
 
+data Selection {
+  flake: FlakeNumber?,  // draw only this flake
+}
+
+type FlakeNumber = Int where it >= 1
+
 Command is cli.Cli
+Selection is cli.Cli { flake as "-f --flake" }
 
 Winter is cli.Cli {
   flakes as "-n --flakes", radius as "-r --radius", seed as "-s --seed"
@@ -45,6 +55,8 @@ fn run(command: Command) {
   match command {
     :pack(file, winter) => pack(winter, file)
     :rank(file) => print_ranking(load(file))
+    :unpack(file, selection) => unpack(load(file), selection)
+    :grow(winter) => grow(winter)
   }
 }
 
@@ -59,6 +71,35 @@ fn pack(winter: Winter, file: cli.File) {
   }
 
   print_ranking(packed)
+}
+
+fn unpack(packed: Archive, selection: Selection) {
+  count = packed.flakes.size
+  first = selection.flake else 1
+  last = selection.flake else count
+  if last > count {
+    message = "there's no flake {last}: the archive has {count}"
+    fail Failure { exit_code: bad_request_code, message }
+  }
+
+  print(
+    add => for number in first..=last {
+      draw(number, packed.flakes[number - 1].unfold(packed.radius), add)
+    }
+  )
+}
+
+fn grow(winter: Winter) {
+  print(
+    add => for index in 0..winter.flakes {
+      draw(index + 1, growth.grow(winter.seed, index, winter.radius), add)
+    }
+  )
+}
+
+fn draw(number: Int, flake: Flake, add: fn([u8]) fails io.Error) {
+  add("flake {number}\n")
+  flake.draw(add)
 }
 
 fn load(file: cli.File) -> Archive {

@@ -19,11 +19,35 @@ test "rank prints from the archive what pack printed" with scenarios {
   })
 }
 
+test "unpack draws the flakes that were grown" with scenarios {
+  winter = "-n 8 -s 2 -r {each(0, 1, 2, 3, 15)}"
+  with_archive(() => {
+    expect run_command("pack winter {winter}").exit_code == 0
+    grown = run_command("grow {winter}")
+    expect grown.exit_code == 0 and grown.stdout.count("flake") == 8
+    expect run_command("unpack winter") == grown
+  })
+}
+
+test "unpack can draw one flake" with scenarios {
+  with_archive(() => {
+    singles = [1, 2, 3].map(number => run_command("unpack winter --flake {number}").stdout)
+    expect singles.join("") == run_command("unpack winter").stdout
+    expect singles[1].starts_with("flake 2\n")
+    expect run_command("unpack winter -f 0").exit_code == 2
+    expect run_command("unpack winter -f 4") == CommandResult {
+      exit_code: 2,
+      stderr: "snowflake: there's no flake 4: the archive has 3\n",
+    }
+  })
+}
+
 test "a winter without snow has an empty ranking" with scenarios {
   with_archive(() => {
     empty = CommandResult { stdout: "rank  flake  flaw bytes  flaws  wedge bytes  symmetry\n" }
     expect run_command("pack winter -n 0") == empty
     expect run_command("rank winter") == empty
+    expect run_command("unpack winter") == CommandResult {}
   })
 }
 
@@ -37,6 +61,8 @@ test "an archive that's cut short is refused, and none of it is printed" with sc
     }
 
     expect run_command("rank cut") == refusal
+    expect run_command("unpack cut") == refusal
+    expect run_command("unpack cut -f 1") == refusal
   })
 }
 
