@@ -13,3 +13,21 @@
 5. The ranking has every flake once, cheapest flaws first, and a lopsided flake never passes for a
    perfect one.
 6. A flake's flaws cost the same whichever way up it lies.
+
+## Other rules
+- A tied vote falls to air.
+- If two symmetries store a flake in as many bytes, the stronger one is kept.
+- A flake is lopsided if storing it whole is smaller than any symmetry. It ranks after all the
+  others, in the archive's order, and shows no flaws.
+- Flaws that cost the same rank by the stronger symmetry, then fewer flaws, then the earlier flake.
+- The flaws' bytes include their count, so a flawless flake costs 1 byte.
+- A symmetry's name gives its first mirror line, in degrees anticlockwise from the horizontal.
+- About one flake in four grows in uneven air, and has a weaker symmetry or none.
+- A flake depends only on the seed, the radius and its number, which starts at 1.
+- An archive's flakes share one radius, which the format limits to 65,535. A winter has to fit in
+  memory in its packed form, or the program stops with exit code 102.
+- `pack` replaces a file that's already there.
+- An archive is checked whole before any of it is printed. Extra bytes at its end are refused too.
+- `rank` reports what the archive stores, and doesn't hold the votes again.
+- The exit code is 1 for a refused archive, 2 for a wrong request or a file that can't be read, and
+  3 for a failed write.
