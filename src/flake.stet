@@ -1,52 +1,42 @@
 // A snowflake: which of a grid's cells are ice.
-import cursor/low_bits
-import ./grid { Cell, OrbitKind, Radius }
+import ./grid { Cell, OrbitKind, Place, Radius }
 
-// There's a bit for each cell, in the order of their numbers, and any spare bits are zeros.
-pub type Flake { pub readonly radius: Radius, bits: List<u8> }
-  where bits.size == grid.cell_count(radius).ceil_div(8)
+// Vector loops take the orbits in blocks of this many.
+pub const block_size = 64
+
+// There's a pattern for each orbit, with the orbit's first cell in the lowest bit. Any spare bits
+// are zeros, and so are the patterns that fill up the last block.
+pub data Flake { radius: Radius, patterns: List<u16> }
 
 pub fn Flake.empty(radius: Radius) -> Flake {
-  Flake { radius, bits: List.filled(grid.cell_count(radius).ceil_div(8), u8(0)) }
+  Flake { radius, patterns: List.filled(grid.orbit_count(radius).round_up(block_size), u16(0)) }
 }
 
-// Asks `next_pattern` for each orbit's ice in turn, with the orbit's first cell in the lowest bit.
-pub inline fn Flake.from_orbits(radius: Radius, next_pattern: fn(OrbitKind) -> u16) -> Flake {
-  var writer = low_bits.Writer()
-  for kind in OrbitKind.all {
-    for _ in 0..kind.orbit_count(radius) { writer.put(next_pattern(kind), kind.cell_count) }
-  }
-
-  Flake { radius, bits: writer.finish() }
-}
-
-// Calls `visit` with the first cell's number and the pattern of ice, for each orbit of one kind.
-pub inline fn Flake.each_orbit(self, kind: OrbitKind, visit: fn(Size, u16)) {
-  start = kind.first_cell(@radius)
-  mask = (u64(1) << kind.cell_count) - 1
-  for orbit in 0..kind.orbit_count(@radius) {
-    first = start + orbit * kind.cell_count
-    visit(first, u16(low_bits.peek_at(@bits, first) & mask))
-  }
+// The patterns of the orbits of one kind.
+pub inline fn Flake.orbits(self, kind: OrbitKind) -> edit [u16] {
+  first = kind.first_orbit(@radius)
+  @patterns[first..first + kind.orbit_count(@radius)]
 }
 
 pub fn Flake.is_ice(self, number: Size) -> Bool {
   require number < grid.cell_count(@radius)
 
-  (@bits[number / 8] >> (number % 8)) & 1 == 1
+  @is_ice_at(Place.of(number, @radius))
 }
 
-pub fn Flake.freeze(edit self, number: Size) {
-  require number < grid.cell_count(@radius)
-
-  @bits[number / 8] |= u8(1) << (number % 8)
+pub inline fn Flake.is_ice_at(self, place: Place) -> Bool {
+  (@patterns[place.orbit] >> place.member) & 1 == 1
 }
 
 // Turns ice to air, or air to ice.
-pub fn Flake.flip(edit self, number: Size) {
+pub inline fn Flake.flip(edit self, number: Size) {
   require number < grid.cell_count(@radius)
 
-  @bits[number / 8] ^= u8(1) << (number % 8)
+  @flip_at(Place.of(number, @radius))
+}
+
+pub inline fn Flake.flip_at(edit self, place: Place) {
+  @patterns[place.orbit] ^= u16(1) << place.member
 }
 
 // Draws the flake from north to south, a line at a time, with # for ice and . for air.
@@ -57,7 +47,7 @@ pub fn Flake.draw<E>(self, add: fn([u8]) fails E) {
     line.grow_by(r.abs(), ' ')
     last = @radius - max(r, 0)
     for q in -@radius - min(r, 0)..=last {
-      line.push(if @is_ice(Cell { q, r }.number(@radius)) { '#' } else { '.' })
+      line.push(if @is_ice_at(Cell { q, r }.place(@radius)) { '#' } else { '.' })
       line.push(if q == last { '\n' } else { ' ' })
     }
 

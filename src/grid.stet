@@ -43,7 +43,41 @@ pub fn OrbitKind.first_cell(self, radius: Radius) -> Size {
   }
 }
 
+// The position of the first orbit of this kind among all the orbits.
+pub fn OrbitKind.first_orbit(self, radius: Radius) -> Size {
+  match self {
+    :centre => 0
+    :spine => 1
+    :seam => 1 + radius
+    :sector => 1 + radius + radius / 2
+  }
+}
+
 pub fn cell_count(radius: Radius) -> Size { 3 * radius * (radius + 1) + 1 }
+
+pub fn orbit_count(radius: Radius) -> Size { (radius + 2) * (radius + 2) / 4 }
+
+// A cell, as its orbit's position among all the orbits and its own position in that orbit.
+pub data Place { orbit: Size, member: Member }
+
+pub type Member = Int where 0 <= it < 12
+
+pub inline fn Place.of(number: Size, radius: Radius) -> Place {
+  past_mirrors = number - OrbitKind.sector.first_cell(radius)
+  if past_mirrors < 0 {
+    // This counts the centre as the last of six cells.
+    return Place { orbit: (number + 5) / 6, member: if number == 0 { 0 } else { (number + 5) % 6 } }
+  }
+
+  Place {
+    orbit: OrbitKind.sector.first_orbit(radius) + past_mirrors / 12,
+    member: past_mirrors % 12,
+  }
+}
+
+pub inline fn Place.number(self, radius: Radius) -> Size {
+  max(6 * @orbit - 5, 0) + 6 * max(@orbit - OrbitKind.sector.first_orbit(radius), 0) + @member
+}
 
 // The cell that's q steps east of the centre, and then r steps northeast.
 pub data Cell { q: Int, r: Int }
@@ -51,9 +85,11 @@ pub data Cell { q: Int, r: Int }
 // How many steps the cell is from the centre.
 pub fn Cell.ring(self) -> Int { (@q.abs() + @r.abs() + (@q + @r).abs()) / 2 }
 
-pub fn Cell.number(self, radius: Radius) -> Size {
+pub fn Cell.number(self, radius: Radius) -> Size { @place(radius).number(radius) }
+
+pub fn Cell.place(self, radius: Radius) -> Place {
   (orbit, sector) = @locate()
-  orbit.cell_number(sector, radius)
+  Place { orbit: orbit.position(radius), member: orbit.kind().member(sector) }
 }
 
 // Returns the cell's orbit, and a sector that it lies in or borders on.
@@ -72,20 +108,27 @@ fn Cell.locate(self) -> (Orbit, Sector) {
 // and going some more, but not past the seam.
 pub data Orbit { along: Int, aside: Int } where 0 <= aside <= along
 
-// The number of the orbit's cell in a sector. Two sectors share a cell that's on a mirror line.
-pub fn Orbit.cell_number(self, sector: Sector, radius: Radius) -> Size {
+pub fn Orbit.kind(self) -> OrbitKind {
+  if @along == 0 { return :centre }
+  if @aside == 0 { :spine } else if @aside == @along { :seam } else { :sector }
+}
+
+// The orbit's position among all the orbits.
+pub inline fn Orbit.position(self, radius: Radius) -> Size {
   require @along + @aside <= radius
 
-  ring = @along + @aside
-  if ring == 0 { return 0 }
-  if @aside == 0 {
-    return OrbitKind.spine.first_cell(radius) + 6 * (ring - 1) + (sector + 1) / 2 % 6
-  }
+  if @aside == 0 { return @along }
+  if @aside == @along { return OrbitKind.seam.first_orbit(radius) + @aside - 1 }
+  earlier_orbits = OrbitKind.sector.orbit_count(@along + @aside - 1) + @aside - 1
+  OrbitKind.sector.first_orbit(radius) + earlier_orbits
+}
 
-  if @aside == @along {
-    return OrbitKind.seam.first_cell(radius) + 6 * (@aside - 1) + sector / 2
+// Which of an orbit's cells is in a sector. Two sectors share a cell that's on a mirror line.
+pub inline fn OrbitKind.member(self, sector: Sector) -> Member {
+  match self {
+    :centre => 0
+    :spine => (sector + 1) / 2 % 6
+    :seam => sector / 2
+    :sector => sector
   }
-
-  earlier_orbits = OrbitKind.sector.orbit_count(ring - 1) + @aside - 1
-  OrbitKind.sector.first_cell(radius) + 12 * earlier_orbits + sector
 }

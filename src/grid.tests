@@ -8,6 +8,14 @@ test "every cell has a number of its own, and no number is skipped" {
 
 test "the orbits add up to the whole grid" (radius: Radius) {
   expect OrbitKind.all.sum(kind => kind.orbit_count(radius) * kind.cell_count) == cell_count(radius)
+  expect OrbitKind.all.sum(kind => kind.orbit_count(radius)) == orbit_count(radius)
+}
+
+test "a cell's number leads back to its place" {
+  radius = each(0..=12)
+  for cell in all_cells(radius) {
+    expect Place.of(cell.number(radius), radius) == cell.place(radius)
+  }
 }
 
 test "the order of the cells, worked by hand" {

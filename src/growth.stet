@@ -3,7 +3,7 @@
 // on every machine.
 import random { Rng }
 import ./flake { Flake }
-import ./grid { Cell, Orbit, Radius }
+import ./grid { Cell, Orbit, OrbitKind, Radius }
 import ./symmetry { Symmetry }
 
 const all_sectors: u16 = 0xfff
@@ -99,11 +99,16 @@ fn grow_branch(edit flake: Flake, habit: Habit, root: Int, length: Int, sectors:
 // Freezes a cell in each of a mask's sectors. Growth stops at the seam and at the grid's edge.
 fn freeze(edit flake: Flake, along: Int, aside: Int, sectors: u16) {
   if aside > along or along + aside > flake.radius { return }
-  for sector in 0..12 {
-    if (sectors >> sector) & 1 == 1 {
-      flake.freeze(Orbit { along, aside }.cell_number(sector, flake.radius))
-    }
-  }
+  orbit = Orbit { along, aside }
+  flake.patterns[orbit.position(flake.radius)] |= pattern_in(sectors, orbit.kind())
+}
+
+// The pattern of an orbit that has ice in each of a mask's sectors.
+fn pattern_in(sectors: u16, kind: OrbitKind) -> u16 {
+  if kind == :sector { return sectors }
+  var pattern = u16(0)
+  for sector in 0..12 { pattern |= ((sectors >> sector) & 1) << kind.member(sector) }
+  pattern
 }
 
 const steps = [(1, 0), (0, 1), (-1, 1), (-1, 0), (0, -1), (1, -1)]
@@ -118,7 +123,7 @@ fn blemish(edit flake: Flake, edit rng: Rng) {
     neighbour = Cell { q: cell.q + east, r: cell.r + northeast }
     if cell.ring() > radius or neighbour.ring() > radius { continue }
 
-    number = cell.number(radius)
-    if flake.is_ice(number) != flake.is_ice(neighbour.number(radius)) { flake.flip(number) }
+    place = cell.place(radius)
+    if flake.is_ice_at(place) != flake.is_ice_at(neighbour.place(radius)) { flake.flip_at(place) }
   }
 }

@@ -23,10 +23,10 @@ pub fn count_flaws(flake: Flake) -> [Int; 16] {
   var totals = [0; 16]
   for kind in OrbitKind.all {
     counts_by_pattern = voting.flaw_counts(kind)
-    flake.each_orbit(kind, (_, pattern) => {
+    for pattern in flake.orbits(kind) {
       counts = counts_by_pattern[pattern]
       for i in 0..16 { totals[i] += counts[i] }
-    })
+    }
   }
 
   totals
@@ -36,7 +36,8 @@ pub fn fold(flake: Flake, symmetry: Symmetry) -> Folded {
   var wedge = low_bits.Writer(), flaws = List<Size>()
   for kind in OrbitKind.all {
     outcomes = voting.outcomes(symmetry, kind)
-    flake.each_orbit(kind, (first_cell, pattern) => {
+    for orbit, pattern in flake.orbits(kind) {
+      first_cell = kind.first_cell(flake.radius) + orbit * kind.cell_count
       winners = outcomes.winners_by_pattern[pattern]
       wedge.put(winners, outcomes.team_count)
 
@@ -45,7 +46,7 @@ pub fn fold(flake: Flake, symmetry: Symmetry) -> Folded {
         flaws.push(first_cell + dissenters.trailing_zeros())
         dissenters &= dissenters - 1
       }
-    })
+    }
   }
 
   Folded { symmetry, wedge: wedge.finish(), flaws }
@@ -54,13 +55,15 @@ pub fn fold(flake: Flake, symmetry: Symmetry) -> Folded {
 pub fn Folded.unfold(self, radius: Radius) -> Flake {
   require @wedge.size == size(@symmetry, radius)
 
-  var position = 0
-  var flake = Flake.from_orbits(radius, kind => {
+  var flake = Flake.empty(radius), position = 0
+  for kind in OrbitKind.all {
     outcomes = voting.outcomes(@symmetry, kind)
-    winners = low_bits.peek_at(@wedge, position) & ((u64(1) << outcomes.team_count) - 1)
-    position += outcomes.team_count
-    outcomes.pattern_by_winners[Int(winners)]
-  })
+    for edit pattern in flake.orbits(kind) {
+      winners = low_bits.peek_at(@wedge, position) & ((u64(1) << outcomes.team_count) - 1)
+      position += outcomes.team_count
+      pattern = outcomes.pattern_by_winners[Int(winners)]
+    }
+  }
 
   for flaw in @flaws { flake.flip(flaw) }
   flake
