@@ -1,12 +1,15 @@
 // The command line. This is the only module that touches files or prints.
 import cli
+import cores
 import io
 import parallel
 import system
 import ./archive { Archive }
+import ./batches { Batches }
 import ./flake { Flake }
 import ./grid { Radius }
 import ./growth
+import ./painting { Painter }
 import ./ranking
 import ./record
 
@@ -36,16 +39,18 @@ Winter is cli.Cli {
   flakes as "-n --flakes", radius as "-r --radius", seed as "-s --seed"
 }
 
-type Failure { exit_code: u8, message: Text }
+type Failure { exit_code: u8, message: Text? }
 
 const refused_code: u8 = 1
 const bad_request_code: u8 = 2
 const write_failed_code: u8 = 3
+const closed_pipe_code: u8 = 141  // as a shell reports SIGPIPE
 
 fn main() -> u8 {
   command = cli.read<Command>("snowflake") catch e { return cli.report(e) }
   run(command) catch failure {
-    return io.report(failure.exit_code, "snowflake: {system.unquoted_line(failure.message)}")
+    message = failure.message else return failure.exit_code
+    return io.report(failure.exit_code, "snowflake: {system.unquoted_line(message)}")
   }
 
   0
@@ -82,24 +87,77 @@ fn unpack(packed: Archive, selection: Selection) {
     fail Failure { exit_code: bad_request_code, message }
   }
 
-  print(
-    add => for number in first..=last {
-      draw(number, packed.flakes[number - 1].unfold(packed.radius), add)
-    }
+  draw(
+    packed.radius,
+    batch_size => Batches { first: first - 1, end: last, batch_size },
+    Batches.next,
+    batch => Numbered {
+      first_number: batch.first + 1,
+      flakes: packed.flakes[batch.first..batch.first + batch.count].map(
+        folded => folded.unfold(packed.radius)
+      ),
+    },
   )
 }
 
 fn grow(winter: Winter) {
-  print(
-    add => for index in 0..winter.flakes {
-      draw(index + 1, growth.grow(winter.seed, index, winter.radius), add)
-    }
+  draw(
+    winter.radius,
+    batch_size => Batches { end: winter.flakes, batch_size },
+    Batches.next,
+    batch => Numbered {
+      first_number: batch.first + 1,
+      flakes: List.filled_by(batch.count, i => {
+        growth.grow(winter.seed, batch.first + i, winter.radius)
+      }),
+    },
   )
 }
 
-fn draw(number: Int, flake: Flake, add: fn([u8]) fails io.Error) {
-  add("flake {number}\n")
-  flake.draw(add)
+data Numbered { first_number: Int, flakes: List<Flake> }
+
+// Draws a stream of flakes. `start` begins it, given the size that its batches should have.
+fn draw<Stream: Owned, Job: Owned>(
+  radius: Radius,
+  start: fn(Size) -> Stream,
+  next: concurrent fn(edit Stream) -> Job? fails Failure,
+  flakes_of: concurrent fn(take Job) -> Numbered,
+) {
+  if Painter.of(radius) is some(painter) {
+    _ = cores.fold_stream(
+      start(painter.batch_size()),
+      next,
+      :in_order,
+      0,
+      (take job) => {
+        batch = flakes_of(job)
+        painter.paint(batch.first_number, batch.flakes)
+      },
+      (edit _, take pictures) => print(pictures),
+    )
+
+    return
+  }
+
+  var stream = start(1), text = List<u8>()
+  while next(edit stream) is some(job) {
+    batch = flakes_of(job)
+    for index, flake in batch.flakes {
+      text.extend(painting.caption(batch.first_number + index))
+      flake.draw(line => print_in_pieces(edit text, line))
+    }
+  }
+
+  print(text)
+}
+
+// Adds to the text that's waiting, and prints it all once there's enough for a large write.
+fn print_in_pieces(edit waiting: List<u8>, more: [u8]) {
+  waiting.extend(more)
+  if waiting.size >= 64 * 1024 {
+    print(waiting)
+    waiting.clear()
+  }
 }
 
 fn load(file: cli.File) -> Archive {
@@ -112,10 +170,11 @@ fn load(file: cli.File) -> Archive {
   }
 }
 
-fn print_ranking(packed: Archive) { print(add => add(ranking.format(ranking.rank(packed)))) }
+fn print_ranking(packed: Archive) { print(ranking.format(ranking.rank(packed))) }
 
-fn print(fill: fn(fn([u8]) fails io.Error) fails io.Error) {
-  io.with_stdout(fill) catch e {
+fn print(text: [u8]) {
+  io.write_stdout(text) catch e {
+    if e.reason is :closed { fail Failure { exit_code: closed_pipe_code, message: none } }
     fail Failure { exit_code: write_failed_code, message: "the output is incomplete: {e}" }
   }
 }

@@ -1,0 +1,135 @@
+// Draws many flakes at once, and gives the same text as `Flake.draw`.
+//
+// The costly part of drawing is to move each cell from its orbit to its spot in the picture. That
+// move is the same for every flake. So sixteen flakes are stacked, with a bit for each in a cell's
+// word, and are moved together. Each picture is then one vector pass over the stack.
+import ./flake { Flake }
+import ./grid { Cell, Radius }
+
+// Beyond this radius a picture takes megabytes, so it's drawn a line at a time instead.
+const max_radius = 500
+
+const stack_height = 16
+
+// A batch's pictures should stay in a core's own cache until they're printed.
+const batch_bytes = 384 * 1024
+
+const row_size = 32
+type Row = [u16; row_size]
+
+pub type Painter {
+  radius: Radius,
+  blank: List<u8>,     // the picture of a flake without ice
+  sources: List<u32>,  // for each cell in drawing order, its position in what `stack` returns
+}
+
+// Returns none if the flakes are too large.
+pub fn Painter.of(radius: Radius) -> Painter? {
+  if radius > max_radius { return none }
+
+  var blank = List<u8>(), sources = List<u32>()
+  for r in reverse -radius..radius + 1 {
+    blank.grow_by(r.abs(), ' ')
+    for q in -radius - min(r, 0)..=radius - max(r, 0) {
+      place = Cell { q, r }.place(radius)
+      row = 12 * (place.orbit / row_size) + place.member
+      sources.push(u32(row * row_size + place.orbit % row_size))
+      blank.extend(". ")
+    }
+
+    blank[blank.size - 1] = '\n'
+  }
+
+  Painter { radius, blank, sources }
+}
+
+// How many flakes are best painted in one call.
+pub fn Painter.batch_size(self) -> Size {
+  count = max(batch_bytes / (@blank.size + longest_caption), 1)
+  if count > stack_height { count.round_down(stack_height) } else { count }
+}
+
+pub fn caption(number: Int) -> Text { "flake {number}\n" }
+
+const longest_caption = caption(Int.max_value()).size
+
+// Draws each flake under its caption.
+pub fn Painter.paint(self, first_number: Int, flakes: [Flake]) -> List<u8> {
+  var out = List<u8>(), canvas = List.filled(@blank.size, u8(0))
+  out.reserve_exact(flakes.size * (@blank.size + longest_caption))
+  for first in 0..flakes.size by stack_height {
+    layers = flakes[first..].first_items(stack_height)
+    @lay_out(stack(layers), edit canvas)
+    for layer in 0..layers.size {
+      out.extend(caption(first_number + first + layer))
+      develop(edit out, @blank[..@blank.size - 1], canvas[layer / 8..], u8(1) << (layer % 8))
+      out.push('\n')
+    }
+  }
+
+  out
+}
+
+// Gives each cell a word, with a bit for each flake. For every 32 orbits there are twelve rows of
+// words: one for the orbits' first cells, one for their second cells, and so on.
+simd fn stack(layers: [Flake]) -> List<u16> {
+  require 1 <= layers.size <= stack_height
+
+  orbit_count = layers[0].patterns.size
+  var words = List<u16>()
+  words.reserve_exact(12 * orbit_count)
+  for first in 0..orbit_count by row_size {
+    var rows: [Row; 16] = [[u16(0); row_size]; 16]
+    for layer in 0..16 {
+      if layer < layers.size {
+        patterns = layers[layer].patterns[first..first + row_size]
+        for k in 0..row_size { rows[layer][k] = patterns[k] }
+      }
+    }
+
+    swap_bits(edit rows, 8, 0x00ff)
+    swap_bits(edit rows, 4, 0x0f0f)
+    swap_bits(edit rows, 2, 0x3333)
+    swap_bits(edit rows, 1, 0x5555)
+    for member in 0..12 { words.extend(rows[member]) }
+  }
+
+  words
+}
+
+// One of the four stages of transposing 16 by 16 bits, in each lane of the rows.
+inline fn swap_bits(edit rows: [Row; 16], distance: Int, mask: u16) {
+  require 1 <= distance <= 8
+
+  for pair in 0..8 {
+    low = pair + pair / distance * distance
+    for k in 0..row_size {
+      (a, b) = (rows[low][k], rows[low + distance][k])
+      rows[low][k] = (a & mask) | ((b <<% distance) & ~mask)
+      rows[low + distance][k] = ((a >> distance) & mask) | (b & ~mask)
+    }
+  }
+}
+
+// Puts each cell's word where the picture has that cell's character and the one after it.
+fn Painter.lay_out(self, words: [u16], edit canvas: [u8]) {
+  var spot = 0, cell = 0
+  for r in -@radius..=@radius {
+    width = 2 * @radius + 1 - r.abs()
+    spot += r.abs()
+    edit line = canvas[spot..spot + 2 * width]
+    for i, source in @sources[cell..cell + width] { line.store_le16(2 * i, words[source]) }
+    spot += 2 * width
+    cell += width
+  }
+}
+
+// Adds the picture of the flake that has this bit of the canvas. Between the cells, the canvas
+// holds other flakes' bits. They do nothing, since spaces and newlines are less than '#'.
+simd fn develop(edit out: List<u8>, blank: [u8], canvas: [u8], bit: u8) {
+  require canvas.size >= blank.size
+
+  for i, air in blank {
+    out.push(if canvas[i] & bit != 0 { min(air, '#') } else { air })
+  }
+}
