@@ -10,7 +10,7 @@ import ./flake { Flake }
 import ./grid { Radius }
 import ./growth
 import ./painting { Painter }
-import ./ranking
+import ./ranking { Ranking }
 import ./record
 
 // Stores each snowflake as one voted wedge and its flaws, and ranks flakes by their flaws' bytes.
@@ -170,7 +170,11 @@ fn load(file: cli.File) -> Archive {
   }
 }
 
-fn print_ranking(packed: Archive) { print(ranking.format(ranking.rank(packed))) }
+fn print_ranking(packed: Archive) {
+  var ranking = Ranking(packed.radius)
+  ranking.add(packed.flakes.map(folded => record.Summary.of(folded)))
+  ranking.print(print)
+}
 
 fn print(text: [u8]) {
   io.write_stdout(text) catch e {

@@ -1,15 +1,47 @@
+import unicode
+import ./grid
 import ./helpers { SmallRadius }
 import ./record
 import ./samples { Sample }
-import ./wedge { Folded }
 
-fn folded(symmetry: Symmetry, flaw_count: Size) -> Folded {
-  Folded {
-    symmetry,
-    wedge: List.filled(wedge.size(symmetry, 9), u8(0)),
-    flaws: List.filled_by(flaw_count, i => i),
-  }
+fn printed(flakes: [Summary], radius: Radius) -> Text {
+  var ranking = Ranking(radius), text = ""
+  for batch in flakes.chunks(3) { ranking.add(batch) }
+  ranking.print(page => text.add(page.utf8_lossy()))
+  text
 }
+
+// The plain version sorts the flakes themselves, and has the library lay out the table.
+fn plainly_printed(flakes: [Summary], radius: Radius) -> Text {
+  order = List
+    .filled_by(flakes.size, i => i)
+    .sorted_by(
+      i => (
+        flakes[i].symmetry == :lopsided,
+        flaw_list.size(flakes[i].flaw_count, radius),
+        -flakes[i].symmetry.copies(),
+        flakes[i].flaw_count,
+      )
+    )
+
+  var rows: List<List<Text>> = [["rank", "flake", "flaw bytes", "flaws", "wedge bytes", "symmetry"]]
+  for place, index in order {
+    flake = flakes[index]
+    is_lopsided = flake.symmetry == :lopsided
+    rows.push([
+      "{place + 1}",
+      "{index + 1}",
+      if is_lopsided { "-" } else { "{flaw_list.size(flake.flaw_count, radius)}" },
+      if is_lopsided { "-" } else { "{flake.flaw_count}" },
+      "{wedge.size(flake.symmetry, radius)}",
+      flake.symmetry.title,
+    ])
+  }
+
+  unicode.format_table(rows, [:right, :right, :right, :right, :right])
+}
+
+fn folded(symmetry: Symmetry, flaw_count: Size) -> Summary { Summary { symmetry, flaw_count } }
 
 test "ties go to the stronger symmetry, then to fewer flaws, then to the earlier flake" {
   flakes = [
@@ -22,7 +54,7 @@ test "ties go to the stronger symmetry, then to fewer flaws, then to the earlier
     folded(:mirror_90, 0),
   ]
 
-  expect format(rank(Archive { radius: 9, flakes })).lines() == [
+  expect printed(flakes, 9).lines() == [
     "rank  flake  flaw bytes  flaws  wedge bytes  symmetry",
     "   1      7           1      0           18  one mirror at 90",
     "   2      5           5      3            4  six mirrors",
@@ -39,11 +71,49 @@ test "each flake is listed once, with the bytes that it really takes" (
   radius: SmallRadius,
 ) {
   flakes = samples.map(sample => record.compress(sample.flake(radius)))
-  ranked = rank(Archive { radius, flakes })
-  expect ranked.map(entry => entry.number).sorted() == List.filled_by(flakes.size, i => i + 1)
-  for entry in ranked {
+  lines = printed(flakes.map(flake => Summary.of(flake)), radius).lines().map(line => "{line}")
+  rows = lines[1..].map(line => line.words().map(word => word.to_int()))
+  expect rows.filter_map(row => row[1]).sorted() == List.filled_by(flakes.size, i => i + 1)
+  for row in rows {
+    [_, some(number), flaw_bytes, _, some(wedge_bytes), ..] = row else panic("a row has numbers")
     var bytes = List<u8>()
-    record.write(edit bytes, flakes[entry.number - 1], radius)
-    expect bytes.size == 1 + entry.wedge_bytes + entry.flaw_bytes
+    record.write(edit bytes, flakes[number - 1], radius)
+
+    // A lopsided flake shows no flaws, and their count takes one byte.
+    expect bytes.size == 1 + wedge_bytes + (flaw_bytes else 1)
   }
+}
+
+test "the ranking matches the plain version's" (picks: List<(Symmetry, u64)>, radius: Radius) {
+  flakes = picks.map(((symmetry, pick)) => {
+    folded(symmetry, Size(pick % u64(grid.cell_count(radius) + 1)))
+  })
+
+  expect printed(flakes, radius) == plainly_printed(flakes, radius)
+}
+
+test "the widest rows, and several pages of ties, match the plain version's" {
+  widest = Symmetry.all.map(symmetry => folded(symmetry, grid.cell_count(65_535)))
+  expect printed(widest, 65_535) == plainly_printed(widest, 65_535)
+
+  many = List.filled_by(2500, i => folded(Symmetry.all[i * i % 16], i * 7 % 11))
+  expect printed(many, 40) == plainly_printed(many, 40)
+}
+
+fn expect_number(number: Int, width: Size) {
+  var out = [u8(0); 32]
+  put_number(edit out, number, width)
+  expect out[..width] == "{number}".pad_start(width).bytes
+}
+
+test "a number of any length is written at the right of its column" {
+  for digits in 1..=17 {
+    for width in digits..=19 {
+      expect_number(10.pow(digits - 1), width)
+      expect_number(10.pow(digits) - 1, width)
+    }
+  }
+
+  // The two halves of a short number are worked out apart, so this tries all of each.
+  for half in 1..10_000 { expect_number(half * 10_001, 8) }
 }

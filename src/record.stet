@@ -12,6 +12,13 @@ import ./wedge { Folded }
 
 pub type UnknownSymmetry {}
 
+// What the ranking needs to know of a flake.
+pub data Summary { symmetry: Symmetry, flaw_count: Size }
+
+pub fn Summary.of(folded: Folded) -> Summary {
+  Summary { symmetry: folded.symmetry, flaw_count: folded.flaws.size }
+}
+
 // Folds a flake by whichever symmetry gives the smallest record.
 pub fn compress(flake: Flake) -> Folded {
   wedge.fold(flake, cheapest_symmetry(wedge.count_flaws(flake), flake.radius))
