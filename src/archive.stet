@@ -7,6 +7,7 @@
 //   4 bytes   the CRC-32 of all that's before it
 import crc
 import cursor
+import ./checksum { Checksum }
 import ./grid { Radius }
 import ./record
 import ./wedge { Folded }
@@ -27,17 +28,27 @@ pub table Damage | message: Str {
   bad_flake      | "the archive is damaged: it holds an impossible flake"
 }
 
-pub fn encode(archive: Archive) -> List<u8> {
-  claim result.starts_with(signature) and result.le64(size_offset) == u64(result.size)
-
-  var records = List<u8>()
-  for folded in archive.flakes { record.write(edit records, folded, archive.radius) }
+pub fn header(records_size: Size, radius: Radius) -> List<u8> {
+  claim result.size == header_size and result.starts_with(signature)
+  claim result.le64(size_offset) == u64(header_size + records_size + checksum_size)
 
   var out = copy signature.bytes
-  out.put_le64(u64(header_size + records.size + checksum_size))
-  out.put_le16(u16(archive.radius))
-  out.append(records)
-  out.put_le32(crc.crc32(0, out))
+  out.put_le64(u64(header_size + records_size + checksum_size))
+  out.put_le16(u16(radius))
+  out
+}
+
+pub fn trailer(header_bytes: [u8], records: Checksum) -> [u8; checksum_size] {
+  Checksum.of(header_bytes).followed_by(records).crc.le_bytes()
+}
+
+pub fn encode(records: [u8], radius: Radius) -> List<u8> {
+  claim result.starts_with(signature) and result.le64(size_offset) == u64(result.size)
+
+  var out = header(records.size, radius)
+  end = trailer(out, Checksum.of(records))
+  out.extend(records)
+  out.extend(end)
   out
 }
 
@@ -70,10 +81,10 @@ fn check_envelope(input: [u8]) fails Damage {
 }
 
 // Any archive, cut at any byte, is refused as cut short. This is only here to be proved.
-pub fn is_refused_when_cut(archive: Archive, kept: Size) -> Bool {
+pub fn is_refused_when_cut(records: [u8], radius: Radius, kept: Size) -> Bool {
   claim result
 
-  bytes = encode(archive)
+  bytes = encode(records, radius)
   if kept >= bytes.size { return true }
   _ = decode(bytes[..kept]) catch damage { return damage == :cut_short }
   false

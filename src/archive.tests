@@ -4,7 +4,9 @@ import ./samples { Sample }
 import ./symmetry { Symmetry }
 
 fn packed(flakes: [Flake], radius: Radius) -> List<u8> {
-  encode(Archive { radius, flakes: flakes.map(flake => record.compress(flake)) })
+  var records = List<u8>()
+  for flake in flakes { record.write(edit records, record.compress(flake), radius) }
+  encode(records, radius)
 }
 
 fn one_of_each_symmetry() -> List<u8> {

@@ -1,14 +1,14 @@
-// The command line. This is the only module that touches files or prints.
+// The command line. This is the only module that prints.
 import cli
 import cores
 import io
-import parallel
 import system
 import ./archive { Archive }
 import ./batches { Batches }
 import ./flake { Flake }
 import ./grid { Radius }
 import ./growth
+import ./packing { Winter }
 import ./painting { Painter }
 import ./ranking { Ranking }
 import ./record
@@ -20,12 +20,6 @@ type Command =
   | unpack(archive: cli.File, Selection)  // draw an archive's flakes
   | grow(Winter)  // draw a winter's flakes without packing them
 
-data Winter {
-  flakes: Size = 100,   // how many flakes to grow
-  radius: Radius = 40,  // rings of cells around each centre
-  seed: u64 = 1,        // which winter to grow
-}
-
 data Selection {
   flake: FlakeNumber?,  // draw only this flake
 }
@@ -34,10 +28,6 @@ type FlakeNumber = Int where it >= 1
 
 Command is cli.Cli
 Selection is cli.Cli { flake as "-f --flake" }
-
-Winter is cli.Cli {
-  flakes as "-n --flakes", radius as "-r --radius", seed as "-s --seed"
-}
 
 type Failure { exit_code: u8, message: Text? }
 
@@ -66,16 +56,11 @@ fn run(command: Command) {
 }
 
 fn pack(winter: Winter, file: cli.File) {
-  flakes = parallel.filled_by(winter.flakes, index => {
-    record.compress(growth.grow(winter.seed, index, winter.radius))
-  })
-
-  packed = Archive { radius: winter.radius, flakes }
-  io.save(file.path(), archive.encode(packed)) catch e {
+  ranking = packing.pack(winter, file.path()) catch e {
     fail Failure { exit_code: write_failed_code, message: "{e}" }
   }
 
-  print_ranking(packed)
+  ranking.print(print)
 }
 
 fn unpack(packed: Archive, selection: Selection) {

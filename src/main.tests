@@ -95,3 +95,15 @@ test "two commands at once act as if one ran after the other" (
 ) with scenarios {
   with_archive(() => check_concurrent(first.arguments, second.arguments))
 }
+
+test "a winter of several batches makes the archive that one batch would" with scenarios {
+  with_archive(() => {
+    expect run_command("pack winter -n 1100 -r 3 -s 9").exit_code == 0
+    var records = List<u8>()
+    for index in 0..1100 {
+      record.write(edit records, record.compress(growth.grow(9, index, 3)), 3)
+    }
+
+    expect read_file_bytes("winter") == archive.encode(records, 3)
+  })
+}

@@ -23,6 +23,12 @@ mv out ranking
 expect_exit 0 "$PROGRAM" rank winter.snow
 cmp ranking out
 
+# A device can't be saved as a file is, but gets the same bytes.
+expect_exit 0 "$PROGRAM" pack /dev/null
+cmp ranking out
+"$PROGRAM" pack /dev/stdout | cat > piped
+cat winter.snow ranking | cmp - piped
+
 head -c 1000 winter.snow > cut.snow
 expect_exit 1 "$PROGRAM" rank cut.snow
 expect_text err 'cut short'

@@ -1,0 +1,95 @@
+// Grows and packs a winter on all cores, and writes its archive as the records come.
+import cli
+import cores
+import file_changes { Writer }
+import io
+import ./archive
+import ./batches { Batch, Batches }
+import ./checksum { Checksum }
+import ./grid { Radius }
+import ./growth
+import ./ranking { Ranking }
+import ./record { Summary }
+
+pub data Winter {
+  flakes: Size = 100,   // how many flakes to grow
+  radius: Radius = 40,  // rings of cells around each centre
+  seed: u64 = 1,        // which winter to grow
+}
+
+pub Winter is cli.Cli {
+  flakes as "-n --flakes", radius as "-r --radius", seed as "-s --seed"
+}
+
+// A batch is a few hundred microseconds of work, which outweighs the cost of handing it to a core.
+const batch_cells = 2_500_000
+const max_batch_size = 512
+
+// Saves the archive whole or not at all, and returns its ranking.
+pub fn pack(winter: Winter, path: Path) -> Ranking fails io.Error {
+  var ranking = Ranking(winter.radius), has_begun = false
+  file_changes.save_by_writer(path, (edit out) => {
+    has_begun = true
+    ranking = write(winter, edit out)
+  }) catch e {
+    if has_begun or e.reason is not :invalid { fail e }
+    return pack_in_memory(winter, path)
+  }
+
+  ranking
+}
+
+fn write(winter: Winter, edit out: Writer) -> Ranking {
+  out.add(archive.header(0, winter.radius))  // The size isn't known until the end.
+  packed = pack_into(out.take(), winter, (edit writer, records) => writer.add(records))
+  out = take packed.sink
+  header = archive.header(packed.checksum.size, winter.radius)
+  out.add(archive.trailer(header, packed.checksum))
+  out.rewrite(0, header)
+  packed.ranking
+}
+
+// A device has to be written in order, so there the records wait until their size is known.
+fn pack_in_memory(winter: Winter, path: Path) -> Ranking {
+  packed = pack_into(List<u8>(), winter, (edit all, records) => all.extend(records))
+  io.save(path, archive.encode(packed.sink, winter.radius))
+  packed.ranking
+}
+
+type Packed<Sink> { sink: Sink, checksum: Checksum, ranking: Ranking }
+
+fn pack_into<Sink: Owned, E: Copy>(
+  take sink: Sink,
+  winter: Winter,
+  add: concurrent fn(edit Sink, [u8]) fails E,
+) -> Packed<Sink> {
+  batch_size = (batch_cells / grid.cell_count(winter.radius)).clamp(1, max_batch_size)
+  (packed, _) = cores.fold_stream(
+    Batches { end: winter.flakes, batch_size },
+    Batches.next,
+    :in_order,
+    Packed { sink, checksum: Checksum {}, ranking: Ranking(winter.radius) },
+    (take batch) => pack_batch(winter, batch),
+    (edit packed, take run) => {
+      add(edit packed.sink, run.records)
+      packed.checksum = packed.checksum.followed_by(run.checksum)
+      packed.ranking.add(run.summaries)
+    },
+  )
+
+  packed
+}
+
+// One batch's part of the archive.
+type Run { records: List<u8>, checksum: Checksum, summaries: List<Summary> }
+
+fn pack_batch(winter: Winter, batch: Batch) -> Run {
+  var records = List<u8>(), summaries = List<Summary>()
+  for index in batch.first..batch.first + batch.count {
+    folded = record.compress(growth.grow(winter.seed, index, winter.radius))
+    record.write(edit records, folded, winter.radius)
+    summaries.push(Summary.of(folded))
+  }
+
+  Run { checksum: Checksum.of(records), records, summaries }
+}
