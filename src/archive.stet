@@ -5,20 +5,14 @@
 //   2 bytes   the radius of every flake
 //   a record for each flake (record.stet)
 //   4 bytes   the CRC-32 of all that's before it
-import crc
-import cursor
 import ./checksum { Checksum }
 import ./grid { Radius }
-import ./record
-import ./wedge { Folded }
 
 const signature = "SNO1"
 const size_offset = 4
 const radius_offset = 12
-const header_size = 14
-const checksum_size = 4
-
-pub data Archive { radius: Radius, flakes: List<Folded> }
+pub const header_size = 14
+pub const checksum_size = 4
 
 pub table Damage | message: Str {
   not_an_archive | "this isn't a snowflake archive"
@@ -52,32 +46,21 @@ pub fn encode(records: [u8], radius: Radius) -> List<u8> {
   out
 }
 
-pub fn decode(input: [u8]) -> Archive fails Damage {
+// Checks a file's size against its first bytes, and returns its radius. That's done before the
+// checksum, so a cut is always caught, and not just almost always.
+pub fn check_header(start: [u8], file_size: Size) -> Radius fails Damage {
+  require start.size == min(file_size, header_size)
   claim never panics
+  claim if succeeds { file_size >= header_size + checksum_size }
 
-  check_envelope(input)
-  radius = Int(input.load_le16(radius_offset))
-  var records = cursor.new(input[header_size..input.size - checksum_size])
-  var flakes = List<Folded>()
-  while not records.is_at_end() {
-    folded = record.read(edit records, radius) catch _ { fail :bad_flake }
-    flakes.push(folded)
-  }
+  if not signature.bytes.starts_with(start.first_items(signature.size)) { fail :not_an_archive }
+  if file_size < header_size + checksum_size { fail :cut_short }
 
-  Archive { radius, flakes }
-}
+  declared_size = start.load_le64(size_offset)
+  if u64(file_size) < declared_size { fail :cut_short }
+  if u64(file_size) > declared_size { fail :trailing_bytes }
 
-// The size is checked before the checksum, so a cut is always caught, and not just almost always.
-fn check_envelope(input: [u8]) fails Damage {
-  if not signature.bytes.starts_with(input.first_items(signature.size)) { fail :not_an_archive }
-  if input.size < header_size + checksum_size { fail :cut_short }
-
-  declared_size = input.load_le64(size_offset)
-  if u64(input.size) < declared_size { fail :cut_short }
-  if u64(input.size) > declared_size { fail :trailing_bytes }
-
-  end = input.size - checksum_size
-  if crc.crc32(0, input[..end]) != input.load_le32(end) { fail :bad_checksum }
+  Int(start.load_le16(radius_offset))
 }
 
 // Any archive, cut at any byte, is refused as cut short. This is only here to be proved.
@@ -86,6 +69,9 @@ pub fn is_refused_when_cut(records: [u8], radius: Radius, kept: Size) -> Bool {
 
   bytes = encode(records, radius)
   if kept >= bytes.size { return true }
-  _ = decode(bytes[..kept]) catch damage { return damage == :cut_short }
+  _ = check_header(bytes[..min(kept, header_size)], kept) catch damage {
+    return damage == :cut_short
+  }
+
   false
 }

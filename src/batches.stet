@@ -1,13 +1,35 @@
 // Deals out a winter's flakes in batches, for the cores to work on.
+import cores
 
 // The flakes at these indexes, which count from 0.
 pub data Batch { first: Size, count: Size }
 
-pub data Batches { first: Size = 0, end: Size, batch_size: Size } where batch_size > 0
+// The batch at this position, when `total` flakes are dealt `size` at a time.
+pub fn Batch.at(position: Size, size: Size, total: Size) -> Batch {
+  first = position * size
+  Batch { first, count: min(size, total - first) }
+}
 
-pub fn Batches.next(edit self) -> Batch? {
-  if @first >= @end { return none }
-  batch = Batch { first: @first, count: min(@batch_size, @end - @first) }
-  @first += batch.count
-  batch
+// Runs `work` on each position in `0..count`, on all cores, and passes the results to `add` in
+// order. Only a few are held at a time.
+pub fn fold<Total: Owned, Part: Copy + Owned, E: Copy>(
+  count: Size,
+  take initial: Total,
+  work: concurrent fn(Size) -> Part fails E,
+  add: concurrent fn(edit Total, take Part) fails E,
+) -> Total fails E {
+  (total, _) = cores.fold_stream(
+    Size(0),
+    (edit dealt) => {
+      if dealt == count { return none }
+      dealt += 1
+      Size(dealt - 1)
+    },
+    :in_order,
+    initial,
+    (take position) => work(position),
+    add,
+  )
+
+  total
 }

@@ -4,12 +4,11 @@
 // high part (that many zeros and a one) and then the low bits, lowest first. Zeros pad the list to
 // the size that it would have if it ended at the grid's last cell. So a list's size depends on how
 // many flaws it has and not on where they are, and turning a flake can't change what they cost.
-import cursor { Cursor }
 import leb128
 import cursor/low_bits
 import ./grid { Radius }
 
-pub type Invalid {}
+pub data Invalid {}
 
 type LowWidth = Int where 0 <= it <= 32
 
@@ -37,41 +36,76 @@ pub fn write(edit out: List<u8>, flaws: [Size], radius: Radius) {
   out.grow_by(end - out.size, 0)
 }
 
-pub fn read(edit input: Cursor, radius: Radius) -> List<Size> {
+// What a list's first bytes say: how many flaws it has, where their numbers start, and where it
+// ends.
+pub data Extent { count: Size, numbers_start: Int, end: Int }
+
+// Returns none if the bytes run out inside the count. The list's end may be past them too.
+pub inline fn extent(bytes: [u8], start: Int, radius: Radius) -> Extent? fails Invalid {
+  require 0 <= start <= 1 << 57
+
+  var count = 0
+  for i in 0..5 {  // No grid has 2^35 cells.
+    byte = try bytes.get(start + i)
+    count += Int(byte % 128) << (7 * i)
+    if byte < 128 {
+      if count > grid.cell_count(radius) or (byte == 0 and i > 0) { break }
+      numbers_start = start + i + 1
+      return Extent { count, numbers_start, end: numbers_start + numbers_size(count, radius) }
+    }
+  }
+
+  fail Invalid {}
+}
+
+// How many of the bits that `peek_at` gives are sure to be real.
+const peek_width = 57
+
+// Replaces `flaws` by the numbers at the start of the bytes. Other data may follow the list, but a
+// number that reached into it would be past the grid's last cell.
+pub inline fn read_numbers(edit flaws: List<Size>, bytes: [u8], count: Size, radius: Radius)
+    fails Invalid {
   claim never panics
 
   // Whatever the bytes, each flaw is a cell of the grid, and none is listed twice.
   claim if succeeds {
-    every flaw in result { flaw < grid.cell_count(radius) }
+    every flaw in flaws { flaw < grid.cell_count(radius) }
   }
 
   claim if succeeds {
-    every i in 1..result.size { result[i - 1] < result[i] }
+    every i in 1..flaws.size { flaws[i - 1] < flaws[i] }
   }
 
   cell_count = grid.cell_count(radius)
-  start = input.position()
-  count = input.varint_size()
-  if count > cell_count or input.position() - start != count_size(count) { fail Invalid {} }
-
   width = low_width(count, radius)
-  var reader = low_bits.reader(input.bytes(numbers_size(count, radius)))
-  var flaws = List<Size>(), high = 0
-  for _ in 0..count {
-    rise = reader.unary()
-    if rise > ((cell_count - 1) >> width) - high { fail Invalid {} }
-    high += rise
-    flaw = (high << width) + reader.unsigned(width)
-    if flaw >= cell_count or (flaws.last() is some(last) and flaw <= last) { fail Invalid {} }
-    flaws.push(flaw)
-  }
+  low_mask = (u64(1) << width) - 1
+  flaws.clear()
+  flaws.grow_by(count, 0)
+  var done: Size = 0, high = 0, previous = -1
+  while done < count {
+    if high > (cell_count - 1) >> width { fail Invalid {} }
+    var word = low_bits.peek_at(bytes, high + done * (width + 1)), room = peek_width
 
-  flaws
+    // One load usually holds four numbers. A fixed number of them keeps the branches predictable.
+    for _ in 0..4 {
+      rise = word.trailing_zeros()
+      if done == count or rise + 1 + width > room { break }
+      room -= rise + 1 + width
+      high += rise
+      flaw = (high << width) + Int(((word >> 1) >> rise) & low_mask)
+      if flaw >= cell_count or flaw <= previous { fail Invalid {} }
+      flaws[done] = flaw
+      (done, previous, word) = (done + 1, flaw, (word >> (width + 1)) >> rise)
+    }
+
+    // If not even one fitted, the word begins with a long run of zeros.
+    if room == peek_width { high += peek_width - width }
+  }
 }
 
 fn count_size(count: Size) -> Size { max(u64(count).bit_width(), 1).ceil_div(7) }
 
-fn numbers_size(count: Size, radius: Radius) -> Size {
+inline fn numbers_size(count: Size, radius: Radius) -> Size {
   require count <= grid.cell_count(radius)
 
   if count == 0 { return 0 }
@@ -80,12 +114,9 @@ fn numbers_size(count: Size, radius: Radius) -> Size {
 }
 
 // The width that makes the list shortest. One more low bit costs a bit for each flaw, and halves
-// the zeros in the high parts.
-fn low_width(count: Size, radius: Radius) -> LowWidth {
+// the zeros in the high parts. So it's the least that leaves at most two zeros for each flaw.
+inline fn low_width(count: Size, radius: Radius) -> LowWidth {
   last_cell = grid.cell_count(radius) - 1
-  for width in 0..32 {
-    if (last_cell >> width).ceil_div(2) <= count { return width }
-  }
-
-  32
+  width = max(u64(last_cell).bit_width() - u64(2 * count).bit_width(), 0)
+  min(width + Int(last_cell >> width > 2 * count), 32)
 }

@@ -1,17 +1,15 @@
 // The command line. This is the only module that prints.
 import cli
-import cores
 import io
 import system
-import ./archive { Archive }
-import ./batches { Batches }
+import ./archive { Damage }
+import ./batches { Batch }
 import ./flake { Flake }
 import ./grid { Radius }
 import ./growth
 import ./packing { Winter }
 import ./painting { Painter }
-import ./ranking { Ranking }
-import ./record
+import ./reading
 
 // Stores each snowflake as one voted wedge and its flaws, and ranks flakes by their flaws' bytes.
 type Command =
@@ -31,6 +29,9 @@ Selection is cli.Cli { flake as "-f --flake" }
 
 type Failure { exit_code: u8, message: Text? }
 
+// No file has more bytes than this, so none has as many flakes.
+const most_flakes: Size = 1 << 56
+
 const refused_code: u8 = 1
 const bad_request_code: u8 = 2
 const write_failed_code: u8 = 3
@@ -49,8 +50,8 @@ fn main() -> u8 {
 fn run(command: Command) {
   match command {
     :pack(file, winter) => pack(winter, file)
-    :rank(file) => print_ranking(load(file))
-    :unpack(file, selection) => unpack(load(file), selection)
+    :rank(file) => rank(file)
+    :unpack(file, selection) => unpack(file, selection)
     :grow(winter) => grow(winter)
   }
 }
@@ -63,59 +64,70 @@ fn pack(winter: Winter, file: cli.File) {
   ranking.print(print)
 }
 
-fn unpack(packed: Archive, selection: Selection) {
-  count = packed.flakes.size
-  first = selection.flake else 1
-  last = selection.flake else count
-  if last > count {
-    message = "there's no flake {last}: the archive has {count}"
+fn rank(file: cli.File) {
+  ranking = from_archive(file, () => reading.open(file.path()).rank())
+  ranking.print(print)
+}
+
+fn unpack(file: cli.File, selection: Selection) {
+  packed = from_archive(file, () => reading.open(file.path()))
+  wanted = match selection.flake {
+    some(number) => Batch { first: min(number - 1, most_flakes), count: 1 }
+    none => Batch { first: 0, count: most_flakes }
+  }
+
+  (stretches, count) =
+    from_archive(file, () => packed.find(wanted, painting.batch_size(packed.radius())))
+
+  if selection.flake is some(number) and number > count {
+    message = "there's no flake {number}: the archive has {count}"
     fail Failure { exit_code: bad_request_code, message }
   }
 
-  draw(
-    packed.radius,
-    batch_size => Batches { first: first - 1, end: last, batch_size },
-    Batches.next,
-    batch => Numbered {
-      first_number: batch.first + 1,
-      flakes: packed.flakes[batch.first..batch.first + batch.count].map(
-        folded => folded.unfold(packed.radius)
-      ),
-    },
-  )
+  draw(packed.radius(), stretches.size, position => {
+    stretch = stretches[position]
+    flakes = from_archive(file, () => packed.flakes(stretch))
+    Numbered { first_number: stretch.first + 1, flakes }
+  })
+}
+
+// Runs a step that reads the archive, and words its failure.
+fn from_archive<T: Owned>(file: cli.File, step: fn() -> T fails io.Error | Damage) -> T
+    fails Failure {
+  step() catch problem {
+    fail match problem {
+      io.Error(e) => Failure { exit_code: bad_request_code, message: "{e}" }
+      Damage(damage) => Failure {
+        exit_code: refused_code,
+        message: "\"{file.text()}\": {damage.message}",
+      }
+    }
+  }
 }
 
 fn grow(winter: Winter) {
-  draw(
-    winter.radius,
-    batch_size => Batches { end: winter.flakes, batch_size },
-    Batches.next,
-    batch => Numbered {
-      first_number: batch.first + 1,
-      flakes: List.filled_by(batch.count, i => {
-        growth.grow(winter.seed, batch.first + i, winter.radius)
-      }),
-    },
-  )
+  batch_size = painting.batch_size(winter.radius)
+  draw(winter.radius, winter.flakes.ceil_div(batch_size), position => {
+    batch = Batch.at(position, batch_size, winter.flakes)
+    flakes =
+      List.filled_by(batch.count, i => growth.grow(winter.seed, batch.first + i, winter.radius))
+    Numbered { first_number: batch.first + 1, flakes }
+  })
 }
 
 data Numbered { first_number: Int, flakes: List<Flake> }
 
-// Draws a stream of flakes. `start` begins it, given the size that its batches should have.
-fn draw<Stream: Owned, Job: Owned>(
+fn draw(
   radius: Radius,
-  start: fn(Size) -> Stream,
-  next: concurrent fn(edit Stream) -> Job? fails Failure,
-  flakes_of: concurrent fn(take Job) -> Numbered,
+  batch_count: Size,
+  batch_at: concurrent fn(Size) -> Numbered fails Failure,
 ) {
   if Painter.of(radius) is some(painter) {
-    _ = cores.fold_stream(
-      start(painter.batch_size()),
-      next,
-      :in_order,
+    _ = batches.fold(
+      batch_count,
       0,
-      (take job) => {
-        batch = flakes_of(job)
+      position => {
+        batch = batch_at(position)
         painter.paint(batch.first_number, batch.flakes)
       },
       (edit _, take pictures) => print(pictures),
@@ -124,9 +136,9 @@ fn draw<Stream: Owned, Job: Owned>(
     return
   }
 
-  var stream = start(1), text = List<u8>()
-  while next(edit stream) is some(job) {
-    batch = flakes_of(job)
+  var text = List<u8>()
+  for position in 0..batch_count {
+    batch = batch_at(position)
     for index, flake in batch.flakes {
       text.extend(painting.caption(batch.first_number + index))
       flake.draw(line => print_in_pieces(edit text, line))
@@ -143,22 +155,6 @@ fn print_in_pieces(edit waiting: List<u8>, more: [u8]) {
     print(waiting)
     waiting.clear()
   }
-}
-
-fn load(file: cli.File) -> Archive {
-  bytes = io.read(file.path()) catch e {
-    fail Failure { exit_code: bad_request_code, message: "{e}" }
-  }
-
-  archive.decode(bytes) catch damage {
-    fail Failure { exit_code: refused_code, message: "\"{file.text()}\": {damage.message}" }
-  }
-}
-
-fn print_ranking(packed: Archive) {
-  var ranking = Ranking(packed.radius)
-  ranking.add(packed.flakes.map(folded => record.Summary.of(folded)))
-  ranking.print(print)
 }
 
 fn print(text: [u8]) {

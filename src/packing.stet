@@ -1,10 +1,9 @@
 // Grows and packs a winter on all cores, and writes its archive as the records come.
 import cli
-import cores
 import file_changes { Writer }
 import io
 import ./archive
-import ./batches { Batch, Batches }
+import ./batches { Batch }
 import ./checksum { Checksum }
 import ./grid { Radius }
 import ./growth
@@ -64,20 +63,16 @@ fn pack_into<Sink: Owned, E: Copy>(
   add: concurrent fn(edit Sink, [u8]) fails E,
 ) -> Packed<Sink> {
   batch_size = (batch_cells / grid.cell_count(winter.radius)).clamp(1, max_batch_size)
-  (packed, _) = cores.fold_stream(
-    Batches { end: winter.flakes, batch_size },
-    Batches.next,
-    :in_order,
+  batches.fold(
+    winter.flakes.ceil_div(batch_size),
     Packed { sink, checksum: Checksum {}, ranking: Ranking(winter.radius) },
-    (take batch) => pack_batch(winter, batch),
+    position => pack_batch(winter, Batch.at(position, batch_size, winter.flakes)),
     (edit packed, take run) => {
       add(edit packed.sink, run.records)
       packed.checksum = packed.checksum.followed_by(run.checksum)
       packed.ranking.add(run.summaries)
     },
   )
-
-  packed
 }
 
 // One batch's part of the archive.

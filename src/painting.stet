@@ -44,8 +44,9 @@ pub fn Painter.of(radius: Radius) -> Painter? {
 }
 
 // How many flakes are best painted in one call.
-pub fn Painter.batch_size(self) -> Size {
-  count = max(batch_bytes / (@blank.size + longest_caption), 1)
+pub fn batch_size(radius: Radius) -> Size {
+  picture_size = 2 * grid.cell_count(radius) + radius * (radius + 1)
+  count = max(batch_bytes / (picture_size + longest_caption), 1)
   if count > stack_height { count.round_down(stack_height) } else { count }
 }
 

@@ -3,14 +3,11 @@
 //   1 byte    the symmetry's position in its table
 //   the wedge, whose size follows from the symmetry and the radius (wedge.stet)
 //   the flaws (flaw_list.stet)
-import cursor { Cursor }
 import ./flake { Flake }
-import ./flaw_list
+import ./flaw_list { Invalid }
 import ./grid { Radius }
 import ./symmetry { Symmetry }
 import ./wedge { Folded }
-
-pub type UnknownSymmetry {}
 
 // What the ranking needs to know of a flake.
 pub data Summary { symmetry: Symmetry, flaw_count: Size }
@@ -44,8 +41,72 @@ pub fn write(edit out: List<u8>, folded: Folded, radius: Radius) {
   flaw_list.write(edit out, folded.flaws, radius)
 }
 
-pub fn read(edit input: Cursor, radius: Radius) -> Folded {
-  symmetry = Symmetry.all.get(input.u8()) else fail UnknownSymmetry {}
-  votes = input.bytes(wedge.size(symmetry, radius))
-  Folded { symmetry, wedge: votes, flaws: flaw_list.read(edit input, radius) }
+// What the records of one archive have in common.
+pub type Layout { pub readonly radius: Radius, wedge_sizes: [u32; 16] }
+
+pub fn Layout.new(radius: Radius) -> Layout {
+  var wedge_sizes = [u32(0); 16]
+  for position, symmetry in Symmetry.all {
+    wedge_sizes[position] = u32(wedge.size(symmetry, radius))
+  }
+
+  Layout { radius, wedge_sizes }
+}
+
+// Where a record's parts are, in the bytes that it was found in.
+data Outline { start: Size, symmetry: Symmetry, flaws: flaw_list.Extent }
+
+fn Outline.summary(self) -> Summary { Summary { symmetry: @symmetry, flaw_count: @flaws.count } }
+
+// Returns none unless the bytes hold the whole record.
+inline fn Layout.outline(self, bytes: [u8], start: Size) -> Outline? fails Invalid {
+  symmetry = Symmetry.all.get(try bytes.get(start)) else fail Invalid {}
+  flaws = try flaw_list.extent(bytes, start + 1 + @wedge_sizes[Int(symmetry)], @radius)
+  if flaws.end > bytes.size { return none }
+  Outline { start, symmetry, flaws }
+}
+
+// Returns the number of whole records that the bytes begin with, and their size. It's quick, since
+// it doesn't read their flaws.
+pub simd fn Layout.measure(self, bytes: [u8]) -> (Size, Size) fails Invalid {
+  claim never panics
+
+  var count: Size = 0, at: Size = 0
+  while @outline(bytes, at) is some(outline) { (count, at) = (count + 1, outline.flaws.end) }
+  (count, at)
+}
+
+// Calls `visit` with each record and its flaws, and fails unless the bytes are all sound records.
+inline fn Layout.each(self, bytes: [u8], visit: fn(Outline, [Size])) fails Invalid {
+  var at: Size = 0, flaws = List<Size>()
+  while at < bytes.size {
+    outline = @outline(bytes, at) else fail Invalid {}
+    numbers = bytes[outline.flaws.numbers_start..]
+    flaw_list.read_numbers(edit flaws, numbers, outline.flaws.count, @radius)
+    visit(outline, flaws)
+    at = outline.flaws.end
+  }
+}
+
+pub simd fn Layout.check(self, bytes: [u8]) -> List<Summary> fails Invalid {
+  claim never panics
+
+  var summaries = List<Summary>()
+  @each(bytes, (outline, _) => summaries.push(outline.summary()))
+  summaries
+}
+
+pub simd fn Layout.unfold(self, bytes: [u8]) -> List<Flake> fails Invalid {
+  var flakes = List<Flake>()
+  @each(bytes, (outline, flaws) => {
+    votes = bytes[outline.start + 1..][..@wedge_sizes[Int(outline.symmetry)]]
+    flakes.push(wedge.unfold(outline.symmetry, votes, flaws, @radius))
+  })
+
+  flakes
+}
+
+// How many bytes a flake's record takes.
+pub inline fn Layout.size(self, flake: Summary) -> Size {
+  1 + @wedge_sizes[Int(flake.symmetry)] + flaw_list.size(flake.flaw_count, @radius)
 }

@@ -9,11 +9,15 @@ fn encoded(folded: Folded, radius: Radius) -> List<u8> {
 }
 
 test "reading undoes writing" (sample: Sample, radius: SmallRadius, symmetry: Symmetry) {
-  folded = wedge.fold(sample.flake(radius), symmetry)
+  flake = sample.flake(radius)
+  folded = wedge.fold(flake, symmetry)
   bytes = encoded(folded, radius)
-  var input = cursor.new(bytes)
-  expect read(edit input, radius) == folded
-  expect input.is_at_end()
+  layout = Layout(radius)
+  expect layout.unfold(bytes) == [flake]
+  expect layout.check(bytes) == [Summary.of(folded)]
+  expect layout.size(Summary.of(folded)) == bytes.size
+  expect layout.measure(bytes + bytes + bytes[..bytes.size - 1]) == (2, 2 * bytes.size)
+  expect layout.check(bytes[..bytes.size - 1]) fails Invalid {}
 }
 
 test "the symmetry kept is the first of those that write fewest bytes" (

@@ -52,19 +52,19 @@ pub fn fold(flake: Flake, symmetry: Symmetry) -> Folded {
   Folded { symmetry, wedge: wedge.finish(), flaws }
 }
 
-pub fn Folded.unfold(self, radius: Radius) -> Flake {
-  require @wedge.size == size(@symmetry, radius)
+pub fn unfold(symmetry: Symmetry, wedge: [u8], flaws: [Size], radius: Radius) -> Flake {
+  require wedge.size == size(symmetry, radius)
 
   var flake = Flake.empty(radius), position = 0
   for kind in OrbitKind.all {
-    outcomes = voting.outcomes(@symmetry, kind)
+    outcomes = voting.outcomes(symmetry, kind)
     for edit pattern in flake.orbits(kind) {
-      winners = low_bits.peek_at(@wedge, position) & ((u64(1) << outcomes.team_count) - 1)
+      winners = low_bits.peek_at(wedge, position) & ((u64(1) << outcomes.team_count) - 1)
       position += outcomes.team_count
       pattern = outcomes.pattern_by_winners[Int(winners)]
     }
   }
 
-  for flaw in @flaws { flake.flip(flaw) }
+  for flaw in flaws { flake.flip(flaw) }
   flake
 }

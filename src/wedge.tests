@@ -3,6 +3,8 @@ import ./helpers { SmallRadius }
 import ./model
 import ./samples { Sample }
 
+fn Folded.unfold(self, radius: Radius) -> Flake { unfold(@symmetry, @wedge, @flaws, radius) }
+
 test "unfolding undoes folding" (sample: Sample, radius: SmallRadius, symmetry: Symmetry) {
   flake = sample.flake(radius)
   expect fold(flake, symmetry).unfold(radius) == flake

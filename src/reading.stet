@@ -1,0 +1,181 @@
+// Reads an archive a piece at a time, and checks the pieces on all cores.
+import cores
+import io
+import ./archive { Damage, checksum_size, header_size }
+import ./batches { Batch }
+import ./checksum { Checksum }
+import ./flake { Flake }
+import ./flaw_list { Invalid }
+import ./grid { Radius }
+import ./ranking { Ranking }
+import ./record { Layout, Summary }
+
+// A piece should stay in a core's own cache between being read and being checked.
+const usual_piece_size = 128 * 1024
+
+// An archive whose header and size have been checked, but not yet its records.
+pub type Archive {
+  source: Source,
+  header: List<u8>,
+  records_end: Size,
+  layout: Layout,
+  piece_size: Size,
+}
+
+type Source = file(io.File) | memory(List<u8>)
+
+pub fn open(path: Path, piece_size: Size = usual_piece_size) -> Archive fails io.Error | Damage {
+  require piece_size > 0
+
+  // A pipe can only be read once, and a file of the system's may not have the size that it reports.
+  file = io.open(path)
+  stat = file.stat()
+  if stat.kind is :file and stat.size > piece_size {
+    return Archive(:file(file), stat.size, piece_size)
+  }
+
+  bytes = file.read_all()
+  size = bytes.size
+  Archive(:memory(bytes), size, piece_size)
+}
+
+fn Archive.new(take source: Source, size: Size, piece_size: Size) -> Archive {
+  header = source.read(0, min(size, header_size))
+  layout = Layout(archive.check_header(header, size))
+  Archive { source, header, records_end: size - checksum_size, layout, piece_size }
+}
+
+fn Source.read(self, offset: Size, size: Size) -> List<u8> fails io.Error {
+  match self {
+    :file(file) => file.read_exact(offset, size) else fail file.error(:changed)
+    :memory(bytes) => copy bytes[offset..offset + size]
+  }
+}
+
+pub fn Archive.radius(self) -> Radius { @layout.radius }
+
+// Checks the whole archive, and ranks its flakes.
+pub fn Archive.rank(self) -> Ranking fails io.Error | Damage {
+  (ranking, _) = @check(
+    Ranking(@radius()),
+    (_, take flakes) => flakes,
+    (edit ranking, take flakes) => ranking.add(flakes),
+  )
+  ranking
+}
+
+// Where a batch's records were found, and their checksum at the time.
+pub type Stretch { pub readonly first: Size, offset: Size, checksum: Checksum }
+
+// Checks the whole archive. Returns how many flakes it has, and where the wanted ones are, in
+// stretches of at most `batch_size`.
+pub fn Archive.find(self, wanted: Batch, batch_size: Size) -> (List<Stretch>, Size)
+    fails io.Error | Damage {
+  require batch_size > 0
+
+  @check(
+    List<Stretch>(),
+    (piece, take flakes) => @stretches(piece, flakes, wanted, batch_size),
+    (edit all, take more) => all.append(more),
+  )
+}
+
+fn Archive.stretches(
+  self,
+  piece: Piece,
+  flakes: [Summary],
+  wanted: Batch,
+  batch_size: Size,
+) -> List<Stretch> {
+  first = max(wanted.first - piece.first, 0)
+  end = min(wanted.first + wanted.count - piece.first, flakes.size)
+  var stretches = List<Stretch>()
+  if first >= end { return stretches }
+
+  var at = flakes[..first].sum(flake => @layout.size(flake))
+  for index in first..end by batch_size {
+    size = flakes[index..end].first_items(batch_size).sum(flake => @layout.size(flake))
+    checksum = Checksum.of(piece.bytes[at..at + size])
+    stretches.push(Stretch { first: piece.first + index, offset: piece.offset + at, checksum })
+    at += size
+  }
+
+  stretches
+}
+
+// Reads a stretch again, and fails if the file has been overwritten since it was checked.
+pub fn Archive.flakes(self, stretch: Stretch) -> List<Flake> fails io.Error | Damage {
+  bytes = @source.read(stretch.offset, stretch.checksum.size)
+  if @source is :file(file) and Checksum.of(bytes) != stretch.checksum { fail file.error(:changed) }
+  @layout.unfold(bytes) catch Invalid {} { fail Damage.bad_flake }
+}
+
+// Some whole records, with the index of the first one's flake.
+type Piece { first: Size, offset: Size, bytes: List<u8> }
+
+// Where the next piece starts, and how much to read for it.
+type Progress { flake_count: Size = 0, offset: Size = header_size, read_size: Size }
+
+// Checks every record and the checksum. Each piece is passed to `inspect` on any core, and the
+// results to `add` in order. Returns the total and the number of flakes.
+fn Archive.check<Total: Owned, Part: Copy + Owned>(
+  self,
+  take initial: Total,
+  inspect: concurrent fn(Piece, take List<Summary>) -> Part,
+  add: concurrent fn(edit Total, take Part),
+) -> (Total, Size) fails io.Error | Damage {
+  ((total, records), progress) = cores.fold_stream(
+    Progress { read_size: @piece_size },
+    (edit progress) => @next_piece(edit progress),
+    :in_order,
+    (initial, Checksum {}),
+    (take piece) => (inspect(piece, @layout.check(piece.bytes)), Checksum.of(piece.bytes)),
+    (edit sums, take part) => {
+      sums.1 = sums.1.followed_by(part.1)
+      add(edit sums.0, take part.0)
+    },
+  ) catch Invalid {} {
+    // Most damage makes some flake impossible, so the checksum gets the first say.
+    @check_trailer(@sum_records())
+    fail Damage.bad_flake
+  }
+
+  @check_trailer(records)
+  (total, progress.flake_count)
+}
+
+fn Archive.next_piece(self, edit progress: Progress) -> Piece? fails io.Error | Invalid {
+  left = @records_end - progress.offset
+  if left == 0 { return none }
+  loop {
+    var bytes = @source.read(progress.offset, min(progress.read_size, left))
+    (count, size) = @layout.measure(bytes)
+    if count > 0 {
+      bytes.truncate(size)  // The rest is read again with the next piece.
+      piece = Piece { first: progress.flake_count, offset: progress.offset, bytes }
+      progress.flake_count += count
+      progress.offset += size
+      return piece
+    }
+
+    if bytes.size == left { fail Invalid {} }
+    progress.read_size *= 2
+  }
+}
+
+fn Archive.sum_records(self) -> Checksum fails io.Error {
+  var sum = Checksum {}
+  for offset in header_size..@records_end by @piece_size {
+    sum = sum.followed_by(
+      Checksum.of(@source.read(offset, min(@piece_size, @records_end - offset)))
+    )
+  }
+
+  sum
+}
+
+fn Archive.check_trailer(self, records: Checksum) fails io.Error | Damage {
+  if @source.read(@records_end, checksum_size) != archive.trailer(@header, records) {
+    fail Damage.bad_checksum
+  }
+}
