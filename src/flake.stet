@@ -18,6 +18,8 @@ pub inline fn Flake.orbits(self, kind: OrbitKind) -> edit [u16] {
   @patterns[first..first + kind.orbit_count(@radius)]
 }
 
+pub inline fn Flake.block(self, first: Size) -> [u16] { @patterns[first..first + block_size] }
+
 pub fn Flake.is_ice(self, number: Size) -> Bool {
   require number < grid.cell_count(@radius)
 

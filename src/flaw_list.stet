@@ -13,27 +13,34 @@ pub data Invalid {}
 type LowWidth = Int where 0 <= it <= 32
 
 // How many bytes `write` takes for this many flaws.
-pub fn size(count: Size, radius: Radius) -> Size {
+pub inline fn size(count: Size, radius: Radius) -> Size {
   require count <= grid.cell_count(radius)
 
   count_size(count) + numbers_size(count, radius)
 }
 
 // The flaws have to be cells of the grid, in rising order.
-pub fn write(edit out: List<u8>, flaws: [Size], radius: Radius) {
-  end = out.size + size(flaws.size, radius)
+pub simd fn write(edit out: List<u8>, flaws: [Size], radius: Radius) {
   leb128.put(edit out, u64(flaws.size))
 
+  // Whole words are stored, so there has to be room past the end.
+  start = out.size
+  end = start + numbers_size(flaws.size, radius)
+  out.grow_to(end + 8, 0)
+  edit numbers = out[start..]
+
+  // The word holds the bits that have been written from the byte `at` on.
   width = low_width(flaws.size, radius)
-  var writer = low_bits.Writer(), high = 0
-  for flaw in flaws {
-    writer.unary(u32((flaw >> width) - high))
-    writer.put(flaw, width)
-    high = flaw >> width
+  var word = u64(0), at = 0
+  for i, flaw in flaws {
+    position = (flaw >> width) + i * (width + 1)
+    one_and_low_bits = 2 * (u64(flaw) & ((u64(1) << width) - 1)) + 1
+    word = (word >> min(8 * (position / 8 - at), 63)) | (one_and_low_bits <<% (position % 8))
+    at = position / 8
+    numbers.store_le64(at, word)
   }
 
-  out.append(writer.finish())
-  out.grow_by(end - out.size, 0)
+  out.truncate(end)
 }
 
 // What a list's first bytes say: how many flaws it has, where their numbers start, and where it

@@ -8,7 +8,8 @@ import ./checksum { Checksum }
 import ./grid { Radius }
 import ./growth
 import ./ranking { Ranking }
-import ./record { Summary }
+import ./record { Layout, Summary }
+import ./wedge { Folded }
 
 pub data Winter {
   flakes: Size = 100,   // how many flakes to grow
@@ -79,9 +80,10 @@ fn pack_into<Sink: Owned, E: Copy>(
 type Run { records: List<u8>, checksum: Checksum, summaries: List<Summary> }
 
 fn pack_batch(winter: Winter, batch: Batch) -> Run {
-  var records = List<u8>(), summaries = List<Summary>()
+  var records = List<u8>(), summaries = List<Summary>(), folded = Folded.empty()
+  layout = Layout(winter.radius)
   for index in batch.first..batch.first + batch.count {
-    folded = record.compress(growth.grow(winter.seed, index, winter.radius))
+    layout.compress(growth.grow(winter.seed, index, winter.radius), edit folded)
     record.write(edit records, folded, winter.radius)
     summaries.push(Summary.of(folded))
   }

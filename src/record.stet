@@ -18,21 +18,33 @@ pub fn Summary.of(folded: Folded) -> Summary {
 
 // Folds a flake by whichever symmetry gives the smallest record.
 pub fn compress(flake: Flake) -> Folded {
-  wedge.fold(flake, cheapest_symmetry(wedge.count_flaws(flake), flake.radius))
+  var folded = Folded.empty()
+  Layout(flake.radius).compress(flake, edit folded)
+  folded
+}
+
+// The same, but it reuses an earlier flake's lists.
+pub simd fn Layout.compress(self, flake: Flake, edit folded: Folded) {
+  folded.refill(flake, @cheapest_symmetry(wedge.count_flaws(flake)))
 }
 
 // A tie goes to the stronger symmetry, which is the earlier one.
-fn cheapest_symmetry(flaw_counts: [Int; 16], radius: Radius) -> Symmetry {
+inline fn Layout.cheapest_symmetry(self, flaw_counts: [Int; 16]) -> Symmetry {
   claim every other: Symmetry {
-    size(result, flaw_counts[Int(result)], radius) <= size(other, flaw_counts[Int(other)], radius)
+    @size(Summary { symmetry: result, flaw_count: flaw_counts[Int(result)] })
+      <= @size(Summary { symmetry: other, flaw_count: flaw_counts[Int(other)] })
   }
 
-  Symmetry.all.min_by(symmetry => size(symmetry, flaw_counts[Int(symmetry)], radius))
-    else panic("there are sixteen symmetries")
-}
+  var best = Symmetry.full
+  var best_size = @size(Summary { symmetry: :full, flaw_count: flaw_counts[0] })
+  for symmetry in Symmetry.all[1..] {
+    // Usually the wedge alone is too large.
+    if @wedge_sizes[Int(symmetry)] >= best_size { continue }
+    size = @size(Summary { symmetry, flaw_count: flaw_counts[Int(symmetry)] })
+    if size < best_size { (best, best_size) = (symmetry, size) }
+  }
 
-fn size(symmetry: Symmetry, flaw_count: Size, radius: Radius) -> Size {
-  1 + wedge.size(symmetry, radius) + flaw_list.size(flaw_count, radius)
+  best
 }
 
 pub fn write(edit out: List<u8>, folded: Folded, radius: Radius) {

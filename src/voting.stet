@@ -5,25 +5,44 @@
 import ./grid { OrbitKind, OrbitSize }
 import ./symmetry { Symmetry }
 
-// Every outcome for one kind of orbit under one symmetry.
-pub type Outcomes {
-  pub readonly team_count: OrbitSize,
-  pub readonly winners_by_pattern: List<u16>,
-  pub readonly pattern_by_winners: List<u16>,
+// The tables have a slot for each pattern of each kind of orbit.
+pub table first_slot(kind: OrbitKind) -> Size {
+  :sector => 0
+  :seam   => 4096
+  :spine  => 4096 + 64
+  :centre => 4096 + 64 + 64
 }
 
-const all_outcomes: List<List<Outcomes>> =
-  Symmetry.all.map(symmetry => OrbitKind.all.map(kind => Outcomes(symmetry, kind)))
+const slot_count = first_slot(:centre) + 2
 
-const all_flaw_counts: List<List<[u8; 16]>> = OrbitKind.all.map(kind => tabulate_flaw_counts(kind))
+// The outcome of an orbit's votes, and the pattern of the cells that disagree with it.
+pub data Verdict { winners: u16, dissenters: u16 }
 
-pub fn outcomes(symmetry: Symmetry, kind: OrbitKind) -> read Outcomes {
-  all_outcomes[Int(symmetry)][Int(kind)]
+pub inline fn verdicts(symmetry: Symmetry) -> [Verdict] {
+  all_verdicts.chunk(Int(symmetry), slot_count)
 }
 
-// For each pattern, how many flaws it leaves under each symmetry. The sixteen counts are side by
-// side, so that one pass over a flake can try all the symmetries at once.
-pub fn flaw_counts(kind: OrbitKind) -> [[u8; 16]] { all_flaw_counts[Int(kind)] }
+// For each slot, how many flaws it leaves under each symmetry. The sixteen counts are side by side,
+// so that one pass over a flake can try all the symmetries at once.
+pub const flaw_counts: List<[u8; 16]> = List.filled_by(slot_count, slot => count_dissenters(slot))
+
+pub inline fn team_count(symmetry: Symmetry, kind: OrbitKind) -> OrbitSize {
+  all_team_counts[4 * Int(symmetry) + Int(kind)]
+}
+
+pub inline fn pattern_by_winners(symmetry: Symmetry, kind: OrbitKind) -> [u16] {
+  all_spreads[4 * Int(symmetry) + Int(kind)]
+}
+
+const all_teams: List<List<u16>> =
+  Symmetry.all.flat_map(symmetry => OrbitKind.all.map(kind => symmetry.teams(kind)))
+
+const all_team_counts: List<OrbitSize> = all_teams.map(teams => OrbitSize(teams.size))
+
+const all_spreads: List<List<u16>> =
+  all_teams.map(teams => List.filled_by(1 << teams.size, winners => spread(teams, u16(winners))))
+
+const all_verdicts: List<Verdict> = Symmetry.all.flat_map(symmetry => tabulate_verdicts(symmetry))
 
 // Whether a team's cell in the wedge is ice. A tied vote falls to air.
 fn ice_wins(team: u16, pattern: u16) -> Bool {
@@ -38,15 +57,6 @@ fn ice_wins(team: u16, pattern: u16) -> Bool {
 // How many of a team's cells would be flaws if the wedge had ice there, or air.
 spec fn dissenters(team: u16, pattern: u16, is_ice: Bool) -> Int {
   (team & (if is_ice { ~pattern } else { pattern })).count_ones()
-}
-
-fn Outcomes.new(symmetry: Symmetry, kind: OrbitKind) -> Outcomes {
-  teams = symmetry.teams(kind)
-  Outcomes {
-    team_count: teams.size,
-    winners_by_pattern: List.filled_by(1 << kind.cell_count, pattern => vote(teams, u16(pattern))),
-    pattern_by_winners: List.filled_by(1 << teams.size, winners => spread(teams, u16(winners))),
-  }
 }
 
 fn vote(teams: [u16], pattern: u16) -> u16 {
@@ -68,14 +78,26 @@ fn spread(teams: [u16], winners: u16) -> u16 {
   pattern
 }
 
-fn tabulate_flaw_counts(kind: OrbitKind) -> List<[u8; 16]> {
-  var counts = List.filled(1 << kind.cell_count, [u8(0); 16])
-  for symmetry in Symmetry.all {
-    known = outcomes(symmetry, kind)
-    for pattern, winners in known.winners_by_pattern {
-      flaws = u16(pattern) ^ known.pattern_by_winners[winners]
-      counts[pattern][Int(symmetry)] = u8(flaws.count_ones())
+fn tabulate_verdicts(symmetry: Symmetry) -> List<Verdict> {
+  var slots = List.filled(slot_count, Verdict { winners: 0, dissenters: 0 })
+  for kind in OrbitKind.all {
+    teams = symmetry.teams(kind)
+    for pattern in 0..1 << kind.cell_count {
+      winners = vote(teams, u16(pattern))
+      slots[first_slot(kind) + pattern] = Verdict {
+        winners,
+        dissenters: u16(pattern) ^ spread(teams, winners),
+      }
     }
+  }
+
+  slots
+}
+
+fn count_dissenters(slot: Size) -> [u8; 16] {
+  var counts = [u8(0); 16]
+  for position, symmetry in Symmetry.all {
+    counts[position] = u8(verdicts(symmetry)[slot].dissenters.count_ones())
   }
 
   counts

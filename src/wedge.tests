@@ -1,3 +1,4 @@
+import random
 import ./grid
 import ./helpers { SmallRadius }
 import ./model
@@ -40,4 +41,67 @@ test "no other wedge leaves fewer flaws, trying all of them on a small flake" (s
       expect differences.sum() >= flaw_count
     }
   }
+}
+
+// The plain version votes on every orbit in turn, a team at a time.
+fn plainly_fold(flake: Flake, symmetry: Symmetry) -> Folded {
+  var wedge = low_bits.Writer(), flaws = List<Size>()
+  for kind in OrbitKind.all {
+    teams = symmetry.teams(kind)
+    for orbit, pattern in flake.orbits(kind) {
+      var dissenters = pattern
+      for team in teams {
+        is_ice = 2 * (team & pattern).count_ones() > team.count_ones()
+        wedge.put(Int(is_ice), 1)
+        if is_ice { dissenters ^= team }
+      }
+
+      for member in 0..kind.cell_count {
+        if (dissenters >> member) & 1 == 1 {
+          flaws.push(kind.first_cell(flake.radius) + orbit * kind.cell_count + member)
+        }
+      }
+    }
+  }
+
+  Folded { symmetry, wedge: wedge.finish(), flaws }
+}
+
+// Its orbits are empty, solid, noisy, or the pattern that's solid only on a mirror line.
+fn patchy_flake(seed: u16, radius: Radius) -> Flake {
+  var flake = Flake.empty(radius), rng = random.new(seed)
+  for kind in OrbitKind.all {
+    for edit pattern in flake.orbits(kind) {
+      pattern = u16([0, 0xfff, 0x3f, rng.below(4096)][rng.below(4)] % (1 << kind.cell_count))
+    }
+  }
+
+  flake
+}
+
+fn expect_plain_folding(flake: Flake, symmetry: Symmetry) {
+  expected = plainly_fold(flake, symmetry)
+  expect count_flaws(flake)[Int(symmetry)] == expected.flaws.size
+  expect expected.unfold(flake.radius) == flake
+
+  var reused = Folded { symmetry: :lopsided, wedge: List.filled(99, u8(0xff)), flaws: [1, 2] }
+  reused.refill(flake, symmetry)
+  expect reused == expected
+}
+
+type SeveralBlocks = Int where 0 <= it <= 50
+
+test "folding matches the plain version" (seed: u16, radius: SeveralBlocks, symmetry: Symmetry) {
+  flake = patchy_flake(seed, radius)
+  expect_plain_folding(flake, symmetry)
+  expect_plain_folding(flake, :full)
+}
+
+test "folding matches it when the mirror lines fill a block, and when the counts outgrow 16 bits" {
+  expect_plain_folding(patchy_flake(1, each(42, 43, 90, 430)), each(Symmetry.full, :two_turns))
+}
+
+test "a wedge's spare bits are ignored" {
+  expect unfold(:full, [0xf0], [], 2) == Flake.empty(2)
+  expect unfold(:six_turns, [0xf0], [], 2) == Flake.empty(2)
 }
