@@ -7,9 +7,10 @@ import ./grid { Cell, Orbit, OrbitKind, Radius }
 import ./symmetry { Symmetry }
 
 const all_sectors: u16 = 0xfff
+pub const max_twig_spacing = 5
 
 // What all the arms of one flake have in common.
-data Habit {
+pub data Habit {
   plate_radius: Int,
   branch_spacing: Int,
   branch_width: Int,
@@ -17,7 +18,19 @@ data Habit {
   tip_radius: Int,
 }
 
-// Grows the flake at this index in the seed's winter. It doesn't depend on the others.
+// Lays down the shapes that a flake is made of. They're given for one sector, and are cut off at
+// the seam and at the grid's edge.
+pub trait Frost {
+  // The shapes that follow are repeated in each of this mask's sectors.
+  begin(edit self, sectors: u16)
+  add_ring(edit self, ring: Int, is_ice: Bool)
+  add_spine(edit self, length: Int)
+  add_branch(edit self, habit: Habit, root: Int, length: Int)
+  add_tip(edit self, arm_length: Int, tip_radius: Int)
+}
+
+// Grows the flake at this index in the seed's winter. It doesn't depend on the others. This is the
+// plain version, which goes a cell at a time. nursery.stet has the fast one.
 pub fn grow(seed: u64, index: Size, radius: Radius) -> Flake {
   var rng = random.stream(seed, index)
   var flake = grow_unblemished(edit rng, choose_weather(edit rng), radius)
@@ -26,85 +39,114 @@ pub fn grow(seed: u64, index: Size, radius: Radius) -> Flake {
 }
 
 // The symmetry of the air around a flake. It's usually even on all sides.
-fn choose_weather(edit rng: Rng) -> Symmetry {
+pub inline fn choose_weather(edit rng: Rng) -> Symmetry {
   if rng.below(4) == 0 { Symmetry.all[rng.below(Symmetry.all.size)] } else { :full }
 }
 
 fn grow_unblemished(edit rng: Rng, weather: Symmetry, radius: Radius) -> Flake {
-  branch_width = rng.between(1, 2 + radius / 40)
+  var frost = CellByCell { flake: Flake.empty(radius) }
+  grow_shapes(edit frost, edit rng, weather, radius)
+  frost.flake
+}
+
+const teams_by_weather: List<List<u16>> = Symmetry.all.map(weather => weather.teams(:sector))
+
+pub inline fn grow_shapes<F: Frost>(
+  edit frost: F,
+  edit rng: Rng,
+  weather: Symmetry,
+  radius: Radius,
+) {
+  branch_width = between(edit rng, 1, 2 + radius / 40)
   habit = Habit {
-    plate_radius: rng.between(radius / 10, radius * 2 / 5),
-    branch_spacing: branch_width + rng.between(1, 2 + radius / 12),
+    plate_radius: between(edit rng, radius / 10, radius * 2 / 5),
+    branch_spacing: branch_width + between(edit rng, 1, 2 + radius / 12),
     branch_width,
-    twig_spacing: rng.between(1, 5),
-    tip_radius: rng.between(0, radius / 8),
+    twig_spacing: between(edit rng, 1, max_twig_spacing),
+    tip_radius: between(edit rng, 0, radius / 8),
   }
 
-  var flake = Flake.empty(radius)
-  grow_plate(edit flake, edit rng, habit.plate_radius, all_sectors)
-  for sectors in weather.teams(:sector) {
-    grow_arm(edit flake, edit rng, habit, sectors)
+  frost.begin(all_sectors)
+  grow_plate(edit frost, edit rng, habit.plate_radius)
+  for sectors in teams_by_weather[Int(weather)] {
+    frost.begin(sectors)
+    grow_arm(edit frost, edit rng, habit, radius)
 
     // Uneven arms alone are too little ice to defeat every symmetry, so the plate goes ragged too.
     if weather == :lopsided {
-      grow_plate(edit flake, edit rng, rng.between(radius / 3, radius), sectors)
+      grow_plate(edit frost, edit rng, between(edit rng, radius / 3, radius))
     }
   }
-
-  flake
 }
+
+// Gives what `Rng.between` does, but is always inlined.
+inline fn between(edit rng: Rng, low: Int, high: Int) -> Int { low + rng.below(high - low + 1) }
 
 // A hexagon with grooves in it.
-fn grow_plate(edit flake: Flake, edit rng: Rng, plate_radius: Int, sectors: u16) {
-  for ring in 0..=plate_radius {
-    if ring < plate_radius and rng.below(3) == 0 { continue }
-    for aside in 0..=ring / 2 { freeze(edit flake, ring - aside, aside, sectors) }
-  }
+inline fn grow_plate<F: Frost>(edit frost: F, edit rng: Rng, plate_radius: Int) {
+  for ring in 0..plate_radius { frost.add_ring(ring, rng.below(3) != 0) }
+  frost.add_ring(plate_radius, true)
 }
 
-// Grows one side of an arm, and repeats it in each of the sectors.
-fn grow_arm(edit flake: Flake, edit rng: Rng, habit: Habit, sectors: u16) {
-  length = rng.between(flake.radius * 3 / 4, flake.radius)
-  for along in 0..=length { freeze(edit flake, along, 0, sectors) }
+// Grows one side of an arm.
+inline fn grow_arm<F: Frost>(edit frost: F, edit rng: Rng, habit: Habit, radius: Radius) {
+  length = between(edit rng, radius * 3 / 4, radius)
+  frost.add_spine(length)
 
   // Branches are shorter toward the tip, and stop before they meet the next arm's.
-  var root = habit.plate_radius + rng.between(1, habit.branch_spacing)
+  var root = habit.plate_radius + between(edit rng, 1, habit.branch_spacing)
   while root < length {
     room = min(root - 1, (length - root) * 3 / 4)
-    grow_branch(edit flake, habit, root, rng.between(room / 2, room), sectors)
+    frost.add_branch(habit, root, between(edit rng, room / 2, room))
     root += habit.branch_spacing + rng.below(2)
   }
 
+  frost.add_tip(length, habit.tip_radius)
+}
+
+type CellByCell { flake: Flake, sectors: u16 = 0 }
+
+CellByCell is Frost {
+  fn begin(edit self, sectors: u16) { @sectors = sectors }
+
+  fn add_ring(edit self, ring: Int, is_ice: Bool) {
+    if not is_ice { return }
+    for aside in 0..=ring / 2 { @freeze(ring - aside, aside) }
+  }
+
+  fn add_spine(edit self, length: Int) {
+    for along in 0..=length { @freeze(along, 0) }
+  }
+
+  // A branch runs parallel to the next arm, and its twigs run parallel to its own.
+  fn add_branch(edit self, habit: Habit, root: Int, length: Int) {
+    for aside in 1..=length {
+      twig = if aside % habit.twig_spacing == 0 {
+        min(habit.branch_spacing - 1, length - aside)
+      } else {
+        0
+      }
+
+      for step in 0..max(habit.branch_width, twig) { @freeze(root + step, aside) }
+    }
+  }
+
   // A small hexagon ends the arm.
-  for aside in 0..=habit.tip_radius {
-    for along in length - 2 * habit.tip_radius..=length - aside {
-      freeze(edit flake, along, aside, sectors)
+  fn add_tip(edit self, arm_length: Int, tip_radius: Int) {
+    for aside in 0..=tip_radius {
+      for along in arm_length - 2 * tip_radius..=arm_length - aside { @freeze(along, aside) }
     }
   }
 }
 
-// A branch runs parallel to the next arm, and its twigs run parallel to its own.
-fn grow_branch(edit flake: Flake, habit: Habit, root: Int, length: Int, sectors: u16) {
-  for aside in 1..=length {
-    twig = if aside % habit.twig_spacing == 0 {
-      min(habit.branch_spacing - 1, length - aside)
-    } else {
-      0
-    }
-
-    for step in 0..max(habit.branch_width, twig) { freeze(edit flake, root + step, aside, sectors) }
-  }
-}
-
-// Freezes a cell in each of a mask's sectors. Growth stops at the seam and at the grid's edge.
-fn freeze(edit flake: Flake, along: Int, aside: Int, sectors: u16) {
-  if aside > along or along + aside > flake.radius { return }
+fn CellByCell.freeze(edit self, along: Int, aside: Int) {
+  if aside > along or along + aside > @flake.radius { return }
   orbit = Orbit { along, aside }
-  flake.patterns[orbit.position(flake.radius)] |= pattern_in(sectors, orbit.kind())
+  @flake.patterns[orbit.position(@flake.radius)] |= pattern_in(@sectors, orbit.kind())
 }
 
 // The pattern of an orbit that has ice in each of a mask's sectors.
-fn pattern_in(sectors: u16, kind: OrbitKind) -> u16 {
+pub fn pattern_in(sectors: u16, kind: OrbitKind) -> u16 {
   if kind == :sector { return sectors }
   var pattern = u16(0)
   for sector in 0..12 { pattern |= ((sectors >> sector) & 1) << kind.member(sector) }
@@ -114,7 +156,7 @@ fn pattern_in(sectors: u16, kind: OrbitKind) -> u16 {
 const steps = [(1, 0), (0, 1), (-1, 1), (-1, 0), (0, -1), (1, -1)]
 
 // Makes a few cells copy a neighbour, which chips the edge of the ice or adds rime to it.
-fn blemish(edit flake: Flake, edit rng: Rng) {
+pub fn blemish(edit flake: Flake, edit rng: Rng) {
   radius = flake.radius
   cell_count = grid.cell_count(radius)
   for _ in 0..rng.between(cell_count / 100, cell_count.ceil_div(20)) {

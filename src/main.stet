@@ -6,7 +6,7 @@ import ./archive { Damage }
 import ./batches { Batch }
 import ./flake { Flake }
 import ./grid { Radius }
-import ./growth
+import ./nursery { Nursery }
 import ./packing { Winter }
 import ./painting { Painter }
 import ./reading
@@ -106,11 +106,11 @@ fn from_archive<T: Owned>(file: cli.File, step: fn() -> T fails io.Error | Damag
 }
 
 fn grow(winter: Winter) {
+  grower = Nursery(winter.seed, winter.radius)
   batch_size = painting.batch_size(winter.radius)
   draw(winter.radius, winter.flakes.ceil_div(batch_size), position => {
     batch = Batch.at(position, batch_size, winter.flakes)
-    flakes =
-      List.filled_by(batch.count, i => growth.grow(winter.seed, batch.first + i, winter.radius))
+    flakes = grower.list(batch)
     Numbered { first_number: batch.first + 1, flakes }
   })
 }

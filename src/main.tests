@@ -2,6 +2,7 @@
 import server/scenarios {
   CommandResult, check_all_or_nothing, check_concurrent, read_file_bytes, run_command, write_file,
 }
+import ./growth
 import ./record
 
 // Runs a test's commands on a machine where the file "winter" is an archive of three flakes.

@@ -6,7 +6,7 @@ import ./archive
 import ./batches { Batch }
 import ./checksum { Checksum }
 import ./grid { Radius }
-import ./growth
+import ./nursery { Nursery }
 import ./ranking { Ranking }
 import ./record { Layout, Summary }
 import ./wedge { Folded }
@@ -63,11 +63,12 @@ fn pack_into<Sink: Owned, E: Copy>(
   winter: Winter,
   add: concurrent fn(edit Sink, [u8]) fails E,
 ) -> Packed<Sink> {
+  grower = Nursery(winter.seed, winter.radius)
   batch_size = (batch_cells / grid.cell_count(winter.radius)).clamp(1, max_batch_size)
   batches.fold(
     winter.flakes.ceil_div(batch_size),
     Packed { sink, checksum: Checksum {}, ranking: Ranking(winter.radius) },
-    position => pack_batch(winter, Batch.at(position, batch_size, winter.flakes)),
+    position => pack_batch(grower, Batch.at(position, batch_size, winter.flakes)),
     (edit packed, take run) => {
       add(edit packed.sink, run.records)
       packed.checksum = packed.checksum.followed_by(run.checksum)
@@ -79,14 +80,14 @@ fn pack_into<Sink: Owned, E: Copy>(
 // One batch's part of the archive.
 type Run { records: List<u8>, checksum: Checksum, summaries: List<Summary> }
 
-fn pack_batch(winter: Winter, batch: Batch) -> Run {
+fn pack_batch(grower: Nursery, batch: Batch) -> Run {
   var records = List<u8>(), summaries = List<Summary>(), folded = Folded.empty()
-  layout = Layout(winter.radius)
-  for index in batch.first..batch.first + batch.count {
-    layout.compress(growth.grow(winter.seed, index, winter.radius), edit folded)
-    record.write(edit records, folded, winter.radius)
+  layout = Layout(grower.radius)
+  grower.grow(batch, flake => {
+    layout.compress(flake, edit folded)
+    record.write(edit records, folded, layout.radius)
     summaries.push(Summary.of(folded))
-  }
+  })
 
   Run { checksum: Checksum.of(records), records, summaries }
 }

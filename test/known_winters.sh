@@ -27,4 +27,7 @@ expect_winter 1001 43 18446744073709551615 4226448122 3413980921 3583074784
 expect_winter 500 44 5 3904864907 279940683 793342084
 expect_winter 200 120 6 4221568313 649732814 3884175357
 expect_winter 200 121 7 374869004 2328272658 563895943
+expect_winter 100 126 9 3897939741 3463182243 3593441424
+expect_winter 100 127 10 1839205908 2682334568 2380214077
+expect_winter 20 500 11 1387077477 2616950857 4196609647
 expect_winter 30 700 8 141446905 2680306383 4266383808
