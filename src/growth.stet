@@ -153,13 +153,12 @@ pub fn pattern_in(sectors: u16, kind: OrbitKind) -> u16 {
   pattern
 }
 
-const steps = [(1, 0), (0, 1), (-1, 1), (-1, 0), (0, -1), (1, -1)]
+pub const steps = [(1, 0), (0, 1), (-1, 1), (-1, 0), (0, -1), (1, -1)]
 
 // Makes a few cells copy a neighbour, which chips the edge of the ice or adds rime to it.
 pub fn blemish(edit flake: Flake, edit rng: Rng) {
   radius = flake.radius
-  cell_count = grid.cell_count(radius)
-  for _ in 0..rng.between(cell_count / 100, cell_count.ceil_div(20)) {
+  for _ in 0..choose_attempt_count(edit rng, radius) {
     cell = Cell { q: rng.between(-radius, radius), r: rng.between(-radius, radius) }
     (east, northeast) = steps[rng.below(6)]
     neighbour = Cell { q: cell.q + east, r: cell.r + northeast }
@@ -168,4 +167,10 @@ pub fn blemish(edit flake: Flake, edit rng: Rng) {
     place = cell.place(radius)
     if flake.is_ice_at(place) != flake.is_ice_at(neighbour.place(radius)) { flake.flip_at(place) }
   }
+}
+
+// How many cells are picked to copy a neighbour. Most already match it.
+pub inline fn choose_attempt_count(edit rng: Rng, radius: Radius) -> Size {
+  cell_count = grid.cell_count(radius)
+  between(edit rng, cell_count / 100, cell_count.ceil_div(20))
 }

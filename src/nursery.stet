@@ -1,18 +1,24 @@
 // Grows a winter quickly, and gives the same flakes as `growth.grow`.
-import random
+import random { Rng }
 import ./batches { Batch }
+import ./blemishes { Attempts, Blemisher, lane_count, max_radius }
 import ./flake { Flake }
 import ./grid { Radius }
 import ./growth
 import ./stencils { Stencils }
 
-// The tables grow with the cube of the radius, so larger flakes are grown the plain way.
-const max_radius = 126
+pub type Nursery { seed: u64, pub readonly radius: Radius, tables: Tables? }
 
-pub type Nursery { seed: u64, pub readonly radius: Radius, tables: Stencils? }
+type Tables { stencils: Stencils, blemisher: Blemisher }
 
 pub fn Nursery.new(seed: u64, radius: Radius) -> Nursery {
-  Nursery { seed, radius, tables: if radius <= max_radius { Stencils(radius) } else { none } }
+  // The tables grow with the cube of the radius, so larger flakes are grown the plain way.
+  if radius > max_radius { return Nursery { seed, radius, tables: none } }
+  Nursery {
+    seed,
+    radius,
+    tables: Tables { stencils: Stencils(radius), blemisher: Blemisher(radius) },
+  }
 }
 
 // Calls `visit` with each of the batch's flakes in turn.
@@ -23,13 +29,20 @@ pub inline fn Nursery.grow(self, batch: Batch, visit: fn(Flake)) {
     return
   }
 
-  var flake = Flake.empty(@radius)
-  for index in batch.first..end {
-    var rng = random.stream(@seed, index)
-    weather = growth.choose_weather(edit rng)
-    tables.grow(edit flake, edit rng, weather)
-    growth.blemish(edit flake, edit rng)
-    visit(flake)
+  var flakes = List.filled(lane_count, Flake.empty(@radius))
+  var rngs = List<Rng>(), attempts = List<Attempts>()
+  for first in batch.first..end by lane_count {
+    edit group = flakes[..min(lane_count, end - first)]
+    rngs.clear()
+    for lane in 0..group.size {
+      var rng = random.stream(@seed, first + lane)
+      weather = growth.choose_weather(edit rng)
+      tables.stencils.grow(edit group[lane], edit rng, weather)
+      rngs.push(rng)
+    }
+
+    tables.blemisher.blemish(edit group, rngs, edit attempts)
+    for flake in group { visit(flake) }
   }
 }
 

@@ -1,0 +1,147 @@
+// Blemishes flakes as `growth.blemish` does, but draws the random numbers for eight at once.
+//
+// The draws are those of `random.Rng`, which is xoshiro256**, and whose numbers for a seed are
+// promised never to change.
+import random { Rng }
+import ./flake { Flake }
+import ./grid { Cell, Radius }
+import ./growth
+
+pub const lane_count = 8
+type Row = [u64; lane_count]
+
+// An attempt names two spots in 16 bits each.
+pub const max_radius = 126
+
+// A cell of a square map that has the grid in it, with a margin all round.
+data Spot { orbit: u16, member: Bit, on_grid: u8 }
+type Bit = u8 where it < 16
+
+// Nothing can be copied from here, and what's copied to here lands in a spare bit of the centre.
+const off_grid = Spot { orbit: 0, member: 15, on_grid: 0 }
+
+pub type Blemisher { radius: Radius, spots: List<Spot> }
+
+pub fn Blemisher.new(radius: Radius) -> Blemisher {
+  require radius <= max_radius
+
+  var spots = List<Spot>()
+  for r in -radius - 1..=radius + 1 {
+    for q in -radius - 1..=radius + 1 { spots.push(spot_of(Cell { q, r }, radius)) }
+  }
+
+  Blemisher { radius, spots }
+}
+
+fn spot_of(cell: Cell, radius: Radius) -> Spot {
+  if cell.ring() > radius { return off_grid }
+  place = cell.place(radius)
+  Spot { orbit: u16(place.orbit), member: u8(place.member), on_grid: 1 }
+}
+
+// For each flake, the spot of a cell in the low half, and of the neighbour to copy in the high
+// half.
+pub type Attempts = [u32; lane_count]
+
+// Each flake has its own generator. `attempts` is scratch space.
+pub simd fn Blemisher.blemish(
+  self,
+  edit flakes: [Flake],
+  rngs: [Rng],
+  edit attempts: List<Attempts>,
+) {
+  require flakes.size == rngs.size <= lane_count
+
+  var dice = Dice {}, counts = [0; lane_count], most = 0
+  for lane, start in rngs {
+    var rng = start
+    counts[lane] = growth.choose_attempt_count(edit rng, @radius)
+    most = max(most, counts[lane])
+    (dice.a[lane], dice.b[lane], dice.c[lane], dice.d[lane]) = rng.stand_in()
+  }
+
+  attempts.grow_to(most, [0; lane_count])
+  doubts = @draw_attempts(dice, edit attempts[..most])
+  for lane in 0..flakes.size {
+    if doubts[lane] >> 32 == 0 {
+      @apply(edit flakes[lane].patterns, attempts[..counts[lane]], lane)
+    } else {
+      var rng = rngs[lane]
+      growth.blemish(edit flakes[lane], edit rng)
+    }
+  }
+}
+
+// The state of a generator in each lane.
+data Dice {
+  a: Row = [0; lane_count],
+  b: Row = [0; lane_count],
+  c: Row = [0; lane_count],
+  d: Row = [0; lane_count],
+  doubts: Row = [0; lane_count],
+}
+
+// Gives what `Rng.below` would, from just the high half of each draw. About once in 2^32 / n draws,
+// the low half might carry into the answer or cause a second draw. Then the high half of that
+// lane's `doubts` is set.
+inline fn Dice.below(edit self, n: u32) -> Row {
+  var numbers: Row = [0; lane_count]
+  for k in 0..lane_count {
+    draw = (@b[k] *% 5).rotate_left(7) *% 9
+    shifted = @b[k] <<% 17
+    @c[k] ^= @a[k]
+    @d[k] ^= @b[k]
+    @b[k] ^= @c[k]
+    @a[k] ^= @d[k]
+    @c[k] ^= shifted
+    @d[k] = @d[k].rotate_left(45)
+
+    scaled = (draw >> 32) * u64(n)
+    @doubts[k] |= (scaled +% u64(n)) ^ (scaled -% 1)
+    numbers[k] = scaled >> 32
+  }
+
+  numbers
+}
+
+// Returns the doubts.
+inline fn Blemisher.draw_attempts(self, start: Dice, edit attempts: [Attempts]) -> Row {
+  width = u32(2 * @radius + 1)
+  side = width + 2
+
+  // This leads from the map's corner to a draw of (0, 0), and to its neighbour in each direction.
+  var offsets = [u32(0); 8]
+  for direction, (east, northeast) in growth.steps {
+    offsets[direction] = u32(side + 1 + ((1 + east + (1 + northeast) * side) << 16))
+  }
+
+  var dice = start
+  for edit attempt in attempts {
+    columns = dice.below(width)
+    rows = dice.below(width)
+    directions = dice.below(6)
+    var spots = [u32(0); lane_count], chosen = [u32(0); lane_count]
+    for k in 0..lane_count { spots[k] = u32.wrap(columns[k] +% rows[k] *% u64(side)) }
+    for k in 0..lane_count { chosen[k] = u32.wrap(directions[k]) }
+    for k in 0..lane_count {
+      attempt[k] = (spots[k] | (spots[k] <<% 16)) +% offsets[chosen[k] % 8]
+    }
+  }
+
+  dice.doubts
+}
+
+inline fn Blemisher.apply(self, edit patterns: [u16], attempts: [Attempts], lane: Size) {
+  require lane < lane_count
+
+  spots = @spots[..]
+  for attempt in attempts {
+    cell = spots[attempt[lane] & 0xffff]
+    neighbour = spots[attempt[lane] >> 16]
+    pattern = u32(patterns[cell.orbit])
+    differs = (pattern >> cell.member) ^ (u32(patterns[neighbour.orbit]) >> neighbour.member)
+    patterns[cell.orbit] = u16.wrap(pattern ^ ((differs & u32(neighbour.on_grid)) <<% cell.member))
+  }
+
+  patterns[0] &= 1
+}
