@@ -9,7 +9,7 @@ import ./grid { Radius }
 import ./nursery { Nursery }
 import ./ranking { Ranking }
 import ./record { Layout, Summary }
-import ./wedge { Folded }
+import ./wedge { Folded, Survey }
 
 pub data Winter {
   flakes: Size = 100,   // how many flakes to grow
@@ -81,10 +81,12 @@ fn pack_into<Sink: Owned, E: Copy>(
 type Run { records: List<u8>, checksum: Checksum, summaries: List<Summary> }
 
 fn pack_batch(grower: Nursery, batch: Batch) -> Run {
-  var records = List<u8>(), summaries = List<Summary>(), folded = Folded.empty()
+  var records = List<u8>(), summaries = List<Summary>()
+  var survey = Survey.empty(), folded = Folded.empty()
   layout = Layout(grower.radius)
   grower.grow(batch, flake => {
-    layout.compress(flake, edit folded)
+    survey.refill(flake)
+    layout.compress(flake, survey, edit folded)
     record.write(edit records, folded, layout.radius)
     summaries.push(Summary.of(folded))
   })

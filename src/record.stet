@@ -7,7 +7,7 @@ import ./flake { Flake }
 import ./flaw_list { Invalid }
 import ./grid { Radius }
 import ./symmetry { Symmetry }
-import ./wedge { Folded }
+import ./wedge { Folded, Survey }
 
 // What the ranking needs to know of a flake.
 pub data Summary { symmetry: Symmetry, flaw_count: Size }
@@ -19,13 +19,28 @@ pub fn Summary.of(folded: Folded) -> Summary {
 // Folds a flake by whichever symmetry gives the smallest record.
 pub fn compress(flake: Flake) -> Folded {
   var folded = Folded.empty()
-  Layout(flake.radius).compress(flake, edit folded)
+  Layout(flake.radius).compress(flake, Survey.of(flake), edit folded)
   folded
 }
 
 // The same, but it reuses an earlier flake's lists.
-pub simd fn Layout.compress(self, flake: Flake, edit folded: Folded) {
-  folded.refill(flake, @cheapest_symmetry(wedge.count_flaws(flake)))
+pub simd fn Layout.compress(self, flake: Flake, survey: Survey, edit folded: Folded) {
+  // With six mirrors, each mixed orbit has a flaw. If there are few, that's worth trying first.
+  is_folded = @six_mirrors_must_win(survey.mixed_count)
+  if is_folded {
+    folded.refill(flake, survey, :full)
+    if @six_mirrors_must_win(folded.flaws.size) { return }
+  }
+
+  best = @cheapest_symmetry(wedge.count_flaws(flake, survey))
+  if not is_folded or best != :full { folded.refill(flake, survey, best) }
+}
+
+// Whether six mirrors with this many flaws take no more than any other symmetry would with none.
+inline fn Layout.six_mirrors_must_win(self, flaw_count: Size) -> Bool {
+  var least_rival = @wedge_sizes[1]
+  for position in 2..16 { least_rival = min(least_rival, @wedge_sizes[position]) }
+  @size(Summary { symmetry: :full, flaw_count }) <= 2 + Int(least_rival)
 }
 
 // A tie goes to the stronger symmetry, which is the earlier one.

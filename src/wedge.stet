@@ -4,7 +4,7 @@ import cursor/low_bits
 import ./flake { Flake, block_size }
 import ./grid { OrbitKind, Place, Radius }
 import ./symmetry { Symmetry }
-import ./voting { Verdict }
+import ./voting
 
 pub data Folded {
   symmetry: Symmetry,
@@ -19,17 +19,53 @@ pub inline fn size(symmetry: Symmetry, radius: Radius) -> Size {
     .ceil_div(8)
 }
 
+// Which of a flake's orbits are all ice, and which have both ice and air. Only those can have
+// flaws, and most flakes have few of them.
+pub type Survey { blocks: List<BlockSurvey>, pub readonly mixed_count: Size }
+
+data BlockSurvey { solid: u64, mixed: u64 }
+
+pub fn Survey.of(flake: Flake) -> Survey {
+  var survey = Survey.empty()
+  survey.refill(flake)
+  survey
+}
+
+pub fn Survey.empty() -> Survey { Survey { blocks: [], mixed_count: 0 } }
+
+// Does what `Survey.of` does, but reuses the list.
+pub simd fn Survey.refill(edit self, flake: Flake) {
+  @blocks.clear()
+  var mixed_count = 0
+  for first in 0..flake.patterns.size by block_size {
+    var row = [u16(0); block_size]
+    block = flake.block(first)
+    for k in 0..block_size { row[k] = block[k] }
+
+    centre = if first == 0 { u64(block[0]) } else { 0 }
+    solid = (masks.bitmask_x64(k => row[k] == 0x3f) & mirror_orbits(first, flake.radius))
+      | masks.bitmask_x64(k => row[k] == 0xfff)
+      | centre
+    mixed = masks.bitmask_x64(k => row[k] != 0) & ~solid
+    @blocks.push(BlockSurvey { solid, mixed })
+    mixed_count += mixed.count_ones()
+  }
+
+  @mixed_count = mixed_count
+}
+
 // How many flaws `fold` would list under each symmetry, by its position in the table.
-pub simd fn count_flaws(flake: Flake) -> [Int; 16] {
+pub simd fn count_flaws(flake: Flake, survey: Survey) -> [Int; 16] {
   var totals = [0; 16]
 
-  // An orbit has at most six flaws, so the counts for this many fit in 16 bits.
-  slab_size = 128 * block_size
-  for slab in 0..flake.patterns.size by slab_size {
+  // An orbit has at most six flaws, so the counts for this many blocks fit in 16 bits.
+  slab_size = 128
+  for slab in 0..survey.blocks.size by slab_size {
     var counts = [u16(0); 16]
-    for first in slab..min(slab + slab_size, flake.patterns.size) by block_size {
+    for position in slab..min(slab + slab_size, survey.blocks.size) {
+      first = position * block_size
       block = flake.block(first)
-      each_bit(survey(block, first, flake.radius).mixed, k => {
+      each_bit(survey.blocks[position].mixed, k => {
         more = voting.flaw_counts[slot(first + k, block[k], flake.radius)]
         for i in 0..16 { counts[i] +%= u16(more[i]) }
       })
@@ -39,21 +75,6 @@ pub simd fn count_flaws(flake: Flake) -> [Int; 16] {
   }
 
   totals
-}
-
-// Which orbits of a block are all ice, and which have both ice and air. Only those can have flaws,
-// and most flakes have few of them.
-data Survey { solid: u64, mixed: u64 }
-
-inline fn survey(block: [u16], first: Size, radius: Radius) -> Survey {
-  require block.size == block_size
-
-  on_mirrors = mirror_orbits(first, radius)
-  centre = if first == 0 { u64(block[0]) } else { 0 }
-  solid = (masks.bitmask_x64(k => block[k] == 0x3f) & on_mirrors)
-    | masks.bitmask_x64(k => block[k] == 0xfff)
-    | centre
-  Survey { solid, mixed: masks.bitmask_x64(k => block[k] != 0) & ~solid }
 }
 
 // A mask of the orbits in a block that lie on mirror lines.
@@ -80,12 +101,12 @@ pub fn Folded.empty() -> Folded { Folded { symmetry: :full, wedge: [], flaws: []
 
 pub fn fold(flake: Flake, symmetry: Symmetry) -> Folded {
   var folded = Folded.empty()
-  folded.refill(flake, symmetry)
+  folded.refill(flake, Survey.of(flake), symmetry)
   folded
 }
 
 // Does what `fold` does, but reuses the lists.
-pub inline fn Folded.refill(edit self, flake: Flake, symmetry: Symmetry) {
+pub inline fn Folded.refill(edit self, flake: Flake, survey: Survey, symmetry: Symmetry) {
   @symmetry = symmetry
   @flaws.clear()
 
@@ -93,7 +114,7 @@ pub inline fn Folded.refill(edit self, flake: Flake, symmetry: Symmetry) {
   wedge_size = size(symmetry, flake.radius)
   @wedge.grow_to(wedge_size + 8, 0)
   if symmetry == :full {
-    fold_fully(flake, edit @wedge, edit @flaws)
+    fold_fully(flake, survey, edit @wedge, edit @flaws)
   } else {
     fold_by_teams(flake, symmetry, edit @wedge, edit @flaws)
   }
@@ -103,16 +124,20 @@ pub inline fn Folded.refill(edit self, flake: Flake, symmetry: Symmetry) {
 
 // With six mirrors, each orbit is one team. So its bit of the wedge needs no vote unless it's
 // mixed.
-simd fn fold_fully(flake: Flake, edit wedge: [u8], edit flaws: List<Size>) {
+simd fn fold_fully(flake: Flake, survey: Survey, edit wedge: [u8], edit flaws: List<Size>) {
   verdicts = voting.verdicts(:full)
-  for first in 0..flake.patterns.size by block_size {
+  for position, orbits in survey.blocks {
+    first = position * block_size
     block = flake.block(first)
-    orbits = survey(block, first, flake.radius)
     var winners = orbits.solid
     each_bit(orbits.mixed, k => {
       verdict = verdicts[slot(first + k, block[k], flake.radius)]
       winners |= u64(verdict.winners) <<% k
-      list_flaws(edit flaws, Place { orbit: first + k, member: 0 }.number(flake.radius), verdict)
+      list_flaws(
+        edit flaws,
+        Place { orbit: first + k, member: 0 }.number(flake.radius),
+        verdict.dissenters,
+      )
     })
 
     wedge.store_le64(first / 8, winners)
@@ -125,42 +150,49 @@ simd fn fold_by_teams(flake: Flake, symmetry: Symmetry, edit wedge: [u8], edit f
     verdicts = voting.verdicts(symmetry)[voting.first_slot(kind)..]
     team_count = voting.team_count(symmetry, kind)
     orbits = flake.orbits(kind)
-    for first in 0..orbits.size by 64 {
-      block = orbits[first..].first_items(64)
+    first_cell = kind.first_cell(flake.radius)
 
-      // The flaws are listed afterward, to keep a branch that's hard to predict out of this loop.
-      var flawed = u64(0), k = 0
-      while k + 4 <= block.size {
-        var winners = u64(0), any_flawed = u64(0)
+    // The orbits go four at a time. Those with flaws are marked, and listed after 64 such steps, to
+    // keep a branch that's hard to predict out of the inner loop.
+    fours = orbits.size / 4
+    for first in 0..fours by 64 {
+      var flawed = u64(0)
+      for step in 0..min(fours - first, 64) {
+        four = orbits.chunk(first + step, 4)
+        var winners = u64(0), dissenters = u16(0)
         for i in reverse 0..4 {
-          verdict = verdicts[block[k + i]]
-          winners = (winners <<% team_count) | u64(verdict.winners)
-          any_flawed = (any_flawed <<% 1) | u64(verdict.dissenters != 0)
+          winners = (winners <<% team_count) | u64(verdicts[four[i]].winners)
+          dissenters |= verdicts[four[i]].dissenters
         }
 
-        flawed |= any_flawed <<% k
+        flawed |= u64(dissenters != 0) <<% step
         low_bits.add_bits(edit word, edit pending, winners, 4 * team_count)
         low_bits.flush_bytes(edit wedge, edit at, edit word, edit pending)
-        k += 4
       }
 
-      for last in k..block.size {
-        verdict = verdicts[block[last]]
-        flawed |= u64(verdict.dissenters != 0) <<% last
-        low_bits.add_bits(edit word, edit pending, u64(verdict.winners), team_count)
-      }
+      each_bit(flawed, step => {
+        four = orbits.chunk(first + step, 4)
+        var dissenters = u64(0)
+        for i in reverse 0..4 {
+          dissenters = (dissenters <<% kind.cell_count) | u64(verdicts[four[i]].dissenters)
+        }
 
-      low_bits.flush_bytes(edit wedge, edit at, edit word, edit pending)
-      each_bit(flawed, i => {
-        first_cell = kind.first_cell(flake.radius) + (first + i) * kind.cell_count
-        list_flaws(edit flaws, first_cell, verdicts[block[i]])
+        list_flaws(edit flaws, first_cell + 4 * (first + step) * kind.cell_count, dissenters)
       })
     }
+
+    for orbit in 4 * fours..orbits.size {
+      verdict = verdicts[orbits[orbit]]
+      low_bits.add_bits(edit word, edit pending, verdict.winners, team_count)
+      list_flaws(edit flaws, first_cell + orbit * kind.cell_count, verdict.dissenters)
+    }
+
+    low_bits.flush_bytes(edit wedge, edit at, edit word, edit pending)
   }
 }
 
-inline fn list_flaws(edit flaws: List<Size>, first_cell: Size, verdict: Verdict) {
-  each_bit(u64(verdict.dissenters), member => flaws.push(first_cell + member))
+inline fn list_flaws(edit flaws: List<Size>, first_cell: Size, dissenters: u64) {
+  each_bit(dissenters, offset => flaws.push(first_cell + offset))
 }
 
 pub inline fn unfold(symmetry: Symmetry, wedge: [u8], flaws: [Size], radius: Radius) -> Flake {

@@ -17,7 +17,7 @@ test "the vote matches the model's" (sample: Sample, radius: SmallRadius, symmet
   folded = fold(flake, symmetry)
   expect folded.flaws == expected.flaws
   expect folded.wedge.size == (expected.wedge_cells + 7) / 8
-  expect count_flaws(flake)[Int(symmetry)] == expected.flaws.size
+  expect count_flaws(flake, Survey.of(flake))[Int(symmetry)] == expected.flaws.size
 }
 
 test "a lone cell comes back from the centre, a mirror line or anywhere else" {
@@ -81,11 +81,11 @@ fn patchy_flake(seed: u16, radius: Radius) -> Flake {
 
 fn expect_plain_folding(flake: Flake, symmetry: Symmetry) {
   expected = plainly_fold(flake, symmetry)
-  expect count_flaws(flake)[Int(symmetry)] == expected.flaws.size
+  expect count_flaws(flake, Survey.of(flake))[Int(symmetry)] == expected.flaws.size
   expect expected.unfold(flake.radius) == flake
 
   var reused = Folded { symmetry: :lopsided, wedge: List.filled(99, u8(0xff)), flaws: [1, 2] }
-  reused.refill(flake, symmetry)
+  reused.refill(flake, Survey.of(flake), symmetry)
   expect reused == expected
 }
 
