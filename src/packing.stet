@@ -25,6 +25,9 @@ pub Winter is cli.Cli {
 const batch_cells = 2_500_000
 const max_batch_size = 512
 
+// The disk is given this much at a time while the cores work, so the last sync has little to do.
+const sync_interval = 4 << 20
+
 // Saves the archive whole or not at all, and returns its ranking.
 pub fn pack(winter: Winter, path: Path) -> Ranking fails io.Error {
   var ranking = Ranking(winter.radius), has_begun = false
@@ -41,7 +44,12 @@ pub fn pack(winter: Winter, path: Path) -> Ranking fails io.Error {
 
 fn write(winter: Winter, edit out: Writer) -> Ranking {
   out.add(archive.header(0, winter.radius))  // The size isn't known until the end.
-  packed = pack_into(out.take(), winter, (edit writer, records) => writer.add(records))
+  packed = pack_into(out.take(), winter, (edit writer, records) => {
+    before = writer.position()
+    writer.add(records)
+    if writer.position() / sync_interval > before / sync_interval { writer.sync() }
+  })
+
   out = take packed.sink
   header = archive.header(packed.checksum.size, winter.radius)
   out.add(archive.trailer(header, packed.checksum))
