@@ -10,6 +10,7 @@ import ./nursery { Nursery }
 import ./packing { Winter }
 import ./painting { Painter }
 import ./reading
+import ./turns
 
 // Stores each snowflake as one voted wedge and its flaws, and ranks flakes by their flaws' bytes.
 type Command =
@@ -123,15 +124,10 @@ fn draw(
   batch_at: concurrent fn(Size) -> Numbered fails Failure,
 ) {
   if Painter.of(radius) is some(painter) {
-    _ = batches.fold(
-      batch_count,
-      0,
-      position => {
-        batch = batch_at(position)
-        painter.paint(batch.first_number, batch.flakes)
-      },
-      (edit _, take pictures) => print(pictures),
-    )
+    turns.run(batch_count, (position, edit pictures) => {
+      batch = batch_at(position)
+      painter.paint(edit pictures, batch.first_number, batch.flakes)
+    }, print)
 
     return
   }

@@ -55,8 +55,8 @@ pub fn caption(number: Int) -> Text { "flake {number}\n" }
 const longest_caption = caption(Int.max_value()).size
 
 // Draws each flake under its caption.
-pub fn Painter.paint(self, first_number: Int, flakes: [Flake]) -> List<u8> {
-  var out = List<u8>(), canvas = List.filled(@blank.size, u8(0))
+pub fn Painter.paint(self, edit out: List<u8>, first_number: Int, flakes: [Flake]) {
+  var canvas = List.filled(@blank.size, u8(0))
   out.reserve_exact(flakes.size * (@blank.size + longest_caption))
   for first in 0..flakes.size by stack_height {
     layers = flakes[first..].first_items(stack_height)
@@ -67,8 +67,6 @@ pub fn Painter.paint(self, first_number: Int, flakes: [Flake]) -> List<u8> {
       out.push('\n')
     }
   }
-
-  out
 }
 
 // Gives each cell a word, with a bit for each flake. For every 32 orbits there are twelve rows of
@@ -130,7 +128,19 @@ fn Painter.lay_out(self, words: [u16], edit canvas: [u8]) {
 simd fn develop(edit out: List<u8>, blank: [u8], canvas: [u8], bit: u8) {
   require canvas.size >= blank.size
 
-  for i, air in blank {
-    out.push(if canvas[i] & bit != 0 { min(air, '#') } else { air })
+  // Rows are stored faster if they don't straddle the cache's lines.
+  var at = min(out.size.round_up(64) - out.size, blank.size)
+  for i in 0..at { out.push(character(blank[i], canvas[i], bit)) }
+  while at + 64 <= blank.size {
+    var row = [u8(0); 64]
+    for k in 0..64 { row[k] = character(blank[at + k], canvas[at + k], bit) }
+    out.extend(row)
+    at += 64
   }
+
+  for i in at..blank.size { out.push(character(blank[i], canvas[i], bit)) }
+}
+
+inline fn character(air: u8, stacked: u8, bit: u8) -> u8 {
+  if stacked & bit != 0 { min(air, '#') } else { air }
 }

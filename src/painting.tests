@@ -9,7 +9,9 @@ fn expect_plain_drawings(first_number: Int, flakes: [Flake], radius: Radius) {
   }
 
   painter = Painter.of(radius) else panic("the radius is small")
-  expect painter.paint(first_number, flakes) == expected
+  var painted = List<u8>()
+  painter.paint(edit painted, first_number, flakes)
+  expect painted == expected
 }
 
 test "painting matches drawing" (first_number: u32, samples: List<Sample>, radius: SmallRadius) {
