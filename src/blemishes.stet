@@ -7,7 +7,10 @@ import ./flake { Flake }
 import ./grid { Cell, Radius }
 import ./growth
 
-pub const lane_count = 8
+// How many flakes are best blemished in one call.
+pub const group_size = 32
+
+const lane_count = 8
 type Row = [u64; lane_count]
 
 // An attempt names two spots in 16 bits each.
@@ -50,26 +53,47 @@ pub simd fn Blemisher.blemish(
   rngs: [Rng],
   edit attempts: List<Attempts>,
 ) {
-  require flakes.size == rngs.size <= lane_count
+  require flakes.size == rngs.size <= group_size
 
-  var dice = Dice {}, counts = [0; lane_count], most = 0
-  for lane, start in rngs {
+  var counts = [u16(0); group_size], states = [(u64(0), u64(0), u64(0), u64(0)); group_size]
+  for i, start in rngs {
     var rng = start
-    counts[lane] = growth.choose_attempt_count(edit rng, @radius)
-    most = max(most, counts[lane])
-    (dice.a[lane], dice.b[lane], dice.c[lane], dice.d[lane]) = rng.stand_in()
+    counts[i] = u16(growth.choose_attempt_count(edit rng, @radius))
+    states[i] = rng.stand_in()
   }
 
-  attempts.grow_to(most, [0; lane_count])
-  doubts = @draw_attempts(dice, edit attempts[..most])
-  for lane in 0..flakes.size {
-    if doubts[lane] >> 32 == 0 {
-      @apply(edit flakes[lane].patterns, attempts[..counts[lane]], lane)
-    } else {
-      var rng = rngs[lane]
-      growth.blemish(edit flakes[lane], edit rng)
+  // The lanes all draw as long as the busiest, so flakes with similar counts go together.
+  order = most_first(counts)
+  for members in order[..flakes.size].chunks(lane_count) {
+    var dice = Dice {}
+    for lane, i in members {
+      (dice.a[lane], dice.b[lane], dice.c[lane], dice.d[lane]) = states[i]
+    }
+
+    most = counts[members[0]]
+    attempts.grow_to(most, [0; lane_count])
+    doubts = @draw_attempts(dice, edit attempts[..most])
+    for lane, i in members {
+      if doubts[lane] >> 32 == 0 {
+        @apply(edit flakes[i].patterns, attempts[..counts[i]], lane)
+      } else {
+        var rng = rngs[i]
+        growth.blemish(edit flakes[i], edit rng)
+      }
     }
   }
+}
+
+// Returns the positions of the counts from the greatest down, and the earlier first if they tie.
+inline fn most_first(counts: [u16; group_size]) -> [u8; group_size] {
+  var places = [u16(0); group_size]
+  for i in 0..group_size {
+    for k in 0..group_size { places[k] +%= u16(counts[i] +% u16(i < k) > counts[k]) }
+  }
+
+  var order = [u8(0); group_size]
+  for i in 0..group_size { order[places[i]] = u8(i) }
+  order
 }
 
 // The state of a generator in each lane.

@@ -34,7 +34,7 @@ fn expect_plain_blemishes(rngs: [Rng], radius: Radius) {
 }
 
 type ModestRadius = Int where 0 <= it <= 30
-type Seeds = List<u64> where it.size <= lane_count
+type Seeds = List<u64> where it.size <= group_size
 
 test "the blemishes are the plain version's" (seeds: Seeds, radius: ModestRadius) {
   expect_plain_blemishes(seeds.map(seed => random.new(seed)), radius)

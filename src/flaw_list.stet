@@ -68,10 +68,10 @@ pub inline fn extent(bytes: [u8], start: Int, radius: Radius) -> Extent? fails I
 // How many of the bits that `peek_at` gives are sure to be real.
 const peek_width = 57
 
-// Replaces `flaws` by the numbers at the start of the bytes. Other data may follow the list, but a
+// Fills `flaws` with the numbers at the start of the bytes. Other data may follow the list, but a
 // number that reached into it would be past the grid's last cell.
-pub inline fn read_numbers(edit flaws: List<Size>, bytes: [u8], count: Size, radius: Radius)
-    fails Invalid {
+pub inline fn read_numbers(edit flaws: [Size], bytes: [u8], radius: Radius) fails Invalid {
+  require flaws.size <= grid.cell_count(radius)
   claim never panics
 
   // Whatever the bytes, each flaw is a cell of the grid, and none is listed twice.
@@ -83,11 +83,10 @@ pub inline fn read_numbers(edit flaws: List<Size>, bytes: [u8], count: Size, rad
     every i in 1..flaws.size { flaws[i - 1] < flaws[i] }
   }
 
+  count = flaws.size
   cell_count = grid.cell_count(radius)
   width = low_width(count, radius)
   low_mask = (u64(1) << width) - 1
-  flaws.clear()
-  flaws.grow_by(count, 0)
   var done: Size = 0, high = 0, previous = -1
   while done < count {
     if high > (cell_count - 1) >> width { fail Invalid {} }

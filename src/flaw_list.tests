@@ -12,8 +12,8 @@ type CutShort {}
 fn read(bytes: [u8], radius: Radius) -> (List<Size>, Int) {
   list = extent(bytes, 0, radius) else fail CutShort {}
   if list.end > bytes.size { fail CutShort {} }
-  var flaws: List<Size> = [7, 7]  // What was here must not matter.
-  read_numbers(edit flaws, bytes[list.numbers_start..], list.count, radius)
+  var flaws: List<Size> = List.filled(list.count, 7)  // What was here must not matter.
+  read_numbers(edit flaws, bytes[list.numbers_start..], radius)
   (flaws, list.end)
 }
 

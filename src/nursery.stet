@@ -1,7 +1,7 @@
 // Grows a winter quickly, and gives the same flakes as `growth.grow`.
 import random { Rng }
 import ./batches { Batch }
-import ./blemishes { Attempts, Blemisher, lane_count, max_radius }
+import ./blemishes { Attempts, Blemisher, group_size, max_radius }
 import ./flake { Flake }
 import ./grid { Radius }
 import ./growth
@@ -29,15 +29,15 @@ pub inline fn Nursery.grow(self, batch: Batch, visit: fn(Flake)) {
     return
   }
 
-  var flakes = List.filled(lane_count, Flake.empty(@radius))
+  var flakes = List.filled(min(group_size, batch.count), Flake.empty(@radius))
   var rngs = List<Rng>(), attempts = List<Attempts>()
-  for first in batch.first..end by lane_count {
-    edit group = flakes[..min(lane_count, end - first)]
+  for first in batch.first..end by group_size {
+    edit group = flakes[..min(group_size, end - first)]
     rngs.clear()
-    for lane in 0..group.size {
-      var rng = random.stream(@seed, first + lane)
+    for i in 0..group.size {
+      var rng = random.stream(@seed, first + i)
       weather = growth.choose_weather(edit rng)
-      tables.stencils.grow(edit group[lane], edit rng, weather)
+      tables.stencils.grow(edit group[i], edit rng, weather)
       rngs.push(rng)
     }
 

@@ -22,8 +22,8 @@ pub Winter is cli.Cli {
 }
 
 // A batch is a few hundred microseconds of work, which outweighs the cost of handing it to a core.
-const batch_cells = 2_500_000
-const max_batch_size = 512
+const batch_cells = 1_300_000
+const max_batch_size = 256
 
 // The disk is given this much at a time while the cores work, so the last sync has little to do.
 const sync_interval = 4 << 20
@@ -92,6 +92,7 @@ fn pack_batch(grower: Nursery, batch: Batch) -> Run {
   var records = List<u8>(), summaries = List<Summary>()
   var survey = Survey.empty(), folded = Folded.empty()
   layout = Layout(grower.radius)
+  summaries.reserve_exact(batch.count)
   grower.grow(batch, flake => {
     survey.refill(flake)
     layout.compress(flake, survey, edit folded)

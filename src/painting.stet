@@ -3,7 +3,7 @@
 // The costly part of drawing is to move each cell from its orbit to its spot in the picture. That
 // move is the same for every flake. So sixteen flakes are stacked, with a bit for each in a cell's
 // word, and are moved together. Each picture is then one vector pass over the stack.
-import ./flake { Flake }
+import ./flake { Flake, block_size }
 import ./grid { Cell, Radius }
 
 // Beyond this radius a picture takes megabytes, so it's drawn a line at a time instead.
@@ -20,7 +20,7 @@ type Row = [u16; row_size]
 pub type Painter {
   radius: Radius,
   blank: List<u8>,     // the picture of a flake without ice
-  sources: List<u32>,  // for each cell in drawing order, its position in what `stack` returns
+  sources: List<u32>,  // for each cell in drawing order, its position in the words of `stack`
 }
 
 // Returns none if the flakes are too large.
@@ -57,10 +57,12 @@ const longest_caption = caption(Int.max_value()).size
 // Draws each flake under its caption.
 pub fn Painter.paint(self, edit out: List<u8>, first_number: Int, flakes: [Flake]) {
   var canvas = List.filled(@blank.size, u8(0))
+  var words = List.filled(12 * grid.orbit_count(@radius).round_up(block_size), u16(0))
   out.reserve_exact(flakes.size * (@blank.size + longest_caption))
   for first in 0..flakes.size by stack_height {
     layers = flakes[first..].first_items(stack_height)
-    @lay_out(stack(layers), edit canvas)
+    stack(layers, edit words)
+    @lay_out(words, edit canvas)
     for layer in 0..layers.size {
       out.extend(caption(first_number + first + layer))
       develop(edit out, @blank[..@blank.size - 1], canvas[layer / 8..], u8(1) << (layer % 8))
@@ -71,13 +73,10 @@ pub fn Painter.paint(self, edit out: List<u8>, first_number: Int, flakes: [Flake
 
 // Gives each cell a word, with a bit for each flake. For every 32 orbits there are twelve rows of
 // words: one for the orbits' first cells, one for their second cells, and so on.
-simd fn stack(layers: [Flake]) -> List<u16> {
+simd fn stack(layers: [Flake], edit words: [u16]) {
   require 1 <= layers.size <= stack_height
 
-  orbit_count = layers[0].patterns.size
-  var words = List<u16>()
-  words.reserve_exact(12 * orbit_count)
-  for first in 0..orbit_count by row_size {
+  for first in 0..layers[0].patterns.size by row_size {
     var rows: [Row; 16] = [[u16(0); row_size]; 16]
     for layer in 0..16 {
       if layer < layers.size {
@@ -90,10 +89,11 @@ simd fn stack(layers: [Flake]) -> List<u16> {
     swap_bits(edit rows, 4, 0x0f0f)
     swap_bits(edit rows, 2, 0x3333)
     swap_bits(edit rows, 1, 0x5555)
-    for member in 0..12 { words.extend(rows[member]) }
+    edit stacked = words[12 * first..12 * first + 12 * row_size]
+    for member in 0..12 {
+      for k in 0..row_size { stacked[member * row_size + k] = rows[member][k] }
+    }
   }
-
-  words
 }
 
 // One of the four stages of transposing 16 by 16 bits, in each lane of the rows.
@@ -117,7 +117,14 @@ fn Painter.lay_out(self, words: [u16], edit canvas: [u8]) {
     width = 2 * @radius + 1 - r.abs()
     spot += r.abs()
     edit line = canvas[spot..spot + 2 * width]
-    for i, source in @sources[cell..cell + width] { line.store_le16(2 * i, words[source]) }
+    sources = @sources[cell..cell + width]
+    var i = 0
+    while i + 4 <= width {
+      for k in 0..4 { line.store_le16(2 * (i + k), words[sources[i + k]]) }
+      i += 4
+    }
+
+    for last in i..width { line.store_le16(2 * last, words[sources[last]]) }
     spot += 2 * width
     cell += width
   }

@@ -105,11 +105,12 @@ pub simd fn Layout.measure(self, bytes: [u8]) -> (Size, Size) fails Invalid {
 
 // Calls `visit` with each record and its flaws, and fails unless the bytes are all sound records.
 inline fn Layout.each(self, bytes: [u8], visit: fn(Outline, [Size])) fails Invalid {
-  var at: Size = 0, flaws = List<Size>()
+  var at: Size = 0, scratch = List<Size>()
   while at < bytes.size {
     outline = @outline(bytes, at) else fail Invalid {}
-    numbers = bytes[outline.flaws.numbers_start..]
-    flaw_list.read_numbers(edit flaws, numbers, outline.flaws.count, @radius)
+    scratch.grow_to(outline.flaws.count, 0)
+    edit flaws = scratch[..outline.flaws.count]
+    flaw_list.read_numbers(edit flaws, bytes[outline.flaws.numbers_start..], @radius)
     visit(outline, flaws)
     at = outline.flaws.end
   }
