@@ -22,8 +22,8 @@ pub Winter is cli.Cli {
 }
 
 // A batch is a few hundred microseconds of work, which outweighs the cost of handing it to a core.
-const batch_cells = 1_300_000
-const max_batch_size = 256
+const batch_cells = 2_600_000
+const max_batch_size = 512
 
 // The disk is given this much at a time while the cores work, so the last sync has little to do.
 const sync_interval = 4 << 20
@@ -93,6 +93,9 @@ fn pack_batch(grower: Nursery, batch: Batch) -> Run {
   var survey = Survey.empty(), folded = Folded.empty()
   layout = Layout(grower.radius)
   summaries.reserve_exact(batch.count)
+
+  // Most records are under three times the smallest that there can be.
+  records.reserve_exact(3 * batch.count * layout.size(Summary { symmetry: :full, flaw_count: 0 }))
   grower.grow(batch, flake => {
     survey.refill(flake)
     layout.compress(flake, survey, edit folded)
