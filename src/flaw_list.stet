@@ -89,11 +89,17 @@ pub inline fn read_numbers(edit flaws: [Size], bytes: [u8], radius: Radius) fail
   low_mask = (u64(1) << width) - 1
   var done: Size = 0, high = 0, previous = -1
   while done < count {
+    invariant done <= count and (done == 0 or flaws[done - 1] == previous)
+    invariant every i in 1..done { flaws[i - 1] < flaws[i] }
+
     if high > (cell_count - 1) >> width { fail Invalid {} }
     var word = low_bits.peek_at(bytes, high + done * (width + 1)), room = peek_width
 
     // One load usually holds four numbers. A fixed number of them keeps the branches predictable.
     for _ in 0..4 {
+      invariant done <= count and (done == 0 or flaws[done - 1] == previous)
+      invariant every i in 1..done { flaws[i - 1] < flaws[i] }
+
       rise = word.trailing_zeros()
       if done == count or rise + 1 + width > room { break }
       room -= rise + 1 + width

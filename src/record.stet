@@ -38,28 +38,49 @@ pub simd fn Layout.compress(self, flake: Flake, survey: Survey, edit folded: Fol
 
 // Whether six mirrors with this many flaws take no more than any other symmetry would with none.
 inline fn Layout.six_mirrors_must_win(self, flaw_count: Size) -> Bool {
+  require flaw_count <= grid.cell_count(@radius)
+
+  claim every other: Symmetry {
+    every count in 0..=grid.cell_count(@radius) {
+      if result and other != :full {
+        @size(Summary { symmetry: :full, flaw_count })
+          <= @size(Summary { symmetry: other, flaw_count: count })
+      }
+    }
+  }
+
   var least_rival = @wedge_sizes[1]
   for position in 2..16 { least_rival = min(least_rival, @wedge_sizes[position]) }
+
+  // A record has a byte for its symmetry, and at least one for its flaws.
   @size(Summary { symmetry: :full, flaw_count }) <= 2 + Int(least_rival)
 }
 
 // A tie goes to the stronger symmetry, which is the earlier one.
 inline fn Layout.cheapest_symmetry(self, flaw_counts: [Int; 16]) -> Symmetry {
+  require every i in 0..16 { 0 <= flaw_counts[i] <= grid.cell_count(@radius) }
+
   claim every other: Symmetry {
-    @size(Summary { symmetry: result, flaw_count: flaw_counts[Int(result)] })
-      <= @size(Summary { symmetry: other, flaw_count: flaw_counts[Int(other)] })
+    @size_at(Int(result), flaw_counts) <= @size_at(Int(other), flaw_counts)
   }
 
-  var best = Symmetry.full
-  var best_size = @size(Summary { symmetry: :full, flaw_count: flaw_counts[0] })
-  for symmetry in Symmetry.all[1..] {
+  var best = 0, best_size = @size_at(0, flaw_counts)
+  for position in 1..16 {
+    invariant 0 <= best < 16 and best_size == @size_at(best, flaw_counts)
+    invariant every earlier in 0..position { best_size <= @size_at(earlier, flaw_counts) }
+
     // Usually the wedge alone is too large.
-    if @wedge_sizes[Int(symmetry)] >= best_size { continue }
-    size = @size(Summary { symmetry, flaw_count: flaw_counts[Int(symmetry)] })
-    if size < best_size { (best, best_size) = (symmetry, size) }
+    if @wedge_sizes[position] >= best_size { continue }
+    size = @size_at(position, flaw_counts)
+    if size < best_size { (best, best_size) = (position, size) }
   }
 
-  best
+  Symmetry.all[best]
+}
+
+// The size of a flake's record under the symmetry at this position in the table.
+inline fn Layout.size_at(self, position: Size, flaw_counts: [Int; 16]) -> Size {
+  @size(Summary { symmetry: Symmetry.all[position], flaw_count: flaw_counts[position] })
 }
 
 pub fn write(edit out: List<u8>, folded: Folded, radius: Radius) {
