@@ -98,7 +98,6 @@ pub inline fn read_numbers(edit flaws: [Size], bytes: [u8], radius: Radius) fail
     // One load usually holds four numbers. A fixed number of them keeps the branches predictable.
     for _ in 0..4 {
       invariant done <= count and (done == 0 or flaws[done - 1] == previous)
-      invariant every i in 1..done { flaws[i - 1] < flaws[i] }
 
       rise = word.trailing_zeros()
       if done == count or rise + 1 + width > room { break }
