@@ -34,6 +34,28 @@ expect_exit 1 "$PROGRAM" rank cut.snow
 expect_text err 'cut short'
 test ! -s out
 
+# A large archive is read in pieces, and a pipe all at once.
+expect_exit 0 "$PROGRAM" pack large.snow --flakes 50000
+mv out ranking
+cat large.snow | expect_exit 0 "$PROGRAM" rank /dev/stdin
+cmp ranking out
+
+head -c 5000000 large.snow > cut.snow
+expect_exit 1 "$PROGRAM" unpack cut.snow
+expect_text err 'cut short'
+test ! -s out
+
+cp large.snow damaged.snow
+printf 'thaw' | dd of=damaged.snow bs=1 seek=5000000 conv=notrunc 2> /dev/null
+expect_exit 1 "$PROGRAM" unpack damaged.snow --flake 1
+expect_text err 'checksum is wrong'
+test ! -s out
+
+# A reader that leaves early stops all the cores, quietly.
+{ "$PROGRAM" unpack large.snow 2> err || echo $? > code; } | head -n 1 > out
+expect_text code 141
+test ! -s err
+
 expect_exit 2 "$PROGRAM" rank missing
 expect_text err 'no such file or folder'
 
