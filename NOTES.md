@@ -24,10 +24,15 @@
 - A symmetry's name gives its first mirror line, in degrees anticlockwise from the horizontal.
 - About one flake in four grows in uneven air, and has a weaker symmetry or none.
 - A flake depends only on the seed, the radius and its number, which starts at 1.
-- An archive's flakes share one radius, which the format limits to 65,535. A winter has to fit in
-  memory in its packed form, or the program stops with exit code 102.
-- `pack` replaces a file that's already there.
+- An archive's flakes share one radius, which the format limits to 65,535.
+- A winter needn't fit in memory, apart from a few bytes for each flake, unless its archive is
+  written to a device or read from a pipe. If memory runs out, the exit code is 102.
+- `pack` replaces a file that's already there. It writes a hidden file beside it as it goes, so if
+  it's killed, that file stays until the next `pack` to the same name.
 - An archive is checked whole before any of it is printed. Extra bytes at its end are refused too.
+- `unpack` reads the flakes again after that check. If the file has been overwritten in place
+  meanwhile, it stops with exit code 2, and draws nothing that wasn't checked. A `pack` to the same
+  name doesn't disturb it.
 - `rank` reports what the archive stores, and doesn't hold the votes again.
 - The exit code is 1 for a refused archive, 2 for a wrong request or a file that can't be read, and
-  3 for a failed write.
+  3 for a failed write. A closed pipe ends the program quietly, with 141.
