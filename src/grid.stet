@@ -24,6 +24,13 @@ pub type OrbitSize = Int where 1 <= it <= 12
 // A sector's position, anticlockwise from the east.
 pub type Sector = Int where 0 <= it < 12
 
+// The mask of all an orbit's cells.
+pub table OrbitKind.solid_pattern(self) -> u16 {
+  :centre         => 1
+  :spine or :seam => 0x3f
+  :sector         => 0xfff
+}
+
 pub fn OrbitKind.orbit_count(self, radius: Radius) -> Size {
   match self {
     :centre => 1
@@ -57,12 +64,34 @@ pub fn cell_count(radius: Radius) -> Size { 3 * radius * (radius + 1) + 1 }
 
 pub fn orbit_count(radius: Radius) -> Size { (radius + 2) * (radius + 2) / 4 }
 
+// The kind of the orbit at this position among all the orbits.
+pub spec fn kind_of(orbit: Int, radius: Radius) -> OrbitKind {
+  if orbit < OrbitKind.spine.first_orbit(radius) { return :centre }
+  if orbit < OrbitKind.seam.first_orbit(radius) { return :spine }
+  if orbit < OrbitKind.sector.first_orbit(radius) { :seam } else { :sector }
+}
+
+// The sectors' orbits and cells are the last, and end where the grid does.
+pub proof fn sectors_come_last(radius: Radius) {
+  spec sectors = OrbitKind.sector.orbit_count(radius)
+  claim orbit_count(radius) == OrbitKind.sector.first_orbit(radius) + sectors
+  claim cell_count(radius) == OrbitKind.sector.first_cell(radius) + 12 * sectors
+}
+
 // A cell, as its orbit's position among all the orbits and its own position in that orbit.
 pub data Place { orbit: Size, member: Member }
 
 pub type Member = Int where 0 <= it < 12
 
+pub spec fn Place.is_on_grid(self, radius: Radius) -> Bool {
+  @orbit < orbit_count(radius) and @member < kind_of(@orbit, radius).cell_count
+}
+
 pub inline fn Place.of(number: Size, radius: Radius) -> Place {
+  claim result.number(radius) == number
+  claim if number < cell_count(radius) { result.is_on_grid(radius) }
+
+  proof sectors_come_last(radius)
   past_mirrors = number - OrbitKind.sector.first_cell(radius)
   if past_mirrors < 0 {
     // This counts the centre as the last of six cells.
@@ -88,6 +117,8 @@ pub fn Cell.ring(self) -> Int { (@q.abs() + @r.abs() + (@q + @r).abs()) / 2 }
 pub fn Cell.number(self, radius: Radius) -> Size { @place(radius).number(radius) }
 
 pub fn Cell.place(self, radius: Radius) -> Place {
+  claim result.is_on_grid(radius)
+
   (orbit, sector) = @locate()
   Place { orbit: orbit.position(radius), member: orbit.kind().member(sector) }
 }
@@ -116,7 +147,9 @@ pub fn Orbit.kind(self) -> OrbitKind {
 // The orbit's position among all the orbits.
 pub inline fn Orbit.position(self, radius: Radius) -> Size {
   require @along + @aside <= radius
+  claim result < orbit_count(radius) and kind_of(result, radius) == @kind()
 
+  proof sectors_come_last(radius)
   if @aside == 0 { return @along }
   if @aside == @along { return OrbitKind.seam.first_orbit(radius) + @aside - 1 }
   earlier_orbits = OrbitKind.sector.orbit_count(@along + @aside - 1) + @aside - 1
@@ -125,6 +158,8 @@ pub inline fn Orbit.position(self, radius: Radius) -> Size {
 
 // Which of an orbit's cells is in a sector. Two sectors share a cell that's on a mirror line.
 pub inline fn OrbitKind.member(self, sector: Sector) -> Member {
+  claim result < @cell_count
+
   match self {
     :centre => 0
     :spine => (sector + 1) / 2 % 6

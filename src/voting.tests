@@ -6,7 +6,7 @@ test "the majority wins, and a tie falls to air" {
 }
 
 test "the centre is never a flaw" {
-  expect flaw_counts[first_slot(:centre)..].all(counts => counts == [0; 16])
+  expect tables.flaw_counts[first_slot(:centre)..].all(counts => counts == [0; 16])
 }
 
 // Orbits share no cells, so a wedge that's the best in each of them is the best for the flake.
@@ -16,10 +16,10 @@ test "for every pattern of every orbit, no other winners leave fewer flaws" {
   patterns = pattern_by_winners(symmetry, kind)
   for pattern in 0..1 << kind.cell_count {
     slot = first_slot(kind) + pattern
-    verdict = verdicts(symmetry)[slot]
-    expect verdict.dissenters == u16(pattern) ^ patterns[verdict.winners]
-    flaws = verdict.dissenters.count_ones()
-    expect flaw_counts[slot][Int(symmetry)] == flaws
+    outcome = verdicts(symmetry)[slot]
+    expect outcome.dissenters == u16(pattern) ^ patterns[outcome.winners]
+    flaws = outcome.dissenters.count_ones()
+    expect flaw_counts(slot)[Int(symmetry)] == flaws
     expect flaws == 0 or patterns.all(other => (u16(pattern) ^ other).count_ones() >= flaws)
   }
 }

@@ -66,7 +66,7 @@ pub simd fn count_flaws(flake: Flake, survey: Survey) -> [Int; 16] {
       first = position * block_size
       block = flake.block(first)
       each_bit(survey.blocks[position].mixed, k => {
-        more = voting.flaw_counts[slot(first + k, block[k], flake.radius)]
+        more = voting.flaw_counts(slot(first + k, block[k], flake.radius))
         for i in 0..16 { counts[i] +%= u16(more[i]) }
       })
     }
