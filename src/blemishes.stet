@@ -3,8 +3,8 @@
 // The draws are those of `random.Rng`, which is xoshiro256**, and whose numbers for a seed are
 // promised never to change.
 import random { Rng }
-import ./flake { Flake }
-import ./grid { Cell, Radius }
+import ./flake { Flake, solid_pattern }
+import ./grid { Cell, Place, Radius }
 import ./growth
 
 // How many flakes are best blemished in one call.
@@ -17,13 +17,20 @@ type Row = [u64; lane_count]
 pub const max_radius = 126
 
 // A cell of a square map that has the grid in it, with a margin all round.
-data Spot { orbit: u16, member: Bit, on_grid: u8 }
+data Spot { orbit: u16, member: Bit, on_grid: OneOrZero }
 type Bit = u8 where it < 16
+type OneOrZero = u8 where it <= 1
 
 // Nothing can be copied from here, and what's copied to here lands in a spare bit of the centre.
 const off_grid = Spot { orbit: 0, member: 15, on_grid: 0 }
 
 pub type Blemisher { radius: Radius, spots: List<Spot> }
+  claim every spot in @spots { spot.is_safe(@radius) }
+
+// Whether what's copied to the spot lands on a cell or in the centre's pattern.
+spec fn Spot.is_safe(self, radius: Radius) -> Bool {
+  @orbit == 0 or (@member < 12 and Place { orbit: @orbit, member: @member }.is_on_grid(radius))
+}
 
 pub fn Blemisher.new(radius: Radius) -> Blemisher {
   require radius <= max_radius
@@ -37,6 +44,8 @@ pub fn Blemisher.new(radius: Radius) -> Blemisher {
 }
 
 fn spot_of(cell: Cell, radius: Radius) -> Spot {
+  claim result.is_safe(radius)
+
   if cell.ring() > radius { return off_grid }
   place = cell.place(radius)
   Spot { orbit: u16(place.orbit), member: u8(place.member), on_grid: 1 }
@@ -75,7 +84,7 @@ pub simd fn Blemisher.blemish(
     doubts = @draw_attempts(dice, edit attempts[..most])
     for lane, i in members {
       if doubts[lane] >> 32 == 0 {
-        @apply(edit flakes[i].patterns, attempts[..counts[i]], lane)
+        @apply(edit flakes[i], attempts[..counts[i]], lane)
       } else {
         var rng = rngs[i]
         growth.blemish(edit flakes[i], edit rng)
@@ -155,11 +164,14 @@ inline fn Blemisher.draw_attempts(self, start: Dice, edit attempts: [Attempts]) 
   dice.doubts
 }
 
-inline fn Blemisher.apply(self, edit patterns: [u16], attempts: [Attempts], lane: Size) {
-  require lane < lane_count
+inline fn Blemisher.apply(self, edit flake: Flake, attempts: [Attempts], lane: Size) {
+  require lane < lane_count, flake.radius == @radius
 
   spots = @spots[..]
+  edit patterns = flake.raw_patterns()[..]
   for attempt in attempts {
+    invariant every orbit in 1..patterns.size { patterns[orbit] <= solid_pattern(orbit, @radius) }
+
     cell = spots[attempt[lane] & 0xffff]
     neighbour = spots[attempt[lane] >> 16]
     pattern = u32(patterns[cell.orbit])

@@ -4,13 +4,32 @@ import ./grid { Cell, OrbitKind, Place, Radius }
 // Vector loops take the orbits in blocks of this many.
 pub const block_size = 64
 
-// There's a pattern for each orbit, with the orbit's first cell in the lowest bit. Any spare bits
-// are zeros, and so are the patterns that fill up the last block.
-pub data Flake { radius: Radius, patterns: List<u16> }
+// There's a pattern for each orbit, with the orbit's first cell in the lowest bit.
+pub type Flake { pub readonly radius: Radius, pub readonly patterns: List<u16> }
+  claim are_patterns(@patterns, @radius)
+
+// Any spare bits are zeros, and so are the patterns that fill up the last block.
+pub spec fn are_patterns(patterns: [u16], radius: Radius) -> Bool {
+  patterns.size == pattern_count(radius)
+    and every orbit, pattern in patterns { pattern <= solid_pattern(orbit, radius) }
+}
+
+pub fn pattern_count(radius: Radius) -> Size { grid.orbit_count(radius).round_up(block_size) }
+
+// The pattern in which all of an orbit's cells are ice.
+pub spec fn solid_pattern(orbit: Int, radius: Radius) -> u16 {
+  if orbit < grid.orbit_count(radius) { grid.kind_of(orbit, radius).solid_pattern() } else { 0 }
+}
 
 pub fn Flake.empty(radius: Radius) -> Flake {
-  Flake { radius, patterns: List.filled(grid.orbit_count(radius).round_up(block_size), u16(0)) }
+  claim result.radius == radius
+  claim every pattern in result.patterns { pattern == 0 }
+
+  Flake { radius, patterns: List.filled(pattern_count(radius), u16(0)) }
 }
+
+// Lends the patterns to code that changes many at once. That code has to prove the type's claim.
+pub inline fn Flake.raw_patterns(self) -> edit List<u16> { @patterns }
 
 // The patterns of the orbits of one kind.
 pub inline fn Flake.orbits(self, kind: OrbitKind) -> edit [u16] {
@@ -38,6 +57,8 @@ pub inline fn Flake.flip(edit self, number: Size) {
 }
 
 pub inline fn Flake.flip_at(edit self, place: Place) {
+  proved require place.is_on_grid(@radius)
+
   @patterns[place.orbit] ^= u16(1) << place.member
 }
 

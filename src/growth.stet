@@ -6,7 +6,10 @@ import ./flake { Flake }
 import ./grid { Cell, Orbit, OrbitKind, Radius }
 import ./symmetry { Symmetry }
 
-const all_sectors: u16 = 0xfff
+// A mask with a bit for each of the twelve sectors.
+pub type Sectors = u16 where it <= 0xfff
+
+const all_sectors: Sectors = 0xfff
 pub const max_twig_spacing = 5
 
 // What all the arms of one flake have in common.
@@ -22,7 +25,7 @@ pub data Habit {
 // the seam and at the grid's edge.
 pub trait Frost {
   // The shapes that follow are repeated in each of this mask's sectors.
-  begin(edit self, sectors: u16)
+  begin(edit self, sectors: Sectors)
   add_ring(edit self, ring: Int, is_ice: Bool)
   add_spine(edit self, length: Int)
   add_branch(edit self, habit: Habit, root: Int, length: Int)
@@ -49,7 +52,8 @@ fn grow_unblemished(edit rng: Rng, weather: Symmetry, radius: Radius) -> Flake {
   frost.flake
 }
 
-const teams_by_weather: List<List<u16>> = Symmetry.all.map(weather => weather.teams(:sector))
+const teams_by_weather: List<List<Sectors>> =
+  Symmetry.all.map(weather => weather.teams(:sector).map(team => Sectors(team)))
 
 pub inline fn grow_shapes<F: Frost>(
   edit frost: F,
@@ -104,10 +108,10 @@ inline fn grow_arm<F: Frost>(edit frost: F, edit rng: Rng, habit: Habit, radius:
   frost.add_tip(length, habit.tip_radius)
 }
 
-type CellByCell { flake: Flake, sectors: u16 = 0 }
+type CellByCell { flake: Flake, sectors: Sectors = 0 }
 
 CellByCell is Frost {
-  fn begin(edit self, sectors: u16) { @sectors = sectors }
+  fn begin(edit self, sectors: Sectors) { @sectors = sectors }
 
   fn add_ring(edit self, ring: Int, is_ice: Bool) {
     if not is_ice { return }
@@ -142,11 +146,13 @@ CellByCell is Frost {
 fn CellByCell.freeze(edit self, along: Int, aside: Int) {
   if aside > along or along + aside > @flake.radius { return }
   orbit = Orbit { along, aside }
-  @flake.patterns[orbit.position(@flake.radius)] |= pattern_in(@sectors, orbit.kind())
+  @flake.raw_patterns()[orbit.position(@flake.radius)] |= pattern_in(@sectors, orbit.kind())
 }
 
 // The pattern of an orbit that has ice in each of a mask's sectors.
-pub fn pattern_in(sectors: u16, kind: OrbitKind) -> u16 {
+pub fn pattern_in(sectors: Sectors, kind: OrbitKind) -> u16 {
+  claim result <= kind.solid_pattern()
+
   if kind == :sector { return sectors }
   var pattern = u16(0)
   for sector in 0..12 { pattern |= ((sectors >> sector) & 1) << kind.member(sector) }

@@ -91,6 +91,7 @@ pub fn write(edit out: List<u8>, folded: Folded, radius: Radius) {
 
 // What the records of one archive have in common.
 pub type Layout { pub readonly radius: Radius, wedge_sizes: [u32; 16] }
+  claim every i in 0..16 { @wedge_sizes[i] == wedge.size(Symmetry.all[i], @radius) }
 
 pub fn Layout.new(radius: Radius) -> Layout {
   var wedge_sizes = [u32(0); 16]

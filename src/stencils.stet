@@ -3,9 +3,9 @@
 // A stencil has a bit for each orbit, and covers all those on one side of a straight line. Every
 // shape is bounded by a few such lines.
 import random { Rng }
-import ./flake { Flake }
+import ./flake { Flake, are_patterns, pattern_count }
 import ./grid { Orbit, OrbitKind, Radius }
-import ./growth { Frost, Habit, max_twig_spacing }
+import ./growth { Frost, Habit, Sectors, max_twig_spacing }
 import ./symmetry { Symmetry }
 
 const word_count = 16
@@ -72,26 +72,42 @@ fn accumulate(edit stencils: [Stencil]) {
 pub simd fn Stencils.grow(self, edit flake: Flake, edit rng: Rng, weather: Symmetry) {
   radius = flake.radius
   start = rng
-  flake.patterns.fill(0)
+  edit patterns = flake.raw_patterns()
+  patterns.fill(0)
   for sheet in @sheets {
     var dice = start  // Each sheet takes its part of the same shapes.
-    var frost = Stencilled { sheet, patterns: flake.patterns.take() }
+    var frost = Stencilled { sheet, patterns: patterns.take() }
     growth.grow_shapes(edit frost, edit dice, weather, radius)
     frost.settle()
-    flake.patterns = take frost.patterns
+    patterns = take frost.patterns
     rng = dice
   }
 
-  // So far every orbit has a bit for each sector, but on a mirror line two sectors share a cell.
-  flake.patterns[0] = u16(flake.patterns[0] != 0)
-  for edit pattern in flake.orbits(:spine) { pattern = spine_patterns[pattern] }
-  for edit pattern in flake.orbits(:seam) { pattern = seam_patterns[pattern] }
+  join_sectors(edit patterns, radius)
+}
+
+// So far every orbit has a bit for each sector, but on a mirror line two sectors share a cell.
+inline fn join_sectors(edit patterns: [u16], radius: Radius) {
+  require patterns.size == pattern_count(radius)
+  proved require every pattern in patterns { pattern <= 0xfff }
+  claim are_patterns(patterns, radius)
+
+  patterns[0] = u16(patterns[0] != 0)
+  first_seam = OrbitKind.seam.first_orbit(radius)
+  first_sector = OrbitKind.sector.first_orbit(radius)
+  for edit pattern in patterns[1..first_seam] { pattern = spine_patterns[pattern] }
+  for edit pattern in patterns[first_seam..first_sector] { pattern = seam_patterns[pattern] }
+
+  // No stencil covers these, but it's simpler to clear them than to prove that.
+  patterns[grid.orbit_count(radius)..].fill(0)
 }
 
 const spine_patterns = patterns_by_sectors(:spine)
 const seam_patterns = patterns_by_sectors(:seam)
 
-fn patterns_by_sectors(kind: OrbitKind) -> List<u8> {
+type MirrorPattern = u8 where it <= 0x3f
+
+fn patterns_by_sectors(kind: OrbitKind) -> List<MirrorPattern> {
   List.filled_by(1 << 12, sectors => u8(growth.pattern_in(u16(sectors), kind)))
 }
 
@@ -99,12 +115,13 @@ fn patterns_by_sectors(kind: OrbitKind) -> List<u8> {
 type Stencilled {
   sheet: read Sheet,
   patterns: List<u16>,
-  sectors: u16 = 0xfff,
+  sectors: Sectors = 0xfff,
   ice: Stencil = [0; word_count],
 }
+  claim every pattern in @patterns { pattern <= 0xfff }
 
 Stencilled is Frost {
-  inline fn begin(edit self, sectors: u16) {
+  inline fn begin(edit self, sectors: Sectors) {
     if sectors != @sectors { @settle() }
     @sectors = sectors
   }
