@@ -25,6 +25,8 @@ pub fn compress(flake: Flake) -> Folded {
 
 // The same, but it reuses an earlier flake's lists.
 pub simd fn Layout.compress(self, flake: Flake, survey: Survey, edit folded: Folded) {
+  proved require survey.describes(flake)
+
   // With six mirrors, each mixed orbit has a flaw. If there are few, that's worth trying first.
   is_folded = @six_mirrors_must_win(survey.mixed_count)
   if is_folded {
