@@ -206,3 +206,13 @@ pub proof fn empty_run_adds_nothing(bits: [Bool], start: Int, count: Int) {
 
   zeros_add_nothing(bits, start, start + count)
 }
+
+pub proof fn run_reads_back(word: u64, bytes: [u8], bits: [Bool], start: Int, count: Int) {
+  require start >= 0, 0 <= count < 64, start + count <= bits.size
+  require spells(word, bits, start, count), begin_with(bytes, bits, bits.size)
+  claim low_bits.number_at(bytes, start, count) == word
+
+  low_bits.field_is_number(word, bytes, start, 0, count)
+  prove every k in count..64 { not has_bit(word, k) }
+  prove word & low_bits.low_mask(count) == word by bits
+}

@@ -52,14 +52,45 @@ pub inline fn Flake.is_ice_at(self, place: Place) -> Bool {
 // Turns ice to air, or air to ice.
 pub inline fn Flake.flip(edit self, number: Size) {
   require number < grid.cell_count(@radius)
+  claim @radius == old @radius
+  claim every cell in 0..grid.cell_count(@radius) {
+    @is_ice(cell) == ((old self).is_ice(cell) != (cell == number))
+  }
 
   @flip_at(Place.of(number, @radius))
 }
 
 pub inline fn Flake.flip_at(edit self, place: Place) {
   proved require place.is_on_grid(@radius)
+  claim @radius == old @radius
+  claim every other: Place {
+    if other.is_on_grid(@radius) {
+      @is_ice_at(other) == ((old self).is_ice_at(other) != (other == place))
+    }
+  }
 
   @patterns[place.orbit] ^= u16(1) << place.member
+}
+
+// Flakes that agree cell for cell are equal, since their spare bits are zeros.
+pub proof fn cells_decide(a: Flake, b: Flake) {
+  require a.radius == b.radius
+  require every cell in 0..grid.cell_count(a.radius) { a.is_ice(cell) == b.is_ice(cell) }
+  claim a == b
+
+  prove every orbit, pattern in a.patterns { pattern == b.patterns[orbit] } by {
+    prove pattern <= solid_pattern(orbit, a.radius)
+      and b.patterns[orbit] <= solid_pattern(orbit, a.radius)
+    prove every member in 0..12 {
+      has_bit(pattern, member) == has_bit(b.patterns[orbit], member)
+    } by {
+      spec place = Place { orbit, member }
+      if place.is_on_grid(a.radius) {
+        grid.number_leads_back(place, a.radius)
+        prove a.is_ice(place.number(a.radius)) == b.is_ice(place.number(a.radius))
+      }
+    }
+  }
 }
 
 // Draws the flake from north to south, a line at a time, with # for ice and . for air.

@@ -108,6 +108,14 @@ pub inline fn Place.number(self, radius: Radius) -> Size {
   max(6 * @orbit - 5, 0) + 6 * max(@orbit - OrbitKind.sector.first_orbit(radius), 0) + @member
 }
 
+pub proof fn number_leads_back(place: Place, radius: Radius) {
+  require place.is_on_grid(radius)
+  claim place.number(radius) < cell_count(radius)
+    and Place.of(place.number(radius), radius) == place
+
+  sectors_come_last(radius)
+}
+
 // The cell that's q steps east of the centre, and then r steps northeast.
 pub data Cell { q: Int, r: Int }
 

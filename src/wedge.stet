@@ -2,12 +2,13 @@
 import masks
 import cursor/low_bits
 import ./bits { is_rest_of, is_set, ones, spells, take_lowest }
-import ./flake { Flake, block_size, pattern_count, solid_pattern }
+import ./flake { Flake, block_size, cells_decide, pattern_count, solid_pattern }
 import ./grid { OrbitKind, OrbitSize, Place, Radius, kind_of }
 import ./symmetry { Symmetry }
 import ./voting { Verdict }
 
-part wedge/survey, wedge/six_mirrors, wedge/ballots, wedge/spreading, proofs/wedge
+part wedge/survey, wedge/six_mirrors, wedge/ballots, wedge/spreading
+part proofs/wedge, proofs/unfolding
 
 pub data Folded {
   symmetry: Symmetry,
@@ -17,9 +18,15 @@ pub data Folded {
 
 // How many bytes a wedge takes.
 pub inline fn size(symmetry: Symmetry, radius: Radius) -> Size {
-  OrbitKind.all
-    .sum(kind => kind.orbit_count(radius) * voting.team_count(symmetry, kind))
-    .ceil_div(8)
+  bit_count = bits_for(:centre, symmetry, radius)
+    + bits_for(:spine, symmetry, radius)
+    + bits_for(:seam, symmetry, radius)
+    + bits_for(:sector, symmetry, radius)
+  bit_count.ceil_div(8)
+}
+
+inline fn bits_for(kind: OrbitKind, symmetry: Symmetry, radius: Radius) -> Size {
+  kind.orbit_count(radius) * voting.team_count(symmetry, kind)
 }
 
 // Where an orbit's winners start in a wedge.
@@ -101,6 +108,7 @@ pub spec fn Folded.is_fold_of(self, flake: Flake) -> Bool {
 pub fn Folded.empty() -> Folded { Folded { symmetry: :full, wedge: [], flaws: [] } }
 
 pub fn fold(flake: Flake, symmetry: Symmetry) -> Folded {
+  claim never panics
   claim result.symmetry == symmetry and result.is_fold_of(flake)
 
   var folded = Folded.empty()
@@ -111,6 +119,7 @@ pub fn fold(flake: Flake, symmetry: Symmetry) -> Folded {
 // Does what `fold` does, but reuses the lists.
 pub inline fn Folded.refill(edit self, flake: Flake, survey: Survey, symmetry: Symmetry) {
   proved require survey.describes(flake)
+  claim never panics
   claim @symmetry == symmetry and @is_fold_of(flake)
 
   @symmetry = symmetry
@@ -131,8 +140,61 @@ pub inline fn Folded.refill(edit self, flake: Flake, survey: Survey, symmetry: S
 
 pub inline fn unfold(symmetry: Symmetry, wedge: [u8], flaws: [Size], radius: Radius) -> Flake {
   proved require wedge.size == size(symmetry, radius)
+  proved require every flaw in flaws { flaw < grid.cell_count(radius) }
+  claim never panics
+  claim result.radius == radius and is_unfolding(result, symmetry, wedge, flaws)
 
   var flake = spread(symmetry, wedge, radius)
-  for flaw in flaws { flake.flip(flaw) }
+  for i, flaw in flaws {
+    invariant flake.radius == radius and is_unfolding(flake, symmetry, wedge, flaws[..i])
+
+    flake.flip(flaw)
+  }
+
   flake
+}
+
+// Whether the wedge makes this cell ice.
+spec fn ice_from(wedge: [u8], symmetry: Symmetry, cell: Size, radius: Radius) -> Bool {
+  place = Place.of(cell, radius)
+  has_bit(pattern_from(wedge, symmetry, place.orbit, radius), place.member)
+}
+
+// Whether each cell is as the wedge makes it, and then flipped each time that it's listed.
+pub spec fn is_unfolding(flake: Flake, symmetry: Symmetry, wedge: [u8], flaws: [Int]) -> Bool {
+  every cell in 0..grid.cell_count(flake.radius) {
+    flake.is_ice(cell)
+      == (ice_from(wedge, symmetry, cell, flake.radius) != (flaws.count_of(cell) % 2 == 1))
+  }
+}
+
+// Every flake comes back cell for cell, under every symmetry.
+pub proof fn unfolding_undoes_folding(flake: Flake, symmetry: Symmetry) {
+  spec folded = fold(flake, symmetry)
+  claim unfold(symmetry, folded.wedge, folded.flaws, flake.radius) == flake
+
+  only_one_unfolding(
+    flake,
+    unfold(symmetry, folded.wedge, folded.flaws, flake.radius),
+    symmetry,
+    folded.wedge,
+  )
+}
+
+// No other wedge can give the flake with fewer flaws.
+pub proof fn no_wedge_leaves_fewer_flaws(
+  flake: Flake,
+  symmetry: Symmetry,
+  wedge: [u8],
+  flaws: [Size],
+) {
+  require wedge.size == size(symmetry, flake.radius)
+  require every flaw in flaws { flaw < grid.cell_count(flake.radius) }
+  claim if unfold(symmetry, wedge, flaws, flake.radius) == flake {
+    flaws.size >= fold(flake, symmetry).flaws.size
+  }
+
+  if unfold(symmetry, wedge, flaws, flake.radius) == flake {
+    rival_needs_as_many(flake, symmetry, wedge, flaws)
+  }
 }

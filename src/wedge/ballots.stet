@@ -2,11 +2,13 @@
 part of wedge
 
 simd fn fold_by_teams(flake: Flake, symmetry: Symmetry, edit wedge: [u8], edit flaws: List<Size>) {
-  proved require flaws.is_empty()
+  proved require flaws.is_empty() and wedge.size >= size(symmetry, flake.radius) + 8
   spec run = wedge_bits(flake, symmetry)
+  claim never panics
   claim wedge.size == (old wedge).size and bits.begin_with(wedge, run, run.size)
   claim flaws == outvoted(flake, symmetry)
 
+  proof size_holds_every_bit(symmetry, flake.radius)
   var writer = bits.Writer()
   for done, kind in OrbitKind.all {
     spec start = orbits_before(done, flake.radius)
@@ -15,6 +17,12 @@ simd fn fold_by_teams(flake: Flake, symmetry: Symmetry, edit wedge: [u8], edit f
     invariant flaws == flaws_before(flake, symmetry, start)
 
     proof kinds_follow_each_other(done, flake.radius)
+    proof elected_grows(
+      flake,
+      symmetry,
+      orbits_before(done + 1, flake.radius),
+      grid.orbit_count(flake.radius),
+    )
     Ballots.of(flake, symmetry, kind).fold(edit writer, edit wedge, edit flaws)
   }
 
@@ -33,6 +41,7 @@ type Ballots {
   won: ProofOnly<List<Bool>>,
   lost: ProofOnly<List<Bool>>,
 }
+  claim @first_cell + @patterns.size * @cell_count <= grid.cell_count(65_535)
   claim every i, pattern in @patterns {
     pattern < @verdicts.size
       and spells(@verdicts[pattern].winners, @won, @first_bit + i * @team_count, @team_count)
@@ -98,6 +107,8 @@ spec fn Ballots.end_cell(self) -> Int { @first_cell + @patterns.size * @cell_cou
 
 inline fn Ballots.fold(self, edit writer: bits.Writer, edit wedge: [u8], edit flaws: List<Size>) {
   proved require writer.has_written(wedge, @won, @first_bit) and flaws == ones(@lost, @first_cell)
+  proved require @end_bit() <= 8 * (wedge.size - 8)
+  claim never panics
   claim writer.has_written(wedge, @won, @end_bit()) and flaws == ones(@lost, @end_cell())
 
   fours = @patterns.size / 4
@@ -157,6 +168,8 @@ inline fn Ballots.put_winners(
 ) -> u64 {
   proved require count <= 64
     and writer.has_written(wedge, @won, @first_bit + 4 * first * @team_count)
+  proved require 4 * (first + count) <= @patterns.size and @end_bit() <= 8 * (wedge.size - 8)
+  claim never panics
   claim writer.has_written(wedge, @won, @first_bit + 4 * (first + count) * @team_count)
   claim @marks(result, first, count)
 

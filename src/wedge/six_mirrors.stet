@@ -5,10 +5,14 @@ part of wedge
 // mixed.
 simd fn fold_fully(flake: Flake, survey: Survey, edit wedge: [u8], edit flaws: List<Size>) {
   proved require survey.describes(flake) and flaws.is_empty()
+  proved require wedge.size >= size(:full, flake.radius) + 8
   spec run = wedge_bits(flake, :full)
+  claim never panics
   claim wedge.size == (old wedge).size and bits.begin_with(wedge, run, run.size)
   claim flaws == outvoted(flake, :full)
 
+  proof size_holds_every_bit(:full, flake.radius)
+  proof one_bit_each([], grid.orbit_count(flake.radius), flake.radius)
   for position, orbits in survey.blocks {
     invariant bits.begin_with(wedge, run, position * block_size)
     invariant flaws == flaws_before(flake, :full, position * block_size)
@@ -29,8 +33,10 @@ inline fn fold_block(
   first: Size,
   edit flaws: List<Size>,
 ) -> u64 {
+  proved require first + block_size <= flake.patterns.size
   proved require orbits.describes(flake, first) and flaws == flaws_before(flake, :full, first)
   spec run = wedge_bits(flake, :full)
+  claim never panics
   claim spells(result, run, first, block_size)
   claim flaws == flaws_before(flake, :full, first + block_size)
 

@@ -4,6 +4,7 @@ part of wedge
 // The flawless flake that's made of copies of the wedge.
 inline fn spread(symmetry: Symmetry, wedge: [u8], radius: Radius) -> Flake {
   proved require wedge.size == size(symmetry, radius)
+  claim never panics
   claim result.radius == radius
   claim every orbit, pattern in result.patterns {
     pattern == pattern_from(wedge, symmetry, orbit, radius)
