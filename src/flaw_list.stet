@@ -21,6 +21,10 @@ pub inline fn size(count: Size, radius: Radius) -> Size {
 
 // The flaws have to be cells of the grid, in rising order.
 pub simd fn write(edit out: List<u8>, flaws: [Size], radius: Radius) {
+  proved require flaws.size <= grid.cell_count(radius)
+  claim out.size == (old out).size + size(flaws.size, radius)
+
+  proof count_takes_its_size(flaws.size)
   leb128.put(edit out, u64(flaws.size))
 
   // Whole words are stored, so there has to be room past the end.
@@ -115,6 +119,13 @@ pub inline fn read_numbers(edit flaws: [Size], bytes: [u8], radius: Radius) fail
 }
 
 fn count_size(count: Size) -> Size { max(u64(count).bit_width(), 1).ceil_div(7) }
+
+proof fn count_takes_its_size(count: Size) {
+  require count < 1 << 35
+  claim leb128.encoding(count).size == count_size(count)
+
+  unfold leb128.encoding(count) 5
+}
 
 inline fn numbers_size(count: Size, radius: Radius) -> Size {
   require count <= grid.cell_count(radius)

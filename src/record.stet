@@ -16,8 +16,29 @@ pub fn Summary.of(folded: Folded) -> Summary {
   Summary { symmetry: folded.symmetry, flaw_count: folded.flaws.size }
 }
 
+// How many bytes the flake's record would take under this symmetry.
+pub spec fn size_under(symmetry: Symmetry, flake: Flake) -> Int {
+  opaque
+  1
+    + wedge.size(symmetry, flake.radius)
+    + flaw_list.size(wedge.outvoted(flake, symmetry).size, flake.radius)
+}
+
+// Whether no symmetry stores the flake smaller, and no stronger one stores it as small.
+pub spec fn is_cheapest(symmetry: Symmetry, flake: Flake) -> Bool {
+  every other: Symmetry {
+    if Int(other) < Int(symmetry) {
+      size_under(symmetry, flake) < size_under(other, flake)
+    } else {
+      size_under(symmetry, flake) <= size_under(other, flake)
+    }
+  }
+}
+
 // Folds a flake by whichever symmetry gives the smallest record.
 pub fn compress(flake: Flake) -> Folded {
+  claim result.is_fold_of(flake) and is_cheapest(result.symmetry, flake)
+
   var folded = Folded.empty()
   Layout(flake.radius).compress(flake, Survey.of(flake), edit folded)
   folded
@@ -25,17 +46,43 @@ pub fn compress(flake: Flake) -> Folded {
 
 // The same, but it reuses an earlier flake's lists.
 pub simd fn Layout.compress(self, flake: Flake, survey: Survey, edit folded: Folded) {
-  proved require survey.describes(flake)
+  proved require survey.describes(flake) and flake.radius == @radius
+  claim folded.is_fold_of(flake) and is_cheapest(folded.symmetry, flake)
 
   // With six mirrors, each mixed orbit has a flaw. If there are few, that's worth trying first.
   is_folded = @six_mirrors_must_win(survey.mixed_count)
   if is_folded {
     folded.refill(flake, survey, :full)
-    if @six_mirrors_must_win(folded.flaws.size) { return }
+    if @six_mirrors_must_win(folded.flaws.size) {
+      prove every other: Symmetry { size_under(:full, flake) <= size_under(other, flake) } by {
+        sizes_agree(self, :full, flake)
+        sizes_agree(self, other, flake)
+      }
+
+      return
+    }
   }
 
-  best = @cheapest_symmetry(wedge.count_flaws(flake, survey))
+  flaw_counts = wedge.count_flaws(flake, survey)
+  best = @cheapest_symmetry(flaw_counts)
+  prove every other: Symmetry {
+    size_under(other, flake) == @size_at(Int(other), flaw_counts)
+  } by {
+    sizes_agree(self, other, flake)
+  }
+
+  prove is_cheapest(best, flake)
   if not is_folded or best != :full { folded.refill(flake, survey, best) }
+}
+
+proof fn sizes_agree(layout: Layout, symmetry: Symmetry, flake: Flake) {
+  require layout.radius == flake.radius
+
+  spec flaw_count = wedge.outvoted(flake, symmetry).size
+  claim flaw_count <= grid.cell_count(flake.radius)
+  claim size_under(symmetry, flake) == layout.size(Summary { symmetry, flaw_count })
+
+  unfold size_under(symmetry, flake)
 }
 
 // Whether six mirrors with this many flaws take no more than any other symmetry would with none.
@@ -66,10 +113,15 @@ inline fn Layout.cheapest_symmetry(self, flaw_counts: [Int; 16]) -> Symmetry {
     @size_at(Int(result), flaw_counts) <= @size_at(Int(other), flaw_counts)
   }
 
+  claim every earlier in 0..Int(result) {
+    @size_at(Int(result), flaw_counts) < @size_at(earlier, flaw_counts)
+  }
+
   var best = 0, best_size = @size_at(0, flaw_counts)
   for position in 1..16 {
     invariant 0 <= best < 16 and best_size == @size_at(best, flaw_counts)
     invariant every earlier in 0..position { best_size <= @size_at(earlier, flaw_counts) }
+    invariant every earlier in 0..best { best_size < @size_at(earlier, flaw_counts) }
 
     // Usually the wedge alone is too large.
     if @wedge_sizes[position] >= best_size { continue }
@@ -82,10 +134,23 @@ inline fn Layout.cheapest_symmetry(self, flaw_counts: [Int; 16]) -> Symmetry {
 
 // The size of a flake's record under the symmetry at this position in the table.
 inline fn Layout.size_at(self, position: Size, flaw_counts: [Int; 16]) -> Size {
+  require position < 16 and 0 <= flaw_counts[position] <= grid.cell_count(@radius)
+  claim never panics
+
   @size(Summary { symmetry: Symmetry.all[position], flaw_count: flaw_counts[position] })
 }
 
 pub fn write(edit out: List<u8>, folded: Folded, radius: Radius) {
+  proved require folded.flaws.size <= grid.cell_count(radius)
+  proved require folded.wedge.size == wedge.size(folded.symmetry, radius)
+
+  // The size that the choice of symmetry and the ranking go by is the size that's written.
+  claim out.size
+    == (old out).size
+      + 1
+      + wedge.size(folded.symmetry, radius)
+      + flaw_list.size(folded.flaws.size, radius)
+
   out.push(u8(Int(folded.symmetry)))
   out.extend(folded.wedge)
   flaw_list.write(edit out, folded.flaws, radius)
@@ -96,6 +161,8 @@ pub type Layout { pub readonly radius: Radius, wedge_sizes: [u32; 16] }
   claim every i in 0..16 { @wedge_sizes[i] == wedge.size(Symmetry.all[i], @radius) }
 
 pub fn Layout.new(radius: Radius) -> Layout {
+  claim result.radius == radius
+
   var wedge_sizes = [u32(0); 16]
   for position, symmetry in Symmetry.all {
     wedge_sizes[position] = u32(wedge.size(symmetry, radius))
@@ -160,5 +227,10 @@ pub simd fn Layout.unfold(self, bytes: [u8]) -> List<Flake> fails Invalid {
 
 // How many bytes a flake's record takes.
 pub inline fn Layout.size(self, flake: Summary) -> Size {
+  require flake.flaw_count <= grid.cell_count(@radius)
+  claim never panics
+  claim result
+    == 1 + wedge.size(flake.symmetry, @radius) + flaw_list.size(flake.flaw_count, @radius)
+
   1 + @wedge_sizes[Int(flake.symmetry)] + flaw_list.size(flake.flaw_count, @radius)
 }
