@@ -5,8 +5,10 @@
 // the size that it would have if it ended at the grid's last cell. So a list's size depends on how
 // many flaws it has and not on where they are, and turning a flake can't change what they cost.
 import leb128
-import cursor/low_bits
+import cursor/low_bits { bit_at }
 import ./grid { Radius }
+
+part proofs/flaw_list
 
 pub data Invalid {}
 
@@ -19,10 +21,51 @@ pub inline fn size(count: Size, radius: Radius) -> Size {
   count_size(count) + numbers_size(count, radius)
 }
 
-// The flaws have to be cells of the grid, in rising order.
+// Whether these are cells of the grid, in rising order.
+pub spec fn are_flaws(flaws: [Int], radius: Radius) -> Bool {
+  flaws.size <= grid.cell_count(radius)
+    and (every flaw in flaws { 0 <= flaw < grid.cell_count(radius) })
+    and every i in 1..flaws.size { flaws[i - 1] < flaws[i] }
+}
+
+// Whether the bytes are the list of these flaws, and nothing more.
+pub spec fn is_list(list: [u8], flaws: [Int], radius: Radius) -> Bool {
+  opaque
+
+  spec count = leb128.encoding(flaws.size)
+  are_flaws(flaws, radius)
+    and list.size == size(flaws.size, radius)
+    and count.is_prefix_of(list)
+    and are_numbers(list[count.size..], flaws, low_width(flaws.size, radius))
+}
+
+spec fn are_numbers(bytes: [u8], flaws: [Int], width: LowWidth) -> Bool {
+  every position in 0..8 * bytes.size {
+    bit_at(bytes, position) == Int(is_one(flaws, width, position))
+  }
+}
+
+// Whether the code of these numbers has a one at this position.
+spec fn is_one(flaws: [Int], width: LowWidth, position: Int) -> Bool {
+  last = flaws.last() else return false
+  is_one(flaws[..flaws.size - 1], width, position)
+    or has_bit(one_and_low_bits(last, width), position - mark(last, flaws.size - 1, width))
+}
+
+// Where the one is that ends the rise to the flaw at this index.
+spec fn mark(flaw: Int, index: Int, width: LowWidth) -> Int {
+  (flaw >> width) + index * (width + 1)
+}
+
+spec fn one_and_low_bits(flaw: Int, width: LowWidth) -> u64 {
+  2 * (u64.wrap(flaw) & low_bits.low_mask(width)) + 1
+}
+
 pub simd fn write(edit out: List<u8>, flaws: [Size], radius: Radius) {
-  proved require flaws.size <= grid.cell_count(radius)
-  claim out.size == (old out).size + size(flaws.size, radius)
+  proved require are_flaws(flaws, radius)
+  claim never panics
+  claim out.size == (old out).size + size(flaws.size, radius) and (old out).is_prefix_of(out)
+  claim is_list(out[(old out).size..], flaws, radius)
 
   proof count_takes_its_size(flaws.size)
   leb128.put(edit out, u64(flaws.size))
@@ -31,20 +74,35 @@ pub simd fn write(edit out: List<u8>, flaws: [Size], radius: Radius) {
   start = out.size
   end = start + numbers_size(flaws.size, radius)
   out.grow_to(end + 8, 0)
-  edit numbers = out[start..]
+  proof numbers_fit(flaws, radius)
+  write_numbers(edit out[start..], flaws, low_width(flaws.size, radius))
+  prove are_numbers(out[start..end], flaws, low_width(flaws.size, radius))
+  out.truncate(end)
+  proof unfold is_list(out[(old out).size..], flaws, radius)
+}
+
+inline fn write_numbers(edit numbers: [u8], flaws: [Size], width: LowWidth) {
+  proved require every byte in numbers { byte == 0 }
+  proved require every i, flaw in flaws { mark(flaw, i, width) < 8 * (numbers.size - 8) }
+  proved require every i in 1..flaws.size { flaws[i - 1] < flaws[i] }
+  claim never panics
+  claim are_numbers(numbers, flaws, width)
 
   // The word holds the bits that have been written from the byte `at` on.
-  width = low_width(flaws.size, radius)
   var word = u64(0), at = 0
   for i, flaw in flaws {
+    invariant are_numbers(numbers, flaws[..i], width) and holds_tail(word, at, flaws[..i], width)
+
     position = (flaw >> width) + i * (width + 1)
-    one_and_low_bits = 2 * (u64(flaw) & ((u64(1) << width) - 1)) + 1
-    word = (word >> min(8 * (position / 8 - at), 63)) | (one_and_low_bits <<% (position % 8))
+    field = 2 * (u64(flaw) & ((u64(1) << width) - 1)) + 1
+    spec (before, last_word) = (numbers, word)
+    proof marks_rise(flaws, i, width)
+    word = (word >> min(8 * (position / 8 - at), 63)) | (field <<% (position % 8))
+    proof tail_moves_on(last_word, at, word, flaws[..i + 1], width)
     at = position / 8
     numbers.store_le64(at, word)
+    proof tail_is_stored(before, numbers, word, at, flaws[..i + 1], width)
   }
-
-  out.truncate(end)
 }
 
 // What a list's first bytes say: how many flaws it has, where their numbers start, and where it
@@ -119,13 +177,6 @@ pub inline fn read_numbers(edit flaws: [Size], bytes: [u8], radius: Radius) fail
 }
 
 fn count_size(count: Size) -> Size { max(u64(count).bit_width(), 1).ceil_div(7) }
-
-proof fn count_takes_its_size(count: Size) {
-  require count < 1 << 35
-  claim leb128.encoding(count).size == count_size(count)
-
-  unfold leb128.encoding(count) 5
-}
 
 inline fn numbers_size(count: Size, radius: Radius) -> Size {
   require count <= grid.cell_count(radius)

@@ -141,7 +141,7 @@ inline fn Layout.size_at(self, position: Size, flaw_counts: [Int; 16]) -> Size {
 }
 
 pub fn write(edit out: List<u8>, folded: Folded, radius: Radius) {
-  proved require folded.flaws.size <= grid.cell_count(radius)
+  proved require flaw_list.are_flaws(folded.flaws, radius)
   proved require folded.wedge.size == wedge.size(folded.symmetry, radius)
 
   // The size that the choice of symmetry and the ranking go by is the size that's written.

@@ -3,6 +3,7 @@ import masks
 import cursor/low_bits
 import ./bits { is_rest_of, is_set, ones, spells, take_lowest }
 import ./flake { Flake, block_size, cells_decide, pattern_count, solid_pattern }
+import ./flaw_list
 import ./grid { OrbitKind, OrbitSize, Place, Radius, kind_of }
 import ./symmetry { Symmetry }
 import ./voting { Verdict }
@@ -98,6 +99,10 @@ spec fn dissent(flake: Flake, symmetry: Symmetry) -> List<Bool> {
 
 // The numbers of the cells that lose their votes, in rising order.
 pub spec fn outvoted(flake: Flake, symmetry: Symmetry) -> List<Int> {
+  claim flaw_list.are_flaws(result, flake.radius) by {
+    bits.ones_are_exact(dissent(flake, symmetry), grid.cell_count(flake.radius))
+  }
+
   ones(dissent(flake, symmetry), grid.cell_count(flake.radius))
 }
 
