@@ -112,6 +112,22 @@ pub data Extent { count: Size, numbers_start: Int, end: Int }
 // Returns none if the bytes run out inside the count. The list's end may be past them too.
 pub inline fn extent(bytes: [u8], start: Int, radius: Radius) -> Extent? fails Invalid {
   require 0 <= start <= 1 << 57
+  claim never panics
+  claim if succeeds and result is some(list) {
+    list.count <= grid.cell_count(radius)
+      and start < list.numbers_start <= bytes.size
+      and list.numbers_start == start + count_size(list.count)
+      and list.end == start + size(list.count, radius)
+  }
+
+  // Any count that's been written is read back.
+  claim every count in 0..=grid.cell_count(radius) {
+    if appears_at(bytes, leb128.encoding(count), start) {
+      succeeds and result is some(list) and list.count == count
+    }
+  } by {
+    count_is_spelt(bytes, start, count)
+  }
 
   var count = 0
   for i in 0..5 {  // No grid has 2^35 cells.
@@ -125,6 +141,40 @@ pub inline fn extent(bytes: [u8], start: Int, radius: Radius) -> Extent? fails I
   }
 
   fail Invalid {}
+}
+
+// The numbers that a plain reader would find, a bit at a time.
+pub spec fn numbers_in(bytes: [u8], count: Size, radius: Radius) -> List<Int> {
+  range_list(0, count).map(i => number_in(bytes, i, low_width(count, radius)))
+}
+
+// Whether the bytes have that many numbers, and they could be a flake's flaws.
+pub spec fn has_numbers(bytes: [u8], count: Size, radius: Radius) -> Bool {
+  spec width = low_width(count, radius)
+  every i in 0..count {
+    mark_in(bytes, i, width) < 8 * bytes.size
+      and 0 <= number_in(bytes, i, width) < grid.cell_count(radius)
+      and (i == 0 or number_in(bytes, i - 1, width) < number_in(bytes, i, width))
+  }
+}
+
+spec fn number_in(bytes: [u8], index: Int, width: LowWidth) -> Int {
+  opaque
+
+  position = mark_in(bytes, index, width)
+  (position - index * (width + 1)) * (1 << width) + low_bits.number_at(bytes, position + 1, width)
+}
+
+spec fn mark_in(bytes: [u8], index: Int, width: LowWidth) -> Int {
+  next_one(bytes, if index <= 0 { 0 } else { mark_in(bytes, index - 1, width) + width + 1 })
+}
+
+spec fn next_one(bytes: [u8], position: Int) -> Int {
+  decreases 8 * bytes.size - position
+  claim result >= position
+
+  if position >= 8 * bytes.size or bit_at(bytes, position) == 1 { return position }
+  next_one(bytes, position + 1)
 }
 
 // How many of the bits that `peek_at` gives are sure to be real.
@@ -145,38 +195,65 @@ pub inline fn read_numbers(edit flaws: [Size], bytes: [u8], radius: Radius) fail
     every i in 1..flaws.size { flaws[i - 1] < flaws[i] }
   }
 
+  // Whatever has been written is read back.
+  spec has_list = has_numbers(bytes, (old flaws).size, radius)
+  claim if has_list { succeeds and flaws == numbers_in(bytes, flaws.size, radius) }
+
   count = flaws.size
   cell_count = grid.cell_count(radius)
   width = low_width(count, radius)
   low_mask = (u64(1) << width) - 1
   var done: Size = 0, high = 0, previous = -1
   while done < count {
-    invariant done <= count and (done == 0 or flaws[done - 1] == previous)
+    invariant done <= count
+      and (done == 0 or flaws[done - 1] == previous)
+      and (done > 0 or previous == -1)
     invariant every i in 1..done { flaws[i - 1] < flaws[i] }
+    invariant high >= 0
+    invariant if has_list { is_on_track(bytes, done, high, width) or done == count }
+    invariant if has_list {
+      every i in 0..done { flaws[i] == number_in(bytes, i, width) }
+    }
 
+    proof if has_list { high_part_is_bounded(bytes, done, high, width) }
     if high > (cell_count - 1) >> width { fail Invalid {} }
     var word = low_bits.peek_at(bytes, high + done * (width + 1)), room = peek_width
 
     // One load usually holds four numbers. A fixed number of them keeps the branches predictable.
-    for _ in 0..4 {
-      invariant done <= count and (done == 0 or flaws[done - 1] == previous)
+    for step in 0..4 {
+      invariant done <= count
+        and (done == 0 or flaws[done - 1] == previous)
+        and (done > 0 or previous == -1)
+      invariant high >= 0 and 0 <= room <= peek_width - step
+      invariant if step == 0 { room == peek_width and done < count }
+      invariant low_bits.word_matches(word, bytes, high + done * (width + 1), 0, room)
+      invariant if has_list { is_on_track(bytes, done, high, width) or done == count }
+      invariant if has_list {
+        every i in 0..done { flaws[i] == number_in(bytes, i, width) }
+      }
 
       rise = word.trailing_zeros()
       if done == count or rise + 1 + width > room { break }
+      proof word_moves_on(word, bytes, high + done * (width + 1), room, width)
+      proof if has_list { number_is_read(word, bytes, done, high, room, width) }
       room -= rise + 1 + width
       high += rise
       flaw = (high << width) + Int(((word >> 1) >> rise) & low_mask)
+      prove if has_list { flaw == number_in(bytes, done, width) }
       if flaw >= cell_count or flaw <= previous { fail Invalid {} }
       flaws[done] = flaw
       (done, previous, word) = (done + 1, flaw, (word >> (width + 1)) >> rise)
     }
 
     // If not even one fitted, the word begins with a long run of zeros.
-    if room == peek_width { high += peek_width - width }
+    if room == peek_width {
+      proof if has_list { zeros_are_passed(word, bytes, done, high, width) }
+      high += peek_width - width
+    }
   }
 }
 
-fn count_size(count: Size) -> Size { max(u64(count).bit_width(), 1).ceil_div(7) }
+pub fn count_size(count: Size) -> Size { max(u64(count).bit_width(), 1).ceil_div(7) }
 
 inline fn numbers_size(count: Size, radius: Radius) -> Size {
   require count <= grid.cell_count(radius)

@@ -97,3 +97,205 @@ proof fn tail_is_stored(
     }
   }
 }
+
+proof fn count_is_spelt(bytes: [u8], start: Int, count: Int) {
+  require 0 <= count < 1 << 35
+  claim if appears_at(bytes, leb128.encoding(count), start) {
+    every i in 0..5 {
+      rest = count >> (7 * i)
+      if i == 0 or rest > 0 {
+        bytes.get(start + i) is some(byte) and byte == rest % 128 + 128 * Int(rest >= 128)
+      }
+    }
+  }
+
+  unfold leb128.encoding(count) 5
+}
+
+// Whether the reader, after some numbers, has passed only zeros on its way to the next.
+spec fn is_on_track(bytes: [u8], done: Int, high: Int, width: LowWidth) -> Bool {
+  mark_in(bytes, done, width) == next_one(bytes, high + done * (width + 1))
+}
+
+proof fn high_part_is_bounded(bytes: [u8], done: Int, high: Int, width: LowWidth) {
+  require is_on_track(bytes, done, high, width)
+  claim number_in(bytes, done, width) >> width >= high
+
+  unfold number_in(bytes, done, width)
+}
+
+proof fn zeros_lead_on(bytes: [u8], start: Int, end: Int) {
+  require start <= end, every p in start..end { bit_at(bytes, p) == 0 }
+  require end <= 8 * bytes.size or next_one(bytes, start) < 8 * bytes.size
+  decreases end - start
+  claim next_one(bytes, start) == next_one(bytes, end)
+
+  if start < end { zeros_lead_on(bytes, start + 1, end) }
+}
+
+proof fn word_begins_with_zeros(word: u64, bytes: [u8], position: Int, count: Int) {
+  require low_bits.word_matches(word, bytes, position, 0, count),
+    0 <= count <= word.trailing_zeros()
+  require next_one(bytes, position) < 8 * bytes.size
+  claim next_one(bytes, position) == next_one(bytes, position + count)
+
+  prove every p in position..position + count { bit_at(bytes, p) == 0 } by {
+    prove not has_bit(word, p - position)
+  }
+
+  zeros_lead_on(bytes, position, position + count)
+}
+
+proof fn zeros_are_passed(word: u64, bytes: [u8], done: Int, high: Int, width: LowWidth) {
+  require low_bits.word_matches(word, bytes, high + done * (width + 1), 0, peek_width)
+  require word.trailing_zeros() + 1 + width > peek_width
+  require is_on_track(bytes, done, high, width), mark_in(bytes, done, width) < 8 * bytes.size
+  claim is_on_track(bytes, done, high + peek_width - width, width)
+
+  word_begins_with_zeros(word, bytes, high + done * (width + 1), peek_width - width)
+}
+
+proof fn word_moves_on(word: u64, bytes: [u8], position: Int, room: Int, width: LowWidth) {
+  spec rise = word.trailing_zeros()
+
+  require low_bits.word_matches(word, bytes, position, 0, room), rise + 1 + width <= room
+
+  claim low_bits.word_matches(
+    (word >> (width + 1)) >> rise,
+    bytes,
+    position + rise + 1 + width,
+    0,
+    room - rise - 1 - width,
+  )
+
+  low_bits.right_shift_matches(word, bytes, position, room, width + 1)
+  low_bits.right_shift_matches(
+    word >> (width + 1),
+    bytes,
+    position + width + 1,
+    room - width - 1,
+    rise,
+  )
+}
+
+proof fn number_is_read(word: u64, bytes: [u8], done: Int, high: Int, room: Int, width: LowWidth) {
+  spec rise = word.trailing_zeros()
+  spec position = high + done * (width + 1)
+
+  require low_bits.word_matches(word, bytes, position, 0, room),
+    rise + 1 + width <= room <= peek_width
+  require done >= 0,
+    high >= 0,
+    is_on_track(bytes, done, high, width),
+    mark_in(bytes, done, width) < 8 * bytes.size
+
+  claim number_in(bytes, done, width)
+    == ((high + rise) << width) + Int(((word >> 1) >> rise) & ((u64(1) << width) - 1))
+  claim is_on_track(bytes, done + 1, high + rise, width)
+
+  word_begins_with_zeros(word, bytes, position, rise)
+  prove has_bit(word, rise)
+  prove mark_in(bytes, done, width) == position + rise
+  low_bits.field_is_number(word, bytes, position, rise + 1, width)
+  prove (word >> 1) >> rise == word >> (rise + 1) by bits
+  unfold number_in(bytes, done, width)
+}
+
+// Each number's part of the code is its own.
+proof fn code_has_each_number(flaws: [Int], i: Int, width: LowWidth, position: Int) {
+  require 0 <= i < flaws.size, flaws[0] >= 0, every k in 1..flaws.size { flaws[k - 1] < flaws[k] }
+  require code_end(flaws[..i], width) <= position < code_end(flaws[..i + 1], width)
+  decreases flaws.size
+  claim is_one(flaws, width, position)
+    == has_bit(one_and_low_bits(flaws[i], width), position - mark(flaws[i], i, width))
+  claim position < code_end(flaws, width)
+
+  spec earlier = flaws[..flaws.size - 1]
+  code_ends(flaws, width, position)
+  marks_rise(flaws, earlier.size, width)
+  if i < earlier.size {
+    code_has_each_number(earlier, i, width, position)
+  } else {
+    code_ends(earlier, width, position)
+  }
+}
+
+proof fn code_ends(flaws: [Int], width: LowWidth, position: Int) {
+  require flaws.size == 0 or flaws[0] >= 0, every k in 1..flaws.size { flaws[k - 1] < flaws[k] }
+  decreases flaws.size
+  claim if is_one(flaws, width, position) { position < code_end(flaws, width) }
+  claim flaws.size == 0 or flaws[flaws.size - 1] >= 0
+
+  if flaws.size > 0 {
+    spec last = flaws.size - 1
+    code_ends(flaws[..last], width, position)
+    marks_rise(flaws, last, width)
+    prove every k in width + 1..64 { not has_bit(one_and_low_bits(flaws[last], width), k) }
+  }
+}
+
+proof fn number_reads_back(bytes: [u8], end: Int, flaws: [Int], i: Int, radius: Radius) {
+  require are_flaws(flaws, radius), 0 <= i < flaws.size
+
+  spec width = low_width(flaws.size, radius)
+
+  require end == numbers_size(flaws.size, radius),
+    end <= bytes.size,
+    are_numbers(bytes[..end], flaws, width)
+  decreases i
+
+  claim mark_in(bytes, i, width) == mark(flaws[i], i, width)
+    and mark(flaws[i], i, width) < 8 * bytes.size
+  claim number_in(bytes, i, width) == flaws[i]
+
+  spec start = code_end(flaws[..i], width)
+  spec one = mark(flaws[i], i, width)
+  spec field = one_and_low_bits(flaws[i], width)
+  if i > 0 { number_reads_back(bytes, end, flaws, i - 1, radius) }
+  numbers_fit(flaws, radius)
+  marks_rise(flaws, i, width)
+  prove start >= 0
+  prove every p in start..one + width + 1 { bit_at(bytes, p) == Int(has_bit(field, p - one)) } by {
+    code_has_each_number(flaws, i, width, p)
+    prove bit_at(bytes, p) == bit_at(bytes[..end], p)
+  }
+
+  field_reads_back(bytes, start, one, flaws[i], width)
+  unfold number_in(bytes, i, width)
+}
+
+proof fn field_reads_back(bytes: [u8], start: Int, one: Int, flaw: Size, width: LowWidth) {
+  spec field = one_and_low_bits(flaw, width)
+
+  require start <= one < 8 * bytes.size
+  require every p in start..one + width + 1 { bit_at(bytes, p) == Int(has_bit(field, p - one)) }
+
+  claim next_one(bytes, start) == one
+  claim (flaw >> width) * (1 << width) + low_bits.number_at(bytes, one + 1, width) == flaw
+
+  zeros_lead_on(bytes, start, one)
+  prove bit_at(bytes, one) == 1
+  low_bits.field_is_number(field, bytes, one, 1, width)
+  prove (field >> 1) & low_bits.low_mask(width) == u64(flaw) & low_bits.low_mask(width) by bits
+}
+
+// A list is read back whatever comes before it and after it.
+pub proof fn list_reads_back(bytes: [u8], start: Int, end: Int, flaws: [Int], radius: Radius) {
+  require 0 <= start <= end <= bytes.size, is_list(bytes[start..end], flaws, radius)
+  claim are_flaws(flaws, radius) and end == start + size(flaws.size, radius)
+  claim appears_at(bytes, leb128.encoding(flaws.size), start)
+
+  spec numbers = bytes[start + count_size(flaws.size)..]
+  claim has_numbers(numbers, flaws.size, radius)
+    and numbers_in(numbers, flaws.size, radius) == flaws
+
+  unfold is_list(bytes[start..end], flaws, radius)
+  count_takes_its_size(flaws.size)
+  spec width = low_width(flaws.size, radius)
+  prove are_numbers(numbers[..numbers_size(flaws.size, radius)], flaws, width)
+  prove every i, flaw in flaws {
+    mark_in(numbers, i, width) < 8 * numbers.size and number_in(numbers, i, width) == flaw
+  } by {
+    number_reads_back(numbers, numbers_size(flaws.size, radius), flaws, i, radius)
+  }
+}
