@@ -8,8 +8,7 @@ import ./checksum { Checksum }
 import ./grid { Radius }
 import ./nursery { Nursery }
 import ./ranking { Ranking }
-import ./record { Layout, Summary }
-import ./wedge { Folded, Survey }
+import ./record { Packer, Summary }
 
 pub data Winter {
   flakes: Size = 100,   // how many flakes to grow
@@ -89,19 +88,8 @@ fn pack_into<Sink: Owned, E: Copy>(
 type Run { records: List<u8>, checksum: Checksum, summaries: List<Summary> }
 
 fn pack_batch(grower: Nursery, batch: Batch) -> Run {
-  var records = List<u8>(), summaries = List<Summary>()
-  var survey = Survey.empty(), folded = Folded.empty()
-  layout = Layout(grower.radius)
-  summaries.reserve_exact(batch.count)
-
-  // Most records are under three times the smallest that there can be.
-  records.reserve_exact(3 * batch.count * layout.size(Summary { symmetry: :full, flaw_count: 0 }))
-  grower.grow(batch, flake => {
-    survey.refill(flake)
-    layout.compress(flake, survey, edit folded)
-    record.write(edit records, folded, layout.radius)
-    summaries.push(Summary.of(folded))
-  })
-
+  var packer = Packer(grower.radius, batch.count)
+  grower.grow(batch, flake => packer.add(flake))
+  (records, summaries) = packer.finish()
   Run { checksum: Checksum.of(records), records, summaries }
 }

@@ -3,11 +3,14 @@
 //   1 byte    the symmetry's position in its table
 //   the wedge, whose size follows from the symmetry and the radius (wedge.stet)
 //   the flaws (flaw_list.stet)
+import leb128
 import ./flake { Flake }
 import ./flaw_list { Invalid }
 import ./grid { Radius }
 import ./symmetry { Symmetry }
 import ./wedge { Folded, Survey }
+
+part proofs/record
 
 // What the ranking needs to know of a flake.
 pub data Summary { symmetry: Symmetry, flaw_count: Size }
@@ -33,6 +36,12 @@ pub spec fn is_cheapest(symmetry: Symmetry, flake: Flake) -> Bool {
       size_under(symmetry, flake) <= size_under(other, flake)
     }
   }
+}
+
+pub spec fn cheapest(flake: Flake) -> Symmetry {
+  opaque
+
+  Symmetry.all.first_where(symmetry => is_cheapest(symmetry, flake)) else :lopsided
 }
 
 // Folds a flake by whichever symmetry gives the smallest record.
@@ -73,16 +82,6 @@ pub simd fn Layout.compress(self, flake: Flake, survey: Survey, edit folded: Fol
 
   prove is_cheapest(best, flake)
   if not is_folded or best != :full { folded.refill(flake, survey, best) }
-}
-
-proof fn sizes_agree(layout: Layout, symmetry: Symmetry, flake: Flake) {
-  require layout.radius == flake.radius
-
-  spec flaw_count = wedge.outvoted(flake, symmetry).size
-  claim flaw_count <= grid.cell_count(flake.radius)
-  claim size_under(symmetry, flake) == layout.size(Summary { symmetry, flaw_count })
-
-  unfold size_under(symmetry, flake)
 }
 
 // Whether six mirrors with this many flaws take no more than any other symmetry would with none.
@@ -140,20 +139,102 @@ inline fn Layout.size_at(self, position: Size, flaw_counts: [Int; 16]) -> Size {
   @size(Summary { symmetry: Symmetry.all[position], flaw_count: flaw_counts[position] })
 }
 
+// Whether the bytes are this flake's record, under its cheapest symmetry, and nothing more.
+spec fn is_record(record: [u8], flake: Flake) -> Bool {
+  opaque
+
+  symmetry = cheapest(flake)
+  wedge_end = 1 + wedge.size(symmetry, flake.radius)
+  record.size >= wedge_end
+    and record[0] == Int(symmetry)
+    and wedge.is_voted(record[1..wedge_end], flake, symmetry)
+    and flaw_list.is_list(record[wedge_end..], wedge.outvoted(flake, symmetry), flake.radius)
+}
+
+// Whether the bytes are the records of these flakes, in order, and nothing more.
+pub spec fn are_records(bytes: [u8], flakes: [Flake], radius: Radius) -> Bool {
+  decreases flakes.size
+
+  first = flakes.first() else return bytes.is_empty()
+  end = record_size(first)
+  first.radius == radius
+    and 0 < end <= bytes.size
+    and is_record(bytes[..end], first)
+    and are_records(bytes[end..], flakes[1..], radius)
+}
+
+pub spec fn record_size(flake: Flake) -> Int { size_under(cheapest(flake), flake) }
+
+pub spec fn summary_of(flake: Flake) -> Summary {
+  Summary { symmetry: cheapest(flake), flaw_count: wedge.outvoted(flake, cheapest(flake)).size }
+}
+
 pub fn write(edit out: List<u8>, folded: Folded, radius: Radius) {
   proved require flaw_list.are_flaws(folded.flaws, radius)
   proved require folded.wedge.size == wedge.size(folded.symmetry, radius)
+  spec start = (old out).size
+  spec wedge_end = start + 1 + wedge.size(folded.symmetry, radius)
+  claim never panics
 
   // The size that the choice of symmetry and the ranking go by is the size that's written.
-  claim out.size
-    == (old out).size
-      + 1
-      + wedge.size(folded.symmetry, radius)
-      + flaw_list.size(folded.flaws.size, radius)
+  claim out.size == wedge_end + flaw_list.size(folded.flaws.size, radius)
+  claim out[..start] == old out and out[start] == Int(folded.symmetry)
+  claim out[start + 1..wedge_end] == folded.wedge
+  claim flaw_list.is_list(out[wedge_end..], folded.flaws, radius)
 
   out.push(u8(Int(folded.symmetry)))
   out.extend(folded.wedge)
   flaw_list.write(edit out, folded.flaws, radius)
+}
+
+// Packs flakes one after another, and reuses its lists for each.
+pub type Packer {
+  layout: Layout,
+  pub readonly records: List<u8>,
+  pub readonly summaries: List<Summary>,
+  pub readonly flakes: ProofOnly<List<Flake>> = proof_only([]),
+  survey: Survey,
+  folded: Folded,
+}
+  claim are_records(@records, @flakes, @layout.radius)
+  claim @summaries == @flakes.map(flake => summary_of(flake))
+
+// Makes room for about this many flakes.
+pub inline fn Packer.new(radius: Radius, count: Size) -> Packer {
+  claim result.layout.radius == radius and result.flakes == []
+
+  layout = Layout(radius)
+  var records = List<u8>(), summaries = List<Summary>()
+  summaries.reserve_exact(count)
+
+  // Most records are under three times the smallest that there can be.
+  records.reserve_exact(3 * count * layout.size(Summary { symmetry: :full, flaw_count: 0 }))
+  Packer { layout, records, summaries, survey: Survey.empty(), folded: Folded.empty() }
+}
+
+pub inline fn Packer.add(edit self, flake: Flake) {
+  require flake.radius == @layout.radius
+  claim @flakes == old @flakes + [flake] and @layout.radius == old @layout.radius
+
+  spec before = @records
+  @survey.refill(flake)
+  @layout.compress(flake, @survey, edit @folded)
+  proof only_one_is_cheapest(@folded.symmetry, flake)
+  write(edit @records, @folded, @layout.radius)
+  prove is_record(@records[before.size..], flake) by {
+    unfold is_record(@records[before.size..], flake)
+  }
+
+  proof one_more_record(@records, before.size, @flakes, flake)
+  @summaries.push(Summary.of(@folded))
+  @flakes = proof_only(@flakes + [flake])
+}
+
+pub inline fn Packer.finish(take self) -> (List<u8>, List<Summary>) {
+  claim result.0 == @records and result.1 == @summaries
+
+  Packer { records, summaries, .. } = take self
+  (records, summaries)
 }
 
 // What the records of one archive have in common.
@@ -176,8 +257,33 @@ data Outline { start: Size, symmetry: Symmetry, flaws: flaw_list.Extent }
 
 fn Outline.summary(self) -> Summary { Summary { symmetry: @symmetry, flaw_count: @flaws.count } }
 
+// Whether its parts follow each other from `start` on, within the bytes.
+spec fn Outline.fits(self, bytes: [u8], start: Int, layout: Layout) -> Bool {
+  @start == start
+    and @flaws.count <= grid.cell_count(layout.radius)
+    and @flaws.numbers_start
+      == start + 1 + wedge.size(@symmetry, layout.radius) + flaw_list.count_size(@flaws.count)
+    and @flaws.end == start + layout.size(@summary())
+    and @flaws.numbers_start <= @flaws.end <= bytes.size
+}
+
+spec fn starts_record(bytes: [u8], start: Int, flake: Flake, radius: Radius) -> Bool {
+  end = start + record_size(flake)
+  flake.radius == radius and 0 <= start < end <= bytes.size and is_record(bytes[start..end], flake)
+}
+
 // Returns none unless the bytes hold the whole record.
 inline fn Layout.outline(self, bytes: [u8], start: Size) -> Outline? fails Invalid {
+  claim never panics
+  claim if succeeds and result is some(found) { found.fits(bytes, start, self) }
+  claim every flake: Flake {
+    if starts_record(bytes, start, flake, @radius) {
+      succeeds and result is some(found) and found.summary() == summary_of(flake)
+    }
+  } by {
+    record_reads_back(bytes, start, flake, @radius)
+  }
+
   symmetry = Symmetry.all.get(try bytes.get(start)) else fail Invalid {}
   flaws = try flaw_list.extent(bytes, start + 1 + @wedge_sizes[Int(symmetry)], @radius)
   if flaws.end > bytes.size { return none }
@@ -194,35 +300,118 @@ pub simd fn Layout.measure(self, bytes: [u8]) -> (Size, Size) fails Invalid {
   (count, at)
 }
 
-// Calls `visit` with each record and its flaws, and fails unless the bytes are all sound records.
-inline fn Layout.each(self, bytes: [u8], visit: fn(Outline, [Size])) fails Invalid {
-  var at: Size = 0, scratch = List<Size>()
-  while at < bytes.size {
-    outline = @outline(bytes, at) else fail Invalid {}
-    scratch.grow_to(outline.flaws.count, 0)
-    edit flaws = scratch[..outline.flaws.count]
-    flaw_list.read_numbers(edit flaws, bytes[outline.flaws.numbers_start..], @radius)
-    visit(outline, flaws)
-    at = outline.flaws.end
+// Reads the record at `start`, and leaves its flaws at the front of `flaws`.
+inline fn Layout.read(self, bytes: [u8], start: Size, edit flaws: List<Size>) -> Outline
+    fails Invalid {
+  claim never panics
+  claim if succeeds {
+    result.fits(bytes, start, self)
+      and result.flaws.count <= flaws.size
+      and every flaw in flaws[..result.flaws.count] { flaw < grid.cell_count(@radius) }
   }
+
+  claim every flake: Flake {
+    if starts_record(bytes, start, flake, @radius) {
+      succeeds
+        and result.summary() == summary_of(flake)
+        and flaws[..result.flaws.count] == wedge.outvoted(flake, cheapest(flake))
+    }
+  } by {
+    record_reads_back(bytes, start, flake, @radius)
+  }
+
+  outline = @outline(bytes, start) else fail Invalid {}
+  flaws.grow_to(outline.flaws.count, 0)
+  flaw_list.read_numbers(
+    edit flaws[..outline.flaws.count],
+    bytes[outline.flaws.numbers_start..],
+    @radius,
+  )
+  outline
 }
 
+// Returns the summary of each record, and fails unless the bytes are all sound records.
 pub simd fn Layout.check(self, bytes: [u8]) -> List<Summary> fails Invalid {
   claim never panics
 
-  var summaries = List<Summary>()
-  @each(bytes, (outline, _) => summaries.push(outline.summary()))
+  // Whatever has been packed is accepted, and has the summaries that it was packed with.
+  claim every packed: List<Flake> {
+    if are_records(bytes, packed, @radius) {
+      succeeds and result == packed.map(flake => summary_of(flake))
+    }
+  }
+
+  var summaries = List<Summary>(), flaws = List<Size>(), at: Size = 0
+  while at < bytes.size {
+    invariant at <= bytes.size
+    invariant every packed: List<Flake> {
+      if are_records(bytes, packed, @radius) {
+        has_rest(bytes, at, packed, summaries.size, @radius)
+          and every i, summary in summaries { summary == summary_of(packed[i]) }
+      }
+    }
+
+    proof rest_moves_on(bytes, at, summaries.size, @radius)
+    outline = @read(bytes, at, edit flaws)
+    summaries.push(outline.summary())
+    at = outline.flaws.end
+  }
+
+  proof rest_moves_on(bytes, at, summaries.size, @radius)
   summaries
 }
 
 pub simd fn Layout.unfold(self, bytes: [u8]) -> List<Flake> fails Invalid {
-  var flakes = List<Flake>()
-  @each(bytes, (outline, flaws) => {
-    votes = bytes[outline.start + 1..][..@wedge_sizes[Int(outline.symmetry)]]
-    flakes.push(wedge.unfold(outline.symmetry, votes, flaws, @radius))
-  })
+  claim never panics
 
+  // Whatever has been packed comes back, cell for cell.
+  claim every packed: List<Flake> {
+    if are_records(bytes, packed, @radius) { succeeds and result == packed }
+  }
+
+  var flakes = List<Flake>(), flaws = List<Size>(), at: Size = 0
+  while at < bytes.size {
+    invariant at <= bytes.size
+    invariant every packed: List<Flake> {
+      if are_records(bytes, packed, @radius) {
+        has_rest(bytes, at, packed, flakes.size, @radius) and flakes == packed[..flakes.size]
+      }
+    }
+
+    proof rest_moves_on(bytes, at, flakes.size, @radius)
+    (flake, end) = @unfold_one(bytes, at, edit flaws)
+    flakes.push(flake)
+    at = end
+  }
+
+  proof rest_moves_on(bytes, at, flakes.size, @radius)
   flakes
+}
+
+// Returns the flake whose record is at `start`, and where that record ends.
+inline fn Layout.unfold_one(self, bytes: [u8], start: Size, edit flaws: List<Size>) -> (Flake, Size)
+    fails Invalid {
+  claim never panics
+  claim if succeeds { start < result.1 <= bytes.size }
+  claim every packed: Flake {
+    if starts_record(bytes, start, packed, @radius) {
+      succeeds and result.0 == packed and result.1 == start + record_size(packed)
+    }
+  }
+
+  outline = @read(bytes, start, edit flaws)
+  votes = bytes[start + 1..][..@wedge_sizes[Int(outline.symmetry)]]
+  flake = wedge.unfold(outline.symmetry, votes, flaws[..outline.flaws.count], @radius)
+  prove every packed: Flake {
+    if starts_record(bytes, start, packed, @radius) {
+      flake == packed and outline.flaws.end == start + record_size(packed)
+    }
+  } by {
+    record_reads_back(bytes, start, packed, @radius)
+    wedge.only_one_unfolding(packed, flake, outline.symmetry, votes)
+  }
+
+  (flake, outline.flaws.end)
 }
 
 // How many bytes a flake's record takes.
@@ -233,4 +422,21 @@ pub inline fn Layout.size(self, flake: Summary) -> Size {
     == 1 + wedge.size(flake.symmetry, @radius) + flaw_list.size(flake.flaw_count, @radius)
 
   1 + @wedge_sizes[Int(flake.symmetry)] + flaw_list.size(flake.flaw_count, @radius)
+}
+
+// Any flakes come back from their records cell for cell. This is only here to be proved.
+pub fn comes_back(flakes: [Flake], radius: Radius) -> Bool {
+  require flakes.all(flake => flake.radius == radius)
+  claim result
+
+  var packer = Packer(radius, flakes.size)
+  for i, flake in flakes {
+    invariant packer.flakes == flakes[..i] and packer.layout.radius == radius
+
+    packer.add(flake)
+  }
+
+  (records, _) = packer.finish()
+  unpacked = Layout(radius).unfold(records) catch Invalid {} { return false }
+  unpacked == flakes
 }
