@@ -12,12 +12,13 @@ part proofs/flaw_list
 
 pub data Invalid {}
 
+// No grid has as many as 2^35 cells.
+pub type Count = Int where 0 <= it < 1 << 35
+
 type LowWidth = Int where 0 <= it <= 32
 
 // How many bytes `write` takes for this many flaws.
-pub inline fn size(count: Size, radius: Radius) -> Size {
-  require count <= grid.cell_count(radius)
-
+pub inline fn size(count: Count, radius: Radius) -> Size {
   count_size(count) + numbers_size(count, radius)
 }
 
@@ -107,7 +108,7 @@ inline fn write_numbers(edit numbers: [u8], flaws: [Size], width: LowWidth) {
 
 // What a list's first bytes say: how many flaws it has, where their numbers start, and where it
 // ends.
-pub data Extent { count: Size, numbers_start: Int, end: Int }
+pub data Extent { count: Count, numbers_start: Int, end: Int }
 
 // Returns none if the bytes run out inside the count. The list's end may be past them too.
 pub inline fn extent(bytes: [u8], start: Int, radius: Radius) -> Extent? fails Invalid {
@@ -130,7 +131,7 @@ pub inline fn extent(bytes: [u8], start: Int, radius: Radius) -> Extent? fails I
   }
 
   var count = 0
-  for i in 0..5 {  // No grid has 2^35 cells.
+  for i in 0..5 {
     byte = try bytes.get(start + i)
     count += Int(byte % 128) << (7 * i)
     if byte < 128 {
@@ -255,9 +256,7 @@ pub inline fn read_numbers(edit flaws: [Size], bytes: [u8], radius: Radius) fail
 
 pub fn count_size(count: Size) -> Size { max(u64(count).bit_width(), 1).ceil_div(7) }
 
-inline fn numbers_size(count: Size, radius: Radius) -> Size {
-  require count <= grid.cell_count(radius)
-
+inline fn numbers_size(count: Count, radius: Radius) -> Size {
   if count == 0 { return 0 }
   width = low_width(count, radius)
   (count * (width + 1) + ((grid.cell_count(radius) - 1) >> width)).ceil_div(8)

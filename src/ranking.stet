@@ -9,43 +9,133 @@ import ./record { Summary }
 import ./symmetry { Symmetry }
 import ./wedge
 
-pub type Ranking { radius: Radius, flake_count: Size = 0, ties: Map<Int, Tie> }
+// `flakes` is all that have been added, in the archive's order.
+pub type Ranking {
+  radius: Radius,
+  flake_count: Size = 0,
+  ties: Map<Int, Tie>,
+  pub readonly flakes: ProofOnly<List<Summary>> = proof_only([]),
+}
+  claim @flake_count == @flakes.size
+  claim @flake_count == @ties.values().sum(tie => tie.filed.size)
+  claim every key, tie in @ties { key == tie.standing.key() and tie.is_among(@flakes, @radius) }
 
 // The flakes that share a standing. Each is a LEB128 number, with its symmetry in the low four bits
 // and the step from the last flake's number above them.
-type Tie { standing: Standing, last_number: Size = 0, members: List<u8> = [] }
+type Tie {
+  standing: Standing,
+  last_number: Size = 0,
+  members: List<u8> = [],
+  filed: ProofOnly<List<Member>> = proof_only([]),
+}
+  claim @members == encoding(@filed) and @last_number == last_number(@filed)
+  claim every i, member in @filed { last_number(@filed[..i]) < member.number }
+
+data Member { number: Size, symmetry: Symmetry }
+
+spec fn last_number(members: [Member]) -> Int {
+  if members.is_empty() { 0 } else { members[members.size - 1].number }
+}
+
+spec fn encoding(members: [Member]) -> List<u8> {
+  last = members.last() else return []
+  earlier = members[..members.size - 1]
+  encoding(earlier) + leb128.encoding(code(last, last_number(earlier)))
+}
+
+spec fn code(member: Member, previous_number: Int) -> Int {
+  16 * max(member.number - previous_number, 0) + Int(member.symmetry)
+}
+
+// Whether its members are some of these flakes, and each is filed under its own standing.
+spec fn Tie.is_among(self, flakes: [Summary], radius: Radius) -> Bool {
+  @standing.is_possible(radius) and every member in @filed {
+    Row { member, standing: @standing }.is_true_of(flakes, radius)
+  }
+}
+
+inline fn Tie.add(edit self, member: Member) {
+  proved require member.number > @last_number
+  claim @filed == old @filed + [member] and @standing == old @standing
+
+  leb128.put(edit @members, u64(16 * (member.number - @last_number) + Int(member.symmetry)))
+  @last_number = member.number
+  @filed = proof_only(@filed + [member])
+}
 
 // All that decides a flake's rank, apart from its number.
-data Standing { is_lopsided: Bool, flaw_bytes: Size, copies: Int, flaw_count: Size }
+data Standing { is_lopsided: Bool, flaw_bytes: Size, copies: Copies, flaw_count: flaw_list.Count }
+
+type Copies = Int where 1 <= it <= 12
+
+fn Standing.of(flake: Summary, radius: Radius) -> Standing {
+  Standing {
+    is_lopsided: flake.symmetry == :lopsided,
+    flaw_bytes: flaw_list.size(flake.flaw_count, radius),
+    copies: flake.symmetry.copies(),
+    flaw_count: flake.flaw_count,
+  }
+}
 
 fn Standing.key(self) -> Int { tie_key(@flaw_count, @copies) }
 
 // A standing's other fields follow from these two.
-fn tie_key(flaw_count: Size, copies: Int) -> Int { 16 * flaw_count + copies }
+fn tie_key(flaw_count: Size, copies: Copies) -> Int { 16 * flaw_count + copies }
 
-const copies_by_symmetry = Symmetry.all.map(symmetry => symmetry.copies())
+spec fn Standing.is_possible(self, radius: Radius) -> Bool {
+  @is_lopsided == (@copies == 1) and @flaw_bytes == flaw_list.size(@flaw_count, radius)
+}
 
-pub fn Ranking.new(radius: Radius) -> Ranking { Ranking { radius, ties: Map() } }
+// What one row of the ranking shows, after its rank.
+data Row { member: Member, standing: Standing }
+
+spec fn Row.is_true_of(self, flakes: [Summary], radius: Radius) -> Bool {
+  flakes.get(@member.number - 1) is some(flake)
+    and flake.symmetry == @member.symmetry
+    and @standing == Standing.of(flake, radius)
+}
+
+const copies_by_symmetry: List<Copies> = Symmetry.all.map(symmetry => Copies(symmetry.copies()))
+
+pub fn Ranking.new(radius: Radius) -> Ranking {
+  claim result.flakes == []
+
+  Ranking { radius, ties: Map() }
+}
 
 // Adds the archive's next flakes.
 pub fn Ranking.add(edit self, flakes: [Summary]) {
-  radius = @radius
-  for flake in flakes {
-    copies = copies_by_symmetry[Int(flake.symmetry)]
-    edit tie = @ties.get_or_insert_by(tie_key(flake.flaw_count, copies), () => Tie {
-      standing: Standing {
-        is_lopsided: flake.symmetry == :lopsided,
-        flaw_bytes: flaw_list.size(flake.flaw_count, radius),
-        copies,
-        flaw_count: flake.flaw_count,
-      },
-    })
+  claim never panics except [too_many_flakes]
+  claim @flakes == old @flakes + flakes
 
-    @flake_count += 1
-    leb128.put(edit tie.members, u64(16 * (@flake_count - tie.last_number) + Int(flake.symmetry)))
-    tie.last_number = @flake_count
+  for i, flake in flakes {
+    invariant @flakes == old @flakes + flakes[..i]
+
+    @add_one(flake)
   }
 }
+
+inline fn Ranking.add_one(edit self, flake: Summary) {
+  claim never panics except [too_many_flakes]
+  claim @flakes == old @flakes + [flake]
+
+  radius = @radius
+  number = Size.of(@flake_count + 1) else too_many_flakes()
+  key = tie_key(flake.flaw_count, copies_by_symmetry[Int(flake.symmetry)])
+  prove key == Standing.of(flake, radius).key()
+      and Standing.of(flake, radius).is_possible(radius) by {
+    cases flake.symmetry
+  }
+
+  edit tie = @ties.get_or_insert_by(key, () => Tie { standing: Standing.of(flake, radius) })
+  prove tie.standing == Standing.of(flake, radius)
+  tie.add(Member { number, symmetry: flake.symmetry })
+  @flake_count = number
+  @flakes = proof_only(@flakes + [flake])
+}
+
+// Each flake takes a byte of memory, so that would run out first.
+pub fn too_many_flakes() -> never { panic("a ranking has 2^56 flakes") }
 
 fn in_order(standings: [Standing]) -> List<Standing> {
   claim is_permutation(result, standings)

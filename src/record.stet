@@ -13,7 +13,7 @@ import ./wedge { Folded, Survey }
 part proofs/record
 
 // What the ranking needs to know of a flake.
-pub data Summary { symmetry: Symmetry, flaw_count: Size }
+pub data Summary { symmetry: Symmetry, flaw_count: flaw_list.Count }
 
 pub fn Summary.of(folded: Folded) -> Summary {
   Summary { symmetry: folded.symmetry, flaw_count: folded.flaws.size }
@@ -416,7 +416,6 @@ inline fn Layout.unfold_one(self, bytes: [u8], start: Size, edit flaws: List<Siz
 
 // How many bytes a flake's record takes.
 pub inline fn Layout.size(self, flake: Summary) -> Size {
-  require flake.flaw_count <= grid.cell_count(@radius)
   claim never panics
   claim result
     == 1 + wedge.size(flake.symmetry, @radius) + flaw_list.size(flake.flaw_count, @radius)
