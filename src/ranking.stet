@@ -9,6 +9,8 @@ import ./record { Summary }
 import ./symmetry { Symmetry }
 import ./wedge
 
+part ranking/table, proofs/ranking
+
 // `flakes` is all that have been added, in the archive's order.
 pub type Ranking {
   radius: Radius,
@@ -138,7 +140,11 @@ inline fn Ranking.add_one(edit self, flake: Summary) {
 pub fn too_many_flakes() -> never { panic("a ranking has 2^56 flakes") }
 
 fn in_order(standings: [Standing]) -> List<Standing> {
+  claim never panics
   claim is_permutation(result, standings)
+  claim every j in 0..result.size {
+    every i in 0..j { not result[j].is_before(result[i]) }
+  }
 
   // Among flakes with a symmetry, cheaper flaws come first.
   claim every i in 0..result.size {
@@ -159,105 +165,127 @@ fn in_order(standings: [Standing]) -> List<Standing> {
   )
 }
 
-// The widths of the columns that can outgrow their titles. Bytes never have over ten digits.
-data Widths { rank: Size, flake: Size, flaws: Size }
+// Lopsided flakes come last, and otherwise cheaper flaws come first. Then it's the stronger
+// symmetry, and then the fewer flaws.
+spec fn Standing.is_before(self, other: Standing) -> Bool {
+  if @is_lopsided != other.is_lopsided { return other.is_lopsided }
+  if @flaw_bytes != other.flaw_bytes { return @flaw_bytes < other.flaw_bytes }
+  if @copies != other.copies { @copies > other.copies } else { @flaw_count < other.flaw_count }
+}
 
-// All that follows a row's two numbers, with room for the longest.
-data RowEnd { text: [u8; 64] = [0; 64], size: Size = 0 }
+spec fn Row.is_before(self, other: Row) -> Bool {
+  @standing.is_before(other.standing)
+    or (@standing == other.standing and @member.number < other.member.number)
+}
 
-const page_size = 64 * 1024
-const longest_row = 128
+// Whether each row tells the truth about a flake, and outranks all those after it.
+spec fn are_ranked(rows: [Row], flakes: [Summary], radius: Radius) -> Bool {
+  (every row in rows { row.is_true_of(flakes, radius) }) and every j in 0..rows.size {
+    every i in 0..j { rows[i].is_before(rows[j]) }
+  }
+}
+
+fn Ranking.standings(self) -> List<Standing> {
+  claim never panics
+  claim every standing in result {
+    @ties.get(standing.key()) is some(tie) and tie.standing == standing
+  }
+
+  claim result.sum(standing => @filed_under(standing).size) == @flakes.size
+  claim every j in 0..result.size {
+    every i in 0..j { result[i].is_before(result[j]) }
+  }
+
+  unsorted = @ties.map((_, tie) => tie.standing)
+  standings = in_order(unsorted)
+  proof each_tie_has_one_standing(self, unsorted)
+  proof permutation_sum(standings, unsorted, standing => @filed_under(standing).size)
+  proof permutation_distinct(standings, unsorted, standing => standing.key())
+  standings
+}
+
+spec fn Ranking.filed_under(self, standing: Standing) -> List<Member> {
+  if @ties.get(standing.key()) is some(tie) { tie.filed } else { [] }
+}
 
 // Prints a table of the flakes, from the nearest to perfect to the furthest, a page at a time.
 pub fn Ranking.print<E>(self, add: fn([u8]) fails E) {
-  standings = in_order(@ties.map((_, tie) => tie.standing))
-  most_flaws = standings.map(each => if each.is_lopsided { 0 } else { each.flaw_count }).max()
-  digits = "{@flake_count}".size
-  widths = Widths {
-    rank: max(digits, "rank".size),
-    flake: max(digits, "flake".size),
-    flaws: max("{most_flaws else 0}".size, "flaws".size),
+  standings = @standings()
+  var table = Table(@radius, @flake_count, standings)
+  @list_rows(standings, edit table, add)
+  table.flush(add)
+}
+
+inline fn Ranking.list_rows<E>(
+  self,
+  standings: [Standing],
+  edit table: Table,
+  add: fn([u8]) fails E,
+) {
+  proved require standings == @standings() and table.rows == []
+
+  // The table has every flake once, and in order.
+  claim if succeeds {
+    table.rows.size == @flakes.size and are_ranked(table.rows, @flakes, @radius)
   }
 
-  var page = copy "rank".pad_start(widths.rank).bytes
-  page.extend("flake".pad_start(2 + widths.flake))
-  page.extend(row_end_text("flaw bytes", "flaws", "wedge bytes", "symmetry", widths))
-  var filled = page.size, rank = 0
-  page.grow_to(page_size + longest_row, 0)
+  claim if succeeds {
+    every number in 1..=@flakes.size {
+      any row in table.rows { row.member.number == number }
+    }
+  }
 
-  for standing in standings {
-    tie = @ties.get(standing.key()) else panic("the standing came from there")
-    var row_ends = [RowEnd {}; 16], at = 0, number = 0
-    while leb128.read(tie.members, edit at) is some(member) {
-      number += Int(member / 16)
-      rank += 1
-      position = Int(member % 16)
-      edit row_end = row_ends[position]
-      if row_end.size == 0 {
-        row_end = RowEnd(standing, Symmetry.all[position], @radius, widths)
-      }
-
-      edit row = page[filled..filled + longest_row]
-      numbers_width = widths.rank + 2 + widths.flake
-      put_number(edit row, rank, widths.rank)
-      put_number(edit row[widths.rank..], number, 2 + widths.flake)
-      row[numbers_width..numbers_width + 64].copy_from(row_end.text)
-      filled += numbers_width + row_end.size
-      if filled >= page_size {
-        add(page[..filled])
-        filled = 0
+  // No flake outranks a symmetric one, unless it's symmetric too and its flaws cost no more.
+  claim if succeeds {
+    every j in 0..table.rows.size {
+      every i in 0..j {
+        @flakes.get(table.rows[i].member.number - 1) is some(higher)
+          and @flakes.get(table.rows[j].member.number - 1) is some(lower)
+          and (lower.symmetry == :lopsided
+            or (higher.symmetry != :lopsided
+              and flaw_list.size(higher.flaw_count, @radius)
+                <= flaw_list.size(lower.flaw_count, @radius)))
       }
     }
   }
 
-  add(page[..filled])
-}
+  for i, standing in standings {
+    invariant are_ranked(table.rows, @flakes, @radius)
+    invariant table.rows.size == standings[..i].sum(done => @filed_under(done).size)
+    invariant every row in table.rows {
+      i == standings.size or row.standing.is_before(standings[i])
+    }
 
-fn RowEnd.new(standing: Standing, symmetry: Symmetry, radius: Radius, widths: Widths) -> RowEnd {
-  text = row_end_text(
-    if standing.is_lopsided { "-" } else { "{standing.flaw_bytes}" },
-    if standing.is_lopsided { "-" } else { "{standing.flaw_count}" },
-    "{wedge.size(symmetry, radius)}",
-    symmetry.title,
-    widths,
-  )
-
-  var row_end = RowEnd { size: text.size }
-  row_end.text[..text.size].copy_from(text)
-  row_end
-}
-
-fn row_end_text(flaw_bytes: Str, flaws: Str, wedge_bytes: Str, title: Str, widths: Widths) -> Text {
-  "  {flaw_bytes.pad_start(10)}  {flaws.pad_start(widths.flaws)}"
-    + "  {wedge_bytes.pad_start(11)}  {title}\n"
-}
-
-const eight_digits = 100_000_000
-const eight_spaces: u64 = 0x2020_2020_2020_2020
-
-// Writes a number at the right of a column that's wide enough. It may spoil the next eight bytes.
-inline fn put_number(edit out: [u8], number: Int, width: Size) {
-  require number >= 1, width >= 1
-
-  if number >= eight_digits or width > 16 { return put_long_number(edit out, number, width) }
-
-  // Each step splits every part of the word in two, by multiplying in place of dividing.
-  fours = u64(number / 10_000) | (u64(number % 10_000) << 32)
-  hundreds = ((fours *% 10_486) >> 20) & 0x7f_0000_007f
-  twos = hundreds | ((fours -% 100 *% hundreds) <<% 16)
-  tens = ((twos *% 103) >> 10) & 0x000f_000f_000f_000f
-  digits = tens | ((twos -% 10 *% tens) <<% 8)
-
-  // A space becomes '0' with one more bit, which is added from the first digit that isn't zero.
-  text = eight_spaces | digits | (u64(0x1010_1010_1010_1010) <<% (digits.trailing_zeros() & 56))
-  if width <= 8 {
-    out.store_le64(0, text >> (8 * (8 - width)))
-  } else {
-    out.store_le64(0, eight_spaces)
-    out.store_le64(width - 8, text)
+    tie = @ties.get(standing.key()) else panic("the standing came from there")
+    spec before = table.rows
+    tie.list_rows(edit table, add)
+    proof one_more_tie(before, table.rows, tie, @flakes, @radius)
   }
+
+  proof no_flake_is_left_out(table.rows, @flakes, @radius)
 }
 
-fn put_long_number(edit out: [u8], number: Int, width: Size) {
-  out[..width].copy_from("{number}".pad_start(width))
+inline fn Tie.list_rows<E>(self, edit table: Table, add: fn([u8]) fails E) {
+  claim if succeeds { table.rows == old table.rows + @rows() }
+
+  var row_ends = [RowEnd {}; 16], at = 0, number: Size = 0
+  spec var done = 0
+  while at < @members.size {
+    invariant 0 <= done <= @filed.size
+      and at == encoding(@filed[..done]).size
+      and number == last_number(@filed[..done])
+    invariant table.rows == old table.rows + @rows()[..done]
+
+    proof member_reads_back(self, done)
+    entry = leb128.read(@members, edit at) else panic("a member was filed there")
+    number += Int(entry / 16)
+    member = Member { number, symmetry: Symmetry.all[Int(entry % 16)] }
+    prove member == @filed[done]
+    table.add_row(Row { member, standing: @standing }, edit row_ends, add)
+    spec done += 1
+  }
+
+  proof member_reads_back(self, done)
 }
+
+spec fn Tie.rows(self) -> List<Row> { @filed.map(member => Row { member, standing: @standing }) }
