@@ -29,10 +29,8 @@ pub fn open(path: Path, piece_size: Size = usual_piece_size) -> Archive fails io
 
   // A pipe can only be read once, and a file of the system's may not have the size that it reports.
   file = io.open(path)
-  stat = file.stat()
-  if stat.kind is :file and stat.size > piece_size {
-    return Archive(:file(file), stat.size, piece_size)
-  }
+  file_size = if file.stat().kind is :file { file.size() } else { 0 }
+  if file_size > piece_size { return Archive(:file(file), file_size, piece_size) }
 
   bytes = file.read_all()
   size = bytes.size
