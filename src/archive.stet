@@ -33,7 +33,7 @@ pub fn header(records_size: Size, radius: Radius) -> List<u8> {
 }
 
 pub fn trailer(header_bytes: [u8], records: Checksum) -> [u8; checksum_size] {
-  Checksum.of(header_bytes).followed_by(records).crc.le_bytes()
+  records.crc_after(Checksum.of(header_bytes).crc).le_bytes()
 }
 
 pub fn encode(records: [u8], radius: Radius) -> List<u8> {

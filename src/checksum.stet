@@ -7,15 +7,20 @@ pub fn Checksum.of(bytes: [u8]) -> Checksum {
   Checksum { crc: crc.crc32(0, bytes), size: bytes.size }
 }
 
-// The checksum of these bytes and then those. A CRC is the remainder of a polynomial, and each
-// byte that follows multiplies the earlier ones by x^8.
+// The checksum of these bytes and then those.
 pub fn Checksum.followed_by(self, later: Checksum) -> Checksum {
-  var shifted = @crc
+  Checksum { crc: later.crc_after(@crc), size: @size + later.size }
+}
+
+// The CRC of some earlier bytes and then these. A CRC is the remainder of a polynomial, and each
+// byte that follows multiplies the earlier ones by x^8.
+pub fn Checksum.crc_after(self, earlier_crc: u32) -> u32 {
+  var shifted = earlier_crc
   for bit, factor in shifts {
-    if (later.size >> bit) & 1 == 1 { shifted = multiply(shifted, factor) }
+    if (@size >> bit) & 1 == 1 { shifted = multiply(shifted, factor) }
   }
 
-  Checksum { crc: shifted ^ later.crc, size: @size + later.size }
+  shifted ^ @crc
 }
 
 // A polynomial has x^0 in its highest bit.

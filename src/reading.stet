@@ -21,11 +21,19 @@ pub type Archive {
   layout: Layout,
   piece_size: Size,
 }
+  claim header_size <= @records_end and @piece_size > 0 and @header.size == header_size
+  claim @source.has_size(@records_end + checksum_size)
 
 type Source = file(io.File) | memory(List<u8>)
 
+// A file's size may change, so that's only found out when it's read.
+spec fn Source.has_size(self, size: Int) -> Bool {
+  if self is :memory(bytes) { bytes.size == size }
+}
+
 pub fn open(path: Path, piece_size: Size = usual_piece_size) -> Archive fails io.Error | Damage {
   require piece_size > 0
+  claim never panics
 
   // A pipe can only be read once, and a file of the system's may not have the size that it reports.
   file = io.open(path)
@@ -38,6 +46,8 @@ pub fn open(path: Path, piece_size: Size = usual_piece_size) -> Archive fails io
 }
 
 fn Archive.new(take source: Source, size: Size, piece_size: Size) -> Archive {
+  proved require piece_size > 0 and source.has_size(size)
+
   header = source.read(0, min(size, header_size))
   layout = Layout(archive.check_header(header, size))
   Archive { source, header, records_end: size - checksum_size, layout, piece_size }
@@ -54,22 +64,32 @@ pub fn Archive.radius(self) -> Radius { @layout.radius }
 
 // Checks the whole archive, and ranks its flakes.
 pub fn Archive.rank(self) -> Ranking fails io.Error | Damage {
-  (ranking, _) = @check(
+  claim never panics except [ranking.too_many_flakes]
+
+  (ranked, _) = @check(
     Ranking(@radius()),
     (_, take flakes) => flakes,
-    (edit ranking, take flakes) => ranking.add(flakes),
+    (edit all, take flakes) => all.add(flakes),
   )
-  ranking
+  ranked
 }
 
 // Where a batch's records were found, and their checksum at the time.
 pub type Stretch { pub readonly first: Size, offset: Size, checksum: Checksum }
+
+pub fn Archive.has(self, stretch: Stretch) -> Bool {
+  stretch.offset + stretch.checksum.size <= @records_end
+}
 
 // Checks the whole archive. Returns how many flakes it has, and where the wanted ones are, in
 // stretches of at most `batch_size`.
 pub fn Archive.find(self, wanted: Batch, batch_size: Size) -> (List<Stretch>, Size)
     fails io.Error | Damage {
   require batch_size > 0
+  claim never panics
+  claim if succeeds {
+    every stretch in result.0 { @has(stretch) }
+  }
 
   @check(
     List<Stretch>(),
@@ -85,17 +105,28 @@ fn Archive.stretches(
   wanted: Batch,
   batch_size: Size,
 ) -> List<Stretch> {
+  proved require batch_size > 0 and flakes.sum(flake => @layout.size(flake)) == piece.bytes.size
+  claim never panics
+  claim every stretch in result {
+    stretch.offset + stretch.checksum.size <= piece.offset + piece.bytes.size
+  }
+
   first = max(wanted.first - piece.first, 0)
   end = min(wanted.first + wanted.count - piece.first, flakes.size)
   var stretches = List<Stretch>()
   if first >= end { return stretches }
 
-  var at = flakes[..first].sum(flake => @layout.size(flake))
-  for index in first..end by batch_size {
-    size = flakes[index..end].first_items(batch_size).sum(flake => @layout.size(flake))
+  var at = @layout.total_size(flakes[..first]), index = first
+  while index < end {
+    invariant first <= index <= end
+      and index <= at
+      and at == flakes[..index].sum(flake => @layout.size(flake))
+
+    next = min(index + batch_size, end)
+    size = @layout.total_size(flakes[index..next])
     checksum = Checksum.of(piece.bytes[at..at + size])
     stretches.push(Stretch { first: piece.first + index, offset: piece.offset + at, checksum })
-    at += size
+    (index, at) = (next, at + size)
   }
 
   stretches
@@ -103,6 +134,9 @@ fn Archive.stretches(
 
 // Reads a stretch again, and fails if the file has been overwritten since it was checked.
 pub fn Archive.flakes(self, stretch: Stretch) -> List<Flake> fails io.Error | Damage {
+  require @has(stretch)
+  claim never panics
+
   bytes = @source.read(stretch.offset, stretch.checksum.size)
   if @source is :file(file) and Checksum.of(bytes) != stretch.checksum { fail file.error(:changed) }
   @layout.unfold(bytes) catch Invalid {} { fail Damage.bad_flake }
@@ -110,9 +144,11 @@ pub fn Archive.flakes(self, stretch: Stretch) -> List<Flake> fails io.Error | Da
 
 // Some whole records, with the index of the first one's flake.
 type Piece { first: Size, offset: Size, bytes: List<u8> }
+  claim @first <= @offset and @offset + @bytes.size <= 1 << 56
 
 // Where the next piece starts, and how much to read for it.
 type Progress { flake_count: Size = 0, offset: Size = header_size, read_size: Size }
+  claim @flake_count <= @offset and @read_size > 0
 
 // Checks every record and the checksum. Each piece is passed to `inspect` on any core, and the
 // results to `add` in order. Returns the total and the number of flakes.
@@ -122,29 +158,32 @@ fn Archive.check<Total: Owned, Part: Copy + Owned>(
   inspect: concurrent fn(Piece, take List<Summary>) -> Part,
   add: concurrent fn(edit Total, take Part),
 ) -> (Total, Size) fails io.Error | Damage {
-  ((total, records), progress) = cores.fold_stream(
+  ((total, crc), progress) = cores.fold_stream(
     Progress { read_size: @piece_size },
     (edit progress) => @next_piece(edit progress),
     :in_order,
-    (initial, Checksum {}),
+    (initial, Checksum {}.crc),
     (take piece) => (inspect(piece, @layout.check(piece.bytes)), Checksum.of(piece.bytes)),
     (edit sums, take part) => {
-      sums.1 = sums.1.followed_by(part.1)
+      sums.1 = part.1.crc_after(sums.1)
       add(edit sums.0, take part.0)
     },
   ) catch Invalid {} {
     // Most damage makes some flake impossible, so the checksum gets the first say.
-    @check_trailer(@sum_records())
+    @check_trailer(@records_crc())
     fail Damage.bad_flake
   }
 
-  @check_trailer(records)
+  @check_trailer(crc)
   (total, progress.flake_count)
 }
 
 fn Archive.next_piece(self, edit progress: Progress) -> Piece? fails io.Error | Invalid {
+  claim never panics
+  claim if succeeds and result is some(piece) { piece.offset + piece.bytes.size <= @records_end }
+
+  if progress.offset >= @records_end { return none }
   left = @records_end - progress.offset
-  if left == 0 { return none }
   loop {
     var bytes = @source.read(progress.offset, min(progress.read_size, left))
     (count, size) = @layout.measure(bytes)
@@ -157,22 +196,21 @@ fn Archive.next_piece(self, edit progress: Progress) -> Piece? fails io.Error | 
     }
 
     if bytes.size == left { fail Invalid {} }
-    progress.read_size *= 2
+    progress.read_size = min(2 * progress.read_size, left)
   }
 }
 
-fn Archive.sum_records(self) -> Checksum fails io.Error {
-  var sum = Checksum {}
+fn Archive.records_crc(self) -> u32 fails io.Error {
+  var crc = Checksum {}.crc
   for offset in header_size..@records_end by @piece_size {
-    sum = sum.followed_by(
-      Checksum.of(@source.read(offset, min(@piece_size, @records_end - offset)))
-    )
+    crc = Checksum.of(@source.read(offset, min(@piece_size, @records_end - offset))).crc_after(crc)
   }
 
-  sum
+  crc
 }
 
-fn Archive.check_trailer(self, records: Checksum) fails io.Error | Damage {
+fn Archive.check_trailer(self, crc: u32) fails io.Error | Damage {
+  records = Checksum { crc, size: @records_end - header_size }
   if @source.read(@records_end, checksum_size) != archive.trailer(@header, records) {
     fail Damage.bad_checksum
   }

@@ -294,6 +294,7 @@ inline fn Layout.outline(self, bytes: [u8], start: Size) -> Outline? fails Inval
 // it doesn't read their flaws.
 pub simd fn Layout.measure(self, bytes: [u8]) -> (Size, Size) fails Invalid {
   claim never panics
+  claim if succeeds { result.0 <= result.1 <= bytes.size }
 
   var count: Size = 0, at: Size = 0
   while @outline(bytes, at) is some(outline) { (count, at) = (count + 1, outline.flaws.end) }
@@ -333,6 +334,7 @@ inline fn Layout.read(self, bytes: [u8], start: Size, edit flaws: List<Size>) ->
 // Returns the summary of each record, and fails unless the bytes are all sound records.
 pub simd fn Layout.check(self, bytes: [u8]) -> List<Summary> fails Invalid {
   claim never panics
+  claim if succeeds { result.sum(flake => @size(flake)) == bytes.size }
 
   // Whatever has been packed is accepted, and has the summaries that it was packed with.
   claim every packed: List<Flake> {
@@ -343,7 +345,7 @@ pub simd fn Layout.check(self, bytes: [u8]) -> List<Summary> fails Invalid {
 
   var summaries = List<Summary>(), flaws = List<Size>(), at: Size = 0
   while at < bytes.size {
-    invariant at <= bytes.size
+    invariant at <= bytes.size and at == summaries.sum(flake => @size(flake))
     invariant every packed: List<Flake> {
       if are_records(bytes, packed, @radius) {
         has_rest(bytes, at, packed, summaries.size, @radius)
@@ -421,6 +423,21 @@ pub inline fn Layout.size(self, flake: Summary) -> Size {
     == 1 + wedge.size(flake.symmetry, @radius) + flaw_list.size(flake.flaw_count, @radius)
 
   1 + @wedge_sizes[Int(flake.symmetry)] + flaw_list.size(flake.flaw_count, @radius)
+}
+
+pub inline fn Layout.total_size(self, flakes: [Summary]) -> Size {
+  proved require flakes.sum(flake => @size(flake)) <= 1 << 56
+  claim never panics
+  claim result == flakes.sum(flake => @size(flake)) and result >= flakes.size
+
+  var total: Size = 0
+  for i, flake in flakes {
+    invariant total == flakes[..i].sum(earlier => @size(earlier)) and total >= i
+
+    total += @size(flake)
+  }
+
+  total
 }
 
 // Any flakes come back from their records cell for cell. This is only here to be proved.
