@@ -9,6 +9,7 @@ import ./grid { Radius }
 import ./nursery { Nursery }
 import ./packing { Winter }
 import ./painting { Painter }
+import ./ranking { too_many_flakes }
 import ./reading
 import ./turns
 
@@ -58,16 +59,18 @@ fn run(command: Command) {
 }
 
 fn pack(winter: Winter, file: cli.File) {
-  ranking = packing.pack(winter, file.path()) catch e {
+  ranked = packing.pack(winter, file.path()) catch e {
     fail Failure { exit_code: write_failed_code, message: "{e}" }
   }
 
-  ranking.print(print)
+  ranked.print(print)
 }
 
 fn rank(file: cli.File) {
-  ranking = from_archive(file, () => reading.open(file.path()).rank())
-  ranking.print(print)
+  claim never panics except [too_many_flakes]
+
+  ranked = from_archive(file, () => reading.open(file.path()).rank())
+  ranked.print(print)
 }
 
 fn unpack(file: cli.File, selection: Selection) {

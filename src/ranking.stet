@@ -66,8 +66,14 @@ inline fn Tie.add(edit self, member: Member) {
 }
 
 // All that decides a flake's rank, apart from its number.
-data Standing { is_lopsided: Bool, flaw_bytes: Size, copies: Copies, flaw_count: flaw_list.Count }
+data Standing {
+  is_lopsided: Bool,
+  flaw_bytes: FlawBytes,
+  copies: Copies,
+  flaw_count: flaw_list.Count,
+}
 
+type FlawBytes = Int where 0 <= it < 1_000_000_000_000  // The table has room for twelve digits.
 type Copies = Int where 1 <= it <= 12
 
 fn Standing.of(flake: Summary, radius: Radius) -> Standing {
@@ -210,10 +216,12 @@ spec fn Ranking.filed_under(self, standing: Standing) -> List<Member> {
 
 // Prints a table of the flakes, from the nearest to perfect to the furthest, a page at a time.
 pub fn Ranking.print<E>(self, add: fn([u8]) fails E) {
+  claim never panics
+
   standings = @standings()
   var table = Table(@radius, @flake_count, standings)
   @list_rows(standings, edit table, add)
-  table.flush(add)
+  table.finish(add)
 }
 
 inline fn Ranking.list_rows<E>(
@@ -223,6 +231,8 @@ inline fn Ranking.list_rows<E>(
   add: fn([u8]) fails E,
 ) {
   proved require standings == @standings() and table.rows == []
+  proved require table.flake_count == @flake_count
+  claim never panics
 
   // The table has every flake once, and in order.
   claim if succeeds {
@@ -250,7 +260,7 @@ inline fn Ranking.list_rows<E>(
   }
 
   for i, standing in standings {
-    invariant are_ranked(table.rows, @flakes, @radius)
+    invariant are_ranked(table.rows, @flakes, @radius) and table.flake_count == @flake_count
     invariant table.rows.size == standings[..i].sum(done => @filed_under(done).size)
     invariant every row in table.rows {
       i == standings.size or row.standing.is_before(standings[i])
@@ -258,6 +268,7 @@ inline fn Ranking.list_rows<E>(
 
     tie = @ties.get(standing.key()) else panic("the standing came from there")
     spec before = table.rows
+    prove standings[..i + 1].sum(done => @filed_under(done).size) <= @flake_count
     tie.list_rows(edit table, add)
     proof one_more_tie(before, table.rows, tie, @flakes, @radius)
   }
@@ -266,6 +277,10 @@ inline fn Ranking.list_rows<E>(
 }
 
 inline fn Tie.list_rows<E>(self, edit table: Table, add: fn([u8]) fails E) {
+  proved require table.rows.size + @filed.size <= table.flake_count
+  proved require @last_number <= table.flake_count
+  claim never panics
+  claim table.flake_count == old table.flake_count
   claim if succeeds { table.rows == old table.rows + @rows() }
 
   var row_ends = [RowEnd {}; 16], at = 0, number: Size = 0
@@ -281,6 +296,7 @@ inline fn Tie.list_rows<E>(self, edit table: Table, add: fn([u8]) fails E) {
     number += Int(entry / 16)
     member = Member { number, symmetry: Symmetry.all[Int(entry % 16)] }
     prove member == @filed[done]
+    proof if done < @filed.size - 1 { numbers_rise(self, done, @filed.size - 1) }
     table.add_row(Row { member, standing: @standing }, edit row_ends, add)
     spec done += 1
   }

@@ -78,3 +78,27 @@ proof fn no_flake_is_left_out(rows: [Row], flakes: [Summary], radius: Radius) {
 
   pigeonhole_in_range(rows, row => row.member.number, 1, flakes.size + 1)
 }
+
+proof fn digits_grow(less: Int, more: Int) {
+  require 0 <= less <= more
+  decreases more
+  claim digit_count(less) <= digit_count(more)
+
+  if less >= 10 { digits_grow(less / 10, more / 10) }
+}
+
+proof fn digits_are_characters(number: Int) {
+  require number >= 0
+  claim "{number}".char_count() == digit_count(number)
+
+  if number >= 10 { digits_are_characters(number / 10) }
+}
+
+proof fn has_few_digits(number: Int, limit: Int) {
+  require limit >= 1, 0 <= number < Int(10).power(limit)
+  decreases limit
+  claim is_short("{number}", limit)
+
+  digits_are_characters(number)
+  if number >= 10 { has_few_digits(number / 10, limit - 1) }
+}
