@@ -95,6 +95,8 @@ pub proof fn cells_decide(a: Flake, b: Flake) {
 
 // Draws the flake from north to south, a line at a time, with # for ice and . for air.
 pub fn Flake.draw<E>(self, add: fn([u8]) fails E) {
+  claim never panics
+
   var line = List<u8>()
   for r in reverse -@radius..@radius + 1 {
     line.clear()

@@ -5,6 +5,8 @@
 // first by the kind of orbit, then outward ring by ring, then by distance from the nearest spine.
 // Within an orbit, they go anticlockwise from the east.
 
+part proofs/grid
+
 // How many rings of cells surround the centre. An archive stores this in 16 bits.
 pub type Radius = Int where 0 <= it <= 65_535
 
@@ -122,9 +124,15 @@ pub data Cell { q: Int, r: Int }
 // How many steps the cell is from the centre.
 pub fn Cell.ring(self) -> Int { (@q.abs() + @r.abs() + (@q + @r).abs()) / 2 }
 
+pub inline fn Cell.is_on_grid(self, radius: Radius) -> Bool {
+  -radius <= @q <= radius and -radius <= @r <= radius and -radius <= @q + @r <= radius
+}
+
 pub fn Cell.number(self, radius: Radius) -> Size { @place(radius).number(radius) }
 
 pub fn Cell.place(self, radius: Radius) -> Place {
+  require @is_on_grid(radius)
+  claim never panics
   claim result.is_on_grid(radius)
 
   (orbit, sector) = @locate()
@@ -133,6 +141,10 @@ pub fn Cell.place(self, radius: Radius) -> Place {
 
 // Returns the cell's orbit, and a sector that it lies in or borders on.
 fn Cell.locate(self) -> (Orbit, Sector) {
+  proved require @is_on_grid(65_535)
+  claim never panics
+  claim result.0.along + result.0.aside == @ring() and result.0.cell_in(result.1) == self
+
   var q = @q, r = @r
   for turns in 0..6 {
     if q >= r >= 0 { return (Orbit { along: q, aside: r }, 2 * turns) }
@@ -145,7 +157,20 @@ fn Cell.locate(self) -> (Orbit, Sector) {
 
 // The cells that are reached by going some steps along a spine, turning 60 degrees to either side,
 // and going some more, but not past the seam.
-pub data Orbit { along: Int, aside: Int } where 0 <= aside <= along
+pub data Orbit { along: Radius, aside: Radius } where aside <= along
+
+// The orbit's cell in this sector, or on its edge.
+spec fn Orbit.cell_in(self, sector: Sector) -> Cell {
+  (q, r) = if sector % 2 == 0 { (@along, @aside) } else { (@aside, @along) }
+  match sector / 2 {
+    0 => Cell { q, r }
+    1 => Cell { q: -r, r: q + r }
+    2 => Cell { q: -q - r, r: q }
+    3 => Cell { q: -q, r: -r }
+    4 => Cell { q: r, r: -q - r }
+    else => Cell { q: q + r, r: -q }
+  }
+}
 
 pub fn Orbit.kind(self) -> OrbitKind {
   if @along == 0 { return :centre }
@@ -174,4 +199,13 @@ pub inline fn OrbitKind.member(self, sector: Sector) -> Member {
     :seam => sector / 2
     :sector => sector
   }
+}
+
+// No two cells share a place, so a flake has a bit of its own for each.
+pub proof fn places_differ(a: Cell, b: Cell, radius: Radius) {
+  require a.is_on_grid(radius), b.is_on_grid(radius), a != b
+  claim a.place(radius) != b.place(radius)
+
+  positions_differ(a.locate().0, b.locate().0, radius)
+  members_differ(a.locate().0, a.locate().1, b.locate().1)
 }

@@ -119,7 +119,7 @@ fn grow(winter: Winter) {
   })
 }
 
-data Numbered { first_number: Int, flakes: List<Flake> }
+data Numbered { first_number: Size, flakes: List<Flake> }
 
 fn draw(
   radius: Radius,

@@ -3,8 +3,10 @@
 // The costly part of drawing is to move each cell from its orbit to its spot in the picture. That
 // move is the same for every flake. So sixteen flakes are stacked, with a bit for each in a cell's
 // word, and are moved together. Each picture is then one vector pass over the stack.
-import ./flake { Flake, block_size }
+import ./flake { Flake, pattern_count }
 import ./grid { Cell, Radius }
+
+part proofs/painting
 
 // Beyond this radius a picture takes megabytes, so it's drawn a line at a time instead.
 const max_radius = 500
@@ -22,15 +24,33 @@ pub type Painter {
   blank: List<u8>,     // the picture of a flake without ice
   sources: List<u32>,  // for each cell in drawing order, its position in the words of `stack`
 }
+  claim @radius <= max_radius and @sources.size == grid.cell_count(@radius)
+  claim @blank.size == picture_size(@radius)
+  claim every source in @sources { source < 12 * pattern_count(@radius) }
+
+fn picture_size(radius: Radius) -> Size { 2 * grid.cell_count(radius) + radius * (radius + 1) }
 
 // Returns none if the flakes are too large.
 pub fn Painter.of(radius: Radius) -> Painter? {
+  claim never panics
+  claim if result is some(painter) { painter.radius == radius }
+
   if radius > max_radius { return none }
 
   var blank = List<u8>(), sources = List<u32>()
-  for r in reverse -radius..radius + 1 {
+  for line in 0..2 * radius + 1 {
+    invariant sources.size == cells_in(line, radius)
+      and blank.size == 2 * sources.size + indents(line, radius)
+    invariant every source in sources { source < 12 * pattern_count(radius) }
+
+    r = radius - line
+    first = -radius - min(r, 0)
     blank.grow_by(r.abs(), ' ')
-    for q in -radius - min(r, 0)..=radius - max(r, 0) {
+    for q in first..radius - max(r, 0) + 1 {
+      invariant sources.size == cells_in(line, radius) + q - first
+        and blank.size == 2 * sources.size + indents(line + 1, radius)
+      invariant every source in sources { source < 12 * pattern_count(radius) }
+
       place = Cell { q, r }.place(radius)
       row = 12 * (place.orbit / row_size) + place.member
       sources.push(u32(row * row_size + place.orbit % row_size))
@@ -40,13 +60,13 @@ pub fn Painter.of(radius: Radius) -> Painter? {
     blank[blank.size - 1] = '\n'
   }
 
+  proof lines_fit(2 * radius + 1, radius)
   Painter { radius, blank, sources }
 }
 
 // How many flakes are best painted in one call.
 pub fn batch_size(radius: Radius) -> Size {
-  picture_size = 2 * grid.cell_count(radius) + radius * (radius + 1)
-  count = max(batch_bytes / (picture_size + longest_caption), 1)
+  count = max(batch_bytes / (picture_size(radius) + longest_caption), 1)
   if count > stack_height { count.round_down(stack_height) } else { count }
 }
 
@@ -55,10 +75,13 @@ pub fn caption(number: Int) -> Text { "flake {number}\n" }
 const longest_caption = caption(Int.max_value()).size
 
 // Draws each flake under its caption.
-pub fn Painter.paint(self, edit out: List<u8>, first_number: Int, flakes: [Flake]) {
+pub fn Painter.paint(self, edit out: List<u8>, first_number: Size, flakes: [Flake]) {
+  require flakes.all(flake => flake.radius == @radius)
+  claim never panics
+
   var canvas = List.filled(@blank.size, u8(0))
-  var words = List.filled(12 * grid.orbit_count(@radius).round_up(block_size), u16(0))
-  out.reserve_exact(flakes.size * (@blank.size + longest_caption))
+  var words = List.filled(12 * pattern_count(@radius), u16(0))
+  out.reserve_exact(min(flakes.size, batch_size(@radius)) * (@blank.size + longest_caption))
   for first in 0..flakes.size by stack_height {
     layers = flakes[first..].first_items(stack_height)
     stack(layers, edit words)
@@ -75,8 +98,11 @@ pub fn Painter.paint(self, edit out: List<u8>, first_number: Int, flakes: [Flake
 // words: one for the orbits' first cells, one for their second cells, and so on.
 simd fn stack(layers: [Flake], edit words: [u16]) {
   require 1 <= layers.size <= stack_height
+  proved require every layer in layers { words.size == 12 * layer.patterns.size }
+  claim never panics
 
-  for first in 0..layers[0].patterns.size by row_size {
+  for position in 0..words.size / (12 * row_size) {
+    first = position * row_size
     var rows: [Row; 16] = [[u16(0); row_size]; 16]
     for layer in 0..16 {
       if layer < layers.size {
@@ -112,8 +138,16 @@ inline fn swap_bits(edit rows: [Row; 16], distance: Int, mask: u16) {
 
 // Puts each cell's word where the picture has that cell's character and the one after it.
 fn Painter.lay_out(self, words: [u16], edit canvas: [u8]) {
+  proved require words.size == 12 * pattern_count(@radius) and canvas.size == @blank.size
+  claim never panics
+
   var spot = 0, cell = 0
   for r in -@radius..=@radius {
+    invariant cell >= 0
+      and cell == cells_in(r + @radius, @radius)
+      and spot == 2 * cell + indents(r + @radius, @radius)
+
+    proof lines_fit(r + @radius + 1, @radius)
     width = 2 * @radius + 1 - r.abs()
     spot += r.abs()
     edit line = canvas[spot..spot + 2 * width]
