@@ -22,9 +22,20 @@ pub table Damage | message: Str {
   bad_flake      | "the archive is damaged: it holds an impossible flake"
 }
 
+// Whether a file of this size may begin with these bytes, if it's a whole archive.
+pub spec fn declares(start: [u8], file_size: Int) -> Bool {
+  file_size >= header_size + checksum_size
+    and start.size >= header_size
+    and start.starts_with(signature)
+    and start.le64(size_offset) is some(size)
+    and size == file_size
+}
+
+pub spec fn is_whole(bytes: [u8]) -> Bool { declares(bytes, bytes.size) }
+
 pub fn header(records_size: Size, radius: Radius) -> List<u8> {
-  claim result.size == header_size and result.starts_with(signature)
-  claim result.le64(size_offset) == u64(header_size + records_size + checksum_size)
+  claim result.size == header_size and declares(result, header_size + records_size + checksum_size)
+  claim result.le16(radius_offset) == u16(radius)
 
   var out = copy signature.bytes
   out.put_le64(u64(header_size + records_size + checksum_size))
@@ -37,7 +48,7 @@ pub fn trailer(header_bytes: [u8], records: Checksum) -> [u8; checksum_size] {
 }
 
 pub fn encode(records: [u8], radius: Radius) -> List<u8> {
-  claim result.starts_with(signature) and result.le64(size_offset) == u64(result.size)
+  claim is_whole(result)
 
   var out = header(records.size, radius)
   end = trailer(out, Checksum.of(records))
@@ -52,6 +63,12 @@ pub fn check_header(start: [u8], file_size: Size) -> Radius fails Damage {
   require start.size == min(file_size, header_size)
   claim never panics
   claim if succeeds { file_size >= header_size + checksum_size }
+  claim succeeds == declares(start, file_size)
+  claim if succeeds { start.le16(radius_offset) == u16(result) }
+
+  claim every whole: List<u8> {
+    if is_whole(whole) and file_size < whole.size and start.is_prefix_of(whole) { fails :cut_short }
+  }
 
   if not signature.bytes.starts_with(start.first_items(signature.size)) { fail :not_an_archive }
   if file_size < header_size + checksum_size { fail :cut_short }

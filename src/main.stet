@@ -69,11 +69,17 @@ fn pack(winter: Winter, file: cli.File) {
 fn rank(file: cli.File) {
   claim never panics except [too_many_flakes]
 
+  // Nothing is printed until the whole archive has been checked.
+  claim before io.write_stdout(_) { reading.Archive.rank returned _ }
+
   ranked = from_archive(file, () => reading.open(file.path()).rank())
   ranked.print(print)
 }
 
 fn unpack(file: cli.File, selection: Selection) {
+  // Nothing is printed until the whole archive has been checked.
+  claim before io.write_stdout(_) { reading.Archive.find returned _ }
+
   packed = from_archive(file, () => reading.open(file.path()))
   wanted = match selection.flake {
     some(number) => Batch { first: min(number - 1, most_flakes), count: 1 }

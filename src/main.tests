@@ -68,6 +68,19 @@ test "an archive that's cut short is refused, and none of it is printed" with sc
   })
 }
 
+test "what pack wrote is refused wherever it's cut" with scenarios {
+  with_archive(() => {
+    bytes = read_file_bytes("winter") else panic("it was just packed")
+    for kept in 0..bytes.size {
+      write_file("cut", bytes[..kept])
+      expect run_command("unpack cut") == CommandResult {
+        exit_code: 1,
+        stderr: "snowflake: \"cut\": the archive has been cut short\n",
+      }
+    }
+  })
+}
+
 test "a wrong request exits with 2, and a failed save with 3" with scenarios {
   with_archive(() => {
     expect run_command("rank x")

@@ -29,6 +29,10 @@ const sync_interval = 4 << 20
 
 // Saves the archive whole or not at all, and returns its ranking.
 pub fn pack(winter: Winter, path: Path) -> Ranking fails io.Error {
+  // Whichever way it's saved, the header gives the size of the whole file. So any cut is caught.
+  claim before io.save(_, bytes, _) { archive.is_whole(bytes) }
+  claim if succeeds { io.save returned _ or write returned _ }
+
   var ranking = Ranking(winter.radius), has_begun = false
   file_changes.save_by_writer(path, (edit out) => {
     has_begun = true
@@ -42,6 +46,13 @@ pub fn pack(winter: Winter, path: Path) -> Ranking fails io.Error {
 }
 
 fn write(winter: Winter, edit out: Writer) -> Ranking {
+  // The header is filled in after the last byte is added, with the size that the file then has.
+  claim if succeeds { Writer.rewrite(at: 0) returned _ }
+  claim before Writer.add(_, _) { Writer.rewrite never called }
+  claim before Writer.rewrite(writer, at, data) {
+    at >= archive.header_size or (at == 0 and archive.declares(data, writer.position()))
+  }
+
   out.add(archive.header(0, winter.radius))  // The size isn't known until the end.
   packed = pack_into(out.take(), winter, (edit writer, records) => {
     before = writer.position()
@@ -50,9 +61,11 @@ fn write(winter: Winter, edit out: Writer) -> Ranking {
   })
 
   out = take packed.sink
-  header = archive.header(packed.checksum.size, winter.radius)
-  out.add(archive.trailer(header, packed.checksum))
+  out.add([0; archive.checksum_size])
+  records_size = Size(out.position() - archive.header_size - archive.checksum_size)
+  header = archive.header(records_size, winter.radius)
   out.rewrite(0, header)
+  out.rewrite(archive.header_size + records_size, archive.trailer(header, packed.checksum))
   packed.ranking
 }
 

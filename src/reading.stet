@@ -34,6 +34,23 @@ spec fn Source.has_size(self, size: Int) -> Bool {
 pub fn open(path: Path, piece_size: Size = usual_piece_size) -> Archive fails io.Error | Damage {
   require piece_size > 0
   claim never panics
+  claim never uses files except [files.read]
+
+  // An archive that's cut at any byte is refused as cut short, unless it can't be read at all.
+  claim every whole: List<u8> {
+    every kept in 0..whole.size {
+      if archive.is_whole(whole) and io.holds(path.display(), whole[..kept]) {
+        fails Damage.cut_short or fails io.Error
+      }
+    }
+  }
+
+  // Only a whole archive is opened, and a whole one isn't refused here.
+  claim every contents: List<u8> {
+    if io.holds(path.display(), contents) {
+      fails io.Error or succeeds == archive.is_whole(contents)
+    }
+  }
 
   // A pipe can only be read once, and a file of the system's may not have the size that it reports.
   file = io.open(path)

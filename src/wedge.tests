@@ -4,7 +4,12 @@ import ./helpers { SmallRadius }
 import ./model
 import ./samples { Sample }
 
-fn Folded.unfold(self, radius: Radius) -> Flake { unfold(@symmetry, @wedge, @flaws, radius) }
+fn Folded.unfold(self, radius: Radius) -> Flake {
+  require @wedge.size == size(@symmetry, radius)
+  require every flaw in @flaws { flaw < grid.cell_count(radius) }
+
+  unfold(@symmetry, @wedge, @flaws, radius)
+}
 
 test "unfolding undoes folding" (sample: Sample, radius: SmallRadius, symmetry: Symmetry) {
   flake = sample.flake(radius)
