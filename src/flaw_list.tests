@@ -93,6 +93,7 @@ test "more flaws never take fewer bytes" {
 test "an impossible list is refused" {
   expect decoded([38], 3) fails Invalid {}  // There are more flaws than cells.
   expect decoded([0x80, 0], 3) fails Invalid {}  // The count is padded.
+  expect decoded([0x80, 0x80, 0], 3) fails Invalid {}  // So is this one.
   expect decoded([2, 0b101_1_101_1, 0], 3) fails Invalid {}  // Cell 5 is listed twice.
   expect decoded([2, 0b0000_101_1, 0b101_1], 3) fails Invalid {}  // Cell 37 is off the grid.
   expect decoded([2, 0b0000_101_1, 0b000_10], 3) fails Invalid {}  // So is cell 40.

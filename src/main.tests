@@ -37,6 +37,7 @@ test "unpack can draw one flake" with scenarios {
     expect singles.join("") == run_command("unpack winter").stdout
     expect singles[1].starts_with("flake 2\n")
     expect run_command("unpack winter -f 0").exit_code == 2
+    expect run_command("unpack winter -f {Int.max_value()}").exit_code == 2
     expect run_command("unpack winter -f 4") == CommandResult {
       exit_code: 2,
       stderr: "snowflake: there's no flake 4: the archive has 3\n",
@@ -102,6 +103,7 @@ table Concurrent | arguments: Str {
   pack_one       | "pack winter -n 1 -r 4"
   pack_two       | "pack winter -n 2 -r 4"
   rank           | "rank winter"
+  unpack         | "unpack winter"
 }
 
 test "two commands at once act as if one ran after the other" (

@@ -100,6 +100,12 @@ test "the widest rows, and several pages of ties, match the plain version's" {
   expect printed(many, 40) == plainly_printed(many, 40)
 }
 
+test "a lopsided flake shows no flaws and widens no column, even if its record lists some" {
+  flakes = [folded(:lopsided, 1_000_000), folded(:mirror_0, 99_999)]
+  expect printed(flakes, 1000) == plainly_printed(flakes, 1000)
+  expect printed(flakes, 1000).lines()[2].words().list()[..4] == ["2", "1", "-", "-"]
+}
+
 fn expect_number(number: Int, width: Size) {
   var out = [u8(0); 32]
   put_number(edit out, number, width)

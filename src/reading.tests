@@ -1,6 +1,7 @@
 import crc
 import system { FakeDisk }
 import ./helpers { SmallRadius }
+import ./packing
 import ./samples { Sample }
 import ./symmetry { Symmetry }
 
@@ -48,6 +49,7 @@ test "any one flake can be found, wherever the pieces fall" {
   stored = opened(one_of_each_symmetry(), each(1, 50, 1000))
   for first, flake in flakes {
     expect stored.unpack(Batch { first, count: 1 }, 3) == [flake]
+    expect stored.find(Batch { first, count: 1 }, 3).0.map(stretch => stretch.first) == [first]
   }
 
   expect stored.find(Batch { first: 16, count: 1 }, 3) == ([], 16)
@@ -62,6 +64,15 @@ test "a file that's overwritten or cut after its check isn't drawn" {
   expect stored.flakes(stretches[0]) fails io.Error { reason: :changed, .. }
   writer.resize(header_size)
   expect stored.flakes(stretches[1]) fails io.Error { reason: :changed, .. }
+}
+
+test "a pack to the same name doesn't disturb an archive that's open" {
+  flakes = decode(one_of_each_symmetry())
+  stored = opened(one_of_each_symmetry())
+  (stretches, _) = stored.find(all_flakes, 3)
+  _ = packing.pack(packing.Winter { flakes: 2, radius: 4 }, "winter")
+  expect open("winter").radius() == 4
+  expect stretches.flat_map(stretch => stored.flakes(stretch)) == flakes
 }
 
 test "an archive that's cut short anywhere is refused" {

@@ -48,3 +48,24 @@ test "a team is the cells that the symmetry's moves carry to each other" {
     expect symmetry.teams(kind) == expected
   }
 }
+
+// The symmetry that a flake has after a move, if it had this one before.
+fn moved(symmetry: Symmetry, move: model.Move) -> Symmetry {
+  images = Set.of(model.images(probe, model.moves(symmetry)).map(image => move.apply(image)))
+  Symmetry.all.first_where(
+    other => Set.of(model.images(move.apply(probe), model.moves(other))) == images
+  ) else panic("the table has every symmetry")
+}
+
+// A tie goes to the earlier symmetry. So if another stood between two turned copies, turning a
+// flake could change which kind it keeps, and so what its flaws cost.
+test "turned copies of a symmetry stand together in the table, and have as many teams" {
+  symmetry = each(Symmetry.all)
+  copies = Set.of(model.moves(:full).map(move => Int(moved(symmetry, move)))).keys().sorted()
+  expect copies == List.filled_by(copies.size, i => copies[0] + i)
+  for position in copies {
+    for kind in OrbitKind.all {
+      expect Symmetry.all[position].teams(kind).size == symmetry.teams(kind).size
+    }
+  }
+}

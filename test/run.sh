@@ -56,6 +56,14 @@ test ! -s out
 expect_text code 141
 test ! -s err
 
+# Output that can't be written is reported.
+if [ -w /dev/full ]; then
+  for command in rank unpack; do
+    expect_exit 3 sh -c '"$0" "$1" large.snow > /dev/full' "$PROGRAM" "$command"
+    expect_text err 'the output is incomplete'
+  done
+fi
+
 expect_exit 2 "$PROGRAM" rank missing
 expect_text err 'no such file or folder'
 
