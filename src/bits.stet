@@ -85,16 +85,8 @@ pub inline fn store(edit out: [u8], at: Size, word: u64, run: ProofOnly<List<Boo
   proved require begin_with(out, run, 8 * at) and spells(word, run, 8 * at, 64)
   claim begin_with(out, run, 8 * at + 64)
 
-  spec before = out
   out.store_le64(at, word)
   proof low_bits.stored_word_matches(word, out, at)
-  prove every i in 0..8 * at + 64 { low_bits.bit_at(out, i) == Int(is_set(run, i)) } by {
-    if i < 8 * at {
-      prove out[i / 8] == before[i / 8]
-    } else {
-      prove has_bit(word, i - 8 * at) == is_set(run, i)
-    }
-  }
 }
 
 // Writes runs of bits, lowest first. It stores whole words, so it needs room past the end.
@@ -156,17 +148,11 @@ pub proof fn runs_join(
   require 0 <= low_count < 64, high_count >= 0
   require spells(low, bits, start, low_count), spells(high, bits, start + low_count, high_count)
   claim spells(low | (high <<% low_count), bits, start, low_count + high_count)
-
-  prove every k in 0..64 {
-    has_bit(low | (high <<% low_count), k) == (has_bit(low, k) or has_bit(high, k - low_count))
-  } by bits
 }
 
 proof fn run_shifts(word: u64, bits: [Bool], start: Int, count: Int, shift: Int) {
   require 0 <= shift < 64, count <= 64, spells(word, bits, start, count)
   claim spells(word >> shift, bits, start + shift, count - shift)
-
-  prove every k in 0..64 { has_bit(word >> shift, k) == has_bit(word, k + shift) } by bits
 }
 
 pub proof fn zeros_add_nothing(bits: [Bool], start: Int, end: Int) {
@@ -187,10 +173,7 @@ pub proof fn ones_are_counted(word: u64, bits: [Bool], start: Int, count: Int) {
   decreases count
   claim ones(bits, start + count).size == ones(bits, start).size + word.count_ones()
 
-  if count == 0 {
-    prove word == 0
-  } else {
-    run_shifts(word, bits, start, count, 1)
+  if count > 0 {
     ones_are_counted(word >> 1, bits, start + 1, count - 1)
     prove word.count_ones() == (word >> 1).count_ones() + Int(has_bit(word, 0)) by bits
   }
@@ -199,12 +182,6 @@ pub proof fn ones_are_counted(word: u64, bits: [Bool], start: Int, count: Int) {
 pub proof fn empty_run_adds_nothing(bits: [Bool], start: Int, count: Int) {
   require 0 <= count <= 64, spells(0, bits, start, count)
   claim ones(bits, start + count) == ones(bits, start)
-
-  prove every i in start..start + count { not is_set(bits, i) } by {
-    prove not has_bit(0, i - start)
-  }
-
-  zeros_add_nothing(bits, start, start + count)
 }
 
 pub proof fn run_reads_back(word: u64, bytes: [u8], bits: [Bool], start: Int, count: Int) {
@@ -213,6 +190,4 @@ pub proof fn run_reads_back(word: u64, bytes: [u8], bits: [Bool], start: Int, co
   claim low_bits.number_at(bytes, start, count) == word
 
   low_bits.field_is_number(word, bytes, start, 0, count)
-  prove every k in count..64 { not has_bit(word, k) }
-  prove word & low_bits.low_mask(count) == word by bits
 }

@@ -85,10 +85,7 @@ pub proof fn cells_decide(a: Flake, b: Flake) {
       has_bit(pattern, member) == has_bit(b.patterns[orbit], member)
     } by {
       spec place = Place { orbit, member }
-      if place.is_on_grid(a.radius) {
-        grid.number_leads_back(place, a.radius)
-        prove a.is_ice(place.number(a.radius)) == b.is_ice(place.number(a.radius))
-      }
+      if place.is_on_grid(a.radius) { grid.number_leads_back(place, a.radius) }
     }
   }
 }

@@ -77,9 +77,7 @@ pub simd fn write(edit out: List<u8>, flaws: [Size], radius: Radius) {
   out.grow_to(end + 8, 0)
   proof numbers_fit(flaws, radius)
   write_numbers(edit out[start..], flaws, low_width(flaws.size, radius))
-  prove are_numbers(out[start..end], flaws, low_width(flaws.size, radius))
   out.truncate(end)
-  proof unfold is_list(out[(old out).size..], flaws, radius)
 }
 
 inline fn write_numbers(edit numbers: [u8], flaws: [Size], width: LowWidth) {
@@ -212,9 +210,6 @@ pub inline fn read_numbers(edit flaws: [Size], bytes: [u8], radius: Radius) fail
     invariant every i in 1..done { flaws[i - 1] < flaws[i] }
     invariant high >= 0
     invariant if has_list { is_on_track(bytes, done, high, width) or done == count }
-    invariant if has_list {
-      every i in 0..done { flaws[i] == number_in(bytes, i, width) }
-    }
 
     proof if has_list { high_part_is_bounded(bytes, done, high, width) }
     if high > (cell_count - 1) >> width { fail Invalid {} }
@@ -226,21 +221,17 @@ pub inline fn read_numbers(edit flaws: [Size], bytes: [u8], radius: Radius) fail
         and (done == 0 or flaws[done - 1] == previous)
         and (done > 0 or previous == -1)
       invariant high >= 0 and 0 <= room <= peek_width - step
-      invariant if step == 0 { room == peek_width and done < count }
       invariant low_bits.word_matches(word, bytes, high + done * (width + 1), 0, room)
-      invariant if has_list { is_on_track(bytes, done, high, width) or done == count }
       invariant if has_list {
         every i in 0..done { flaws[i] == number_in(bytes, i, width) }
       }
 
       rise = word.trailing_zeros()
       if done == count or rise + 1 + width > room { break }
-      proof word_moves_on(word, bytes, high + done * (width + 1), room, width)
       proof if has_list { number_is_read(word, bytes, done, high, room, width) }
       room -= rise + 1 + width
       high += rise
       flaw = (high << width) + Int(((word >> 1) >> rise) & low_mask)
-      prove if has_list { flaw == number_in(bytes, done, width) }
       if flaw >= cell_count or flaw <= previous { fail Invalid {} }
       flaws[done] = flaw
       (done, previous, word) = (done + 1, flaw, (word >> (width + 1)) >> rise)

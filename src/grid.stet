@@ -93,7 +93,6 @@ pub inline fn Place.of(number: Size, radius: Radius) -> Place {
   claim result.number(radius) == number
   claim if number < cell_count(radius) { result.is_on_grid(radius) }
 
-  proof sectors_come_last(radius)
   past_mirrors = number - OrbitKind.sector.first_cell(radius)
   if past_mirrors < 0 {
     // This counts the centre as the last of six cells.
@@ -114,8 +113,6 @@ pub proof fn number_leads_back(place: Place, radius: Radius) {
   require place.is_on_grid(radius)
   claim place.number(radius) < cell_count(radius)
     and Place.of(place.number(radius), radius) == place
-
-  sectors_come_last(radius)
 }
 
 // The cell that's q steps east of the centre, and then r steps northeast.
@@ -182,7 +179,6 @@ pub inline fn Orbit.position(self, radius: Radius) -> Size {
   require @along + @aside <= radius
   claim result < orbit_count(radius) and kind_of(result, radius) == @kind()
 
-  proof sectors_come_last(radius)
   if @aside == 0 { return @along }
   if @aside == @along { return OrbitKind.seam.first_orbit(radius) + @aside - 1 }
   earlier_orbits = OrbitKind.sector.orbit_count(@along + @aside - 1) + @aside - 1
@@ -207,5 +203,4 @@ pub proof fn places_differ(a: Cell, b: Cell, radius: Radius) {
   claim a.place(radius) != b.place(radius)
 
   positions_differ(a.locate().0, b.locate().0, radius)
-  members_differ(a.locate().0, a.locate().1, b.locate().1)
 }

@@ -41,7 +41,6 @@ pub fn Painter.of(radius: Radius) -> Painter? {
   for line in 0..2 * radius + 1 {
     invariant sources.size == cells_in(line, radius)
       and blank.size == 2 * sources.size + indents(line, radius)
-    invariant every source in sources { source < 12 * pattern_count(radius) }
 
     r = radius - line
     first = -radius - min(r, 0)
@@ -49,7 +48,6 @@ pub fn Painter.of(radius: Radius) -> Painter? {
     for q in first..radius - max(r, 0) + 1 {
       invariant sources.size == cells_in(line, radius) + q - first
         and blank.size == 2 * sources.size + indents(line + 1, radius)
-      invariant every source in sources { source < 12 * pattern_count(radius) }
 
       place = Cell { q, r }.place(radius)
       row = 12 * (place.orbit / row_size) + place.member

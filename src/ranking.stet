@@ -116,11 +116,7 @@ pub fn Ranking.add(edit self, flakes: [Summary]) {
   claim never panics except [too_many_flakes]
   claim @flakes == old @flakes + flakes
 
-  for i, flake in flakes {
-    invariant @flakes == old @flakes + flakes[..i]
-
-    @add_one(flake)
-  }
+  for flake in flakes { @add_one(flake) }
 }
 
 inline fn Ranking.add_one(edit self, flake: Summary) {
@@ -130,10 +126,7 @@ inline fn Ranking.add_one(edit self, flake: Summary) {
   radius = @radius
   number = Size.of(@flake_count + 1) else too_many_flakes()
   key = tie_key(flake.flaw_count, copies_by_symmetry[Int(flake.symmetry)])
-  prove key == Standing.of(flake, radius).key()
-      and Standing.of(flake, radius).is_possible(radius) by {
-    cases flake.symmetry
-  }
+  prove key == Standing.of(flake, radius).key() and Standing.of(flake, radius).is_possible(radius)
 
   edit tie = @ties.get_or_insert_by(key, () => Tie { standing: Standing.of(flake, radius) })
   prove tie.standing == Standing.of(flake, radius)
@@ -205,8 +198,6 @@ fn Ranking.standings(self) -> List<Standing> {
   unsorted = @ties.map((_, tie) => tie.standing)
   standings = in_order(unsorted)
   proof each_tie_has_one_standing(self, unsorted)
-  proof permutation_sum(standings, unsorted, standing => @filed_under(standing).size)
-  proof permutation_distinct(standings, unsorted, standing => standing.key())
   standings
 }
 

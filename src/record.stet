@@ -80,7 +80,6 @@ pub simd fn Layout.compress(self, flake: Flake, survey: Survey, edit folded: Fol
     sizes_agree(self, other, flake)
   }
 
-  prove is_cheapest(best, flake)
   if not is_folded or best != :full { folded.refill(flake, survey, best) }
 }
 
@@ -221,9 +220,7 @@ pub inline fn Packer.add(edit self, flake: Flake) {
   @layout.compress(flake, @survey, edit @folded)
   proof only_one_is_cheapest(@folded.symmetry, flake)
   write(edit @records, @folded, @layout.radius)
-  prove is_record(@records[before.size..], flake) by {
-    unfold is_record(@records[before.size..], flake)
-  }
+  prove is_record(@records[before.size..], flake)
 
   proof one_more_record(@records, before.size, @flakes, flake)
   @summaries.push(Summary.of(@folded))
@@ -359,7 +356,6 @@ pub simd fn Layout.check(self, bytes: [u8]) -> List<Summary> fails Invalid {
     at = outline.flaws.end
   }
 
-  proof rest_moves_on(bytes, at, summaries.size, @radius)
   summaries
 }
 
@@ -380,13 +376,11 @@ pub simd fn Layout.unfold(self, bytes: [u8]) -> List<Flake> fails Invalid {
       }
     }
 
-    proof rest_moves_on(bytes, at, flakes.size, @radius)
     (flake, end) = @unfold_one(bytes, at, edit flaws)
     flakes.push(flake)
     at = end
   }
 
-  proof rest_moves_on(bytes, at, flakes.size, @radius)
   flakes
 }
 

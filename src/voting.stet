@@ -225,8 +225,6 @@ fn spread(teams: [u16], winners: u16) -> u16 {
 
   var pattern = u16(0)
   for i, team in teams {
-    invariant pattern == joined(teams[..i], winners)
-
     if (winners >> i) & 1 == 1 { pattern |= team }
   }
 

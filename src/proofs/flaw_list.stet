@@ -4,8 +4,6 @@ part of flaw_list
 proof fn count_takes_its_size(count: Size) {
   require count < 1 << 35
   claim leb128.encoding(count).size == count_size(count)
-
-  unfold leb128.encoding(count) 5
 }
 
 // Where the code of these numbers ends.
@@ -25,9 +23,6 @@ proof fn numbers_fit(flaws: [Int], radius: Radius) {
   spec width = low_width(flaws.size, radius)
   claim every i, flaw in flaws {
     mark(flaw, i, width) + width + 1 <= 8 * numbers_size(flaws.size, radius)
-  } by {
-    prove flaw >> width <= (grid.cell_count(radius) - 1) >> width
-    prove (i + 1) * (width + 1) <= flaws.size * (width + 1)
   }
 }
 
@@ -51,12 +46,6 @@ proof fn tail_moves_on(before: u64, at: Int, after: u64, flaws: [Int], width: Lo
   require after == (before >> min(8 * (position / 8 - at), 63)) | (field <<% (position % 8))
 
   claim holds_tail(after, position / 8, flaws, width)
-
-  prove every p in 8 * (position / 8)..1 << 64 {
-    is_one(flaws, width, p) == has_bit(after, p - 8 * (position / 8))
-  } by {
-    shifts_join(before, 8 * (position / 8 - at), field, position % 8, p - 8 * (position / 8))
-  }
 
   shifts_join(before, 8 * (position / 8 - at), field, position % 8, 0)
 }
@@ -88,14 +77,6 @@ proof fn tail_is_stored(
   claim are_numbers(after, flaws, width)
 
   low_bits.stored_word_matches(word, after, at)
-  prove every p in 0..8 * after.size { bit_at(after, p) == Int(is_one(flaws, width, p)) } by {
-    if 8 * at <= p < 8 * at + 64 {
-      prove Int(has_bit(word, p - 8 * at)) == bit_at(after, p)
-    } else {
-      prove bit_at(after, p) == bit_at(before, p)
-      prove is_one(flaws, width, p) == is_one(earlier, width, p)
-    }
-  }
 }
 
 proof fn count_is_spelt(bytes: [u8], start: Int, count: Int) {
@@ -108,8 +89,6 @@ proof fn count_is_spelt(bytes: [u8], start: Int, count: Int) {
       }
     }
   }
-
-  unfold leb128.encoding(count) 5
 }
 
 // Whether the reader, after some numbers, has passed only zeros on its way to the next.
@@ -120,17 +99,6 @@ spec fn is_on_track(bytes: [u8], done: Int, high: Int, width: LowWidth) -> Bool 
 proof fn high_part_is_bounded(bytes: [u8], done: Int, high: Int, width: LowWidth) {
   require is_on_track(bytes, done, high, width)
   claim number_in(bytes, done, width) >> width >= high
-
-  unfold number_in(bytes, done, width)
-}
-
-proof fn zeros_lead_on(bytes: [u8], start: Int, end: Int) {
-  require start <= end, every p in start..end { bit_at(bytes, p) == 0 }
-  require end <= 8 * bytes.size or next_one(bytes, start) < 8 * bytes.size
-  decreases end - start
-  claim next_one(bytes, start) == next_one(bytes, end)
-
-  if start < end { zeros_lead_on(bytes, start + 1, end) }
 }
 
 proof fn word_begins_with_zeros(word: u64, bytes: [u8], position: Int, count: Int) {
@@ -139,11 +107,7 @@ proof fn word_begins_with_zeros(word: u64, bytes: [u8], position: Int, count: In
   require next_one(bytes, position) < 8 * bytes.size
   claim next_one(bytes, position) == next_one(bytes, position + count)
 
-  prove every p in position..position + count { bit_at(bytes, p) == 0 } by {
-    prove not has_bit(word, p - position)
-  }
-
-  zeros_lead_on(bytes, position, position + count)
+  prove every p in position..position + count { bit_at(bytes, p) == 0 }
 }
 
 proof fn zeros_are_passed(word: u64, bytes: [u8], done: Int, high: Int, width: LowWidth) {
@@ -153,29 +117,6 @@ proof fn zeros_are_passed(word: u64, bytes: [u8], done: Int, high: Int, width: L
   claim is_on_track(bytes, done, high + peek_width - width, width)
 
   word_begins_with_zeros(word, bytes, high + done * (width + 1), peek_width - width)
-}
-
-proof fn word_moves_on(word: u64, bytes: [u8], position: Int, room: Int, width: LowWidth) {
-  spec rise = word.trailing_zeros()
-
-  require low_bits.word_matches(word, bytes, position, 0, room), rise + 1 + width <= room
-
-  claim low_bits.word_matches(
-    (word >> (width + 1)) >> rise,
-    bytes,
-    position + rise + 1 + width,
-    0,
-    room - rise - 1 - width,
-  )
-
-  low_bits.right_shift_matches(word, bytes, position, room, width + 1)
-  low_bits.right_shift_matches(
-    word >> (width + 1),
-    bytes,
-    position + width + 1,
-    room - width - 1,
-    rise,
-  )
 }
 
 proof fn number_is_read(word: u64, bytes: [u8], done: Int, high: Int, room: Int, width: LowWidth) {
@@ -194,11 +135,9 @@ proof fn number_is_read(word: u64, bytes: [u8], done: Int, high: Int, room: Int,
   claim is_on_track(bytes, done + 1, high + rise, width)
 
   word_begins_with_zeros(word, bytes, position, rise)
-  prove has_bit(word, rise)
   prove mark_in(bytes, done, width) == position + rise
   low_bits.field_is_number(word, bytes, position, rise + 1, width)
   prove (word >> 1) >> rise == word >> (rise + 1) by bits
-  unfold number_in(bytes, done, width)
 }
 
 // Each number's part of the code is its own.
@@ -211,8 +150,6 @@ proof fn code_has_each_number(flaws: [Int], i: Int, width: LowWidth, position: I
   claim position < code_end(flaws, width)
 
   spec earlier = flaws[..flaws.size - 1]
-  code_ends(flaws, width, position)
-  marks_rise(flaws, earlier.size, width)
   if i < earlier.size {
     code_has_each_number(earlier, i, width, position)
   } else {
@@ -229,8 +166,6 @@ proof fn code_ends(flaws: [Int], width: LowWidth, position: Int) {
   if flaws.size > 0 {
     spec last = flaws.size - 1
     code_ends(flaws[..last], width, position)
-    marks_rise(flaws, last, width)
-    prove every k in width + 1..64 { not has_bit(one_and_low_bits(flaws[last], width), k) }
   }
 }
 
@@ -254,14 +189,11 @@ proof fn number_reads_back(bytes: [u8], end: Int, flaws: [Int], i: Int, radius: 
   if i > 0 { number_reads_back(bytes, end, flaws, i - 1, radius) }
   numbers_fit(flaws, radius)
   marks_rise(flaws, i, width)
-  prove start >= 0
   prove every p in start..one + width + 1 { bit_at(bytes, p) == Int(has_bit(field, p - one)) } by {
     code_has_each_number(flaws, i, width, p)
-    prove bit_at(bytes, p) == bit_at(bytes[..end], p)
   }
 
   field_reads_back(bytes, start, one, flaws[i], width)
-  unfold number_in(bytes, i, width)
 }
 
 proof fn field_reads_back(bytes: [u8], start: Int, one: Int, flaw: Size, width: LowWidth) {
@@ -273,10 +205,8 @@ proof fn field_reads_back(bytes: [u8], start: Int, one: Int, flaw: Size, width: 
   claim next_one(bytes, start) == one
   claim (flaw >> width) * (1 << width) + low_bits.number_at(bytes, one + 1, width) == flaw
 
-  zeros_lead_on(bytes, start, one)
   prove bit_at(bytes, one) == 1
   low_bits.field_is_number(field, bytes, one, 1, width)
-  prove (field >> 1) & low_bits.low_mask(width) == u64(flaw) & low_bits.low_mask(width) by bits
 }
 
 // A list is read back whatever comes before it and after it.
@@ -289,10 +219,8 @@ pub proof fn list_reads_back(bytes: [u8], start: Int, end: Int, flaws: [Int], ra
   claim has_numbers(numbers, flaws.size, radius)
     and numbers_in(numbers, flaws.size, radius) == flaws
 
-  unfold is_list(bytes[start..end], flaws, radius)
   count_takes_its_size(flaws.size)
   spec width = low_width(flaws.size, radius)
-  prove are_numbers(numbers[..numbers_size(flaws.size, radius)], flaws, width)
   prove every i, flaw in flaws {
     mark_in(numbers, i, width) < 8 * numbers.size and number_in(numbers, i, width) == flaw
   } by {

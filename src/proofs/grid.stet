@@ -16,7 +16,3 @@ proof fn rings_follow_each_other(ring: Radius, later: Radius) {
   claim OrbitKind.sector.orbit_count(ring - 1) + (ring - 1) / 2
     <= OrbitKind.sector.orbit_count(later)
 }
-
-proof fn members_differ(orbit: Orbit, a: Sector, b: Sector) {
-  claim orbit.cell_in(a) == orbit.cell_in(b) or orbit.kind().member(a) != orbit.kind().member(b)
-}

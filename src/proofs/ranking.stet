@@ -37,17 +37,12 @@ proof fn member_reads_back(tie: Tie, done: Int) {
       and leb128.first(tie.members[at..]) == code(tie.filed[done], last_number(tie.filed[..done]))
   }
 
-  if done < tie.filed.size {
-    encoding_grows(tie.filed, done + 1)
-    leb128.reads_back(tie.members[at..], u64(code(tie.filed[done], last_number(tie.filed[..done]))))
-  }
+  if done < tie.filed.size { encoding_grows(tie.filed, done + 1) }
 }
 
 proof fn numbers_rise(tie: Tie, i: Int, j: Int) {
   require 0 <= i < j < tie.filed.size
   claim tie.filed[i].number < tie.filed[j].number
-
-  prove last_number(tie.filed[..j]) < tie.filed[j].number
 
   if i < j - 1 { numbers_rise(tie, i, j - 1) }
 }
@@ -99,6 +94,5 @@ proof fn has_few_digits(number: Int, limit: Int) {
   decreases limit
   claim is_short("{number}", limit)
 
-  digits_are_characters(number)
   if number >= 10 { has_few_digits(number / 10, limit - 1) }
 }

@@ -7,8 +7,6 @@ proof fn sizes_agree(layout: Layout, symmetry: Symmetry, flake: Flake) {
   spec flaw_count = wedge.outvoted(flake, symmetry).size
   claim flaw_count <= grid.cell_count(flake.radius)
   claim size_under(symmetry, flake) == layout.size(Summary { symmetry, flaw_count })
-
-  unfold size_under(symmetry, flake)
 }
 
 proof fn only_one_is_cheapest(symmetry: Symmetry, flake: Flake) {
@@ -19,8 +17,7 @@ proof fn only_one_is_cheapest(symmetry: Symmetry, flake: Flake) {
       + wedge.size(symmetry, flake.radius)
       + flaw_list.size(wedge.outvoted(flake, symmetry).size, flake.radius)
 
-  prove Symmetry.all[Int(symmetry)] == symmetry
-  prove is_cheapest(cheapest(flake), flake) by { unfold cheapest(flake) }
+  prove is_cheapest(cheapest(flake), flake)
 
   unfold size_under(symmetry, flake)
 }
@@ -34,7 +31,6 @@ proof fn one_more_record(bytes: [u8], start: Int, flakes: [Flake], flake: Flake)
   if flakes.first() is some(first) {
     spec end = record_size(first)
     one_more_record(bytes[end..], start - end, flakes[1..], flake)
-    prove (flakes + [flake])[1..] == flakes[1..] + [flake]
   }
 }
 
@@ -77,10 +73,6 @@ proof fn rest_moves_on(bytes: [u8], at: Int, done: Int, radius: Radius) {
           and starts_record(bytes, at, flakes[done], radius)
           and has_rest(bytes, at + record_size(flakes[done]), flakes, done + 1, radius)
       }
-    }
-  } by {
-    if has_rest(bytes, at, flakes, done, radius) {
-      unfold are_records(bytes[at..], flakes[done..], radius)
     }
   }
 }

@@ -25,7 +25,6 @@ proof fn flaws_make_up_the_difference(flake: Flake, symmetry: Symmetry, wedge: [
   spec orbit = Place.of(cell, flake.radius).orbit
   spec kind = kind_of(orbit, flake.radius)
   winners_are_spelt(flake, symmetry, orbit)
-  voting.verdict_is_exact(symmetry, kind, flake.patterns[orbit])
   bits.run_reads_back(
     verdict_on(flake, symmetry, orbit).winners,
     wedge,
@@ -33,7 +32,6 @@ proof fn flaws_make_up_the_difference(flake: Flake, symmetry: Symmetry, wedge: [
     first_bit(symmetry, orbit, flake.radius),
     voting.team_count(symmetry, kind),
   )
-  unfold pattern_from(wedge, symmetry, orbit, flake.radius)
   prove verdict_on(flake, symmetry, orbit).dissenters
     == flake.patterns[orbit] ^ pattern_from(wedge, symmetry, orbit, flake.radius)
   unfold dissent(flake, symmetry)
@@ -52,13 +50,7 @@ pub proof fn rival_needs_as_many(flake: Flake, symmetry: Symmetry, wedge: [u8], 
   claim flaws.size >= outvoted(flake, symmetry).size
 
   spec wrong = errors(flake, symmetry, wedge)
-  grid.sectors_come_last(flake.radius)
   rival_errs_as_often(flake, symmetry, wedge, grid.orbit_count(flake.radius))
-  prove every cell in 0..grid.cell_count(flake.radius) {
-    if is_set(wrong, cell) { flaws.count_of(cell) > 0 }
-  } by {
-    unfold errors(flake, symmetry, wedge)
-  }
 
   each_error_takes_a_flaw(wrong, flaws, grid.cell_count(flake.radius))
 }
@@ -81,7 +73,6 @@ proof fn rival_errs_as_often(flake: Flake, symmetry: Symmetry, wedge: [u8], orbi
       first_cell(orbit, flake.radius),
       kind.cell_count,
     )
-    prove flake.patterns[orbit] <= solid_pattern(orbit, flake.radius)
     voting.verdict_is_best(
       symmetry,
       kind,
@@ -121,13 +112,5 @@ proof fn each_error_takes_a_flaw(wrong: [Bool], flaws: [Int], end: Int) {
 
   claim ones(wrong, end).size <= flaws.count(flaw => flaw < end)
 
-  if end > 0 {
-    each_error_takes_a_flaw(wrong, flaws, end - 1)
-    count_splits(flaws, end)
-  }
-}
-
-proof fn count_splits(flaws: [Int], end: Int) {
-  claim flaws.count(flaw => flaw < end)
-    == flaws.count(flaw => flaw < end - 1) + flaws.count_of(end - 1)
+  if end > 0 { each_error_takes_a_flaw(wrong, flaws, end - 1) }
 }

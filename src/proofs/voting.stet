@@ -7,7 +7,6 @@ pub proof fn verdict_is_exact(symmetry: Symmetry, kind: OrbitKind, pattern: u16)
   claim outcome.winners < 1 << team_count(symmetry, kind)
   claim outcome.dissenters == pattern ^ unfolded(symmetry, kind, outcome.winners)
 
-  teams_are_sound(symmetry, kind)
   majorities_are_exact(teams_of(symmetry, kind), pattern)
 }
 
@@ -21,15 +20,12 @@ pub proof fn verdict_is_best(symmetry: Symmetry, kind: OrbitKind, pattern: u16, 
   teams_are_sound(symmetry, kind)
   majorities_are_exact(teams, pattern)
   majorities_are_best(teams, pattern, majorities(teams, pattern), u16.wrap(rival))
-  joined_is_within(teams, majorities(teams, pattern))
-  joined_is_within(teams, u16.wrap(rival))
-  prove pattern & kind.solid_pattern() == pattern by { cases kind }
+  prove pattern & kind.solid_pattern() == pattern
 }
 
 pub proof fn unfolded_fits(symmetry: Symmetry, kind: OrbitKind, winners: Int) {
   claim unfolded(symmetry, kind, winners) <= kind.solid_pattern()
 
-  teams_are_sound(symmetry, kind)
   joined_is_within(teams_of(symmetry, kind), u16.wrap(winners))
 }
 
@@ -44,19 +40,16 @@ pub proof fn flaws_are_few(symmetry: Symmetry, kind: OrbitKind, pattern: u16) {
   verdict_is_exact(symmetry, kind, pattern)
   unfolded_fits(symmetry, kind, verdict(symmetry, kind, pattern).winners)
   teams_are_sound(symmetry, kind)
-  prove unfolded(symmetry, kind, 0) == 0 by { unfold unfolded(symmetry, kind, 0) }
+  prove unfolded(symmetry, kind, 0) == 0
   prove unfolded(symmetry, kind, 0xffff) == kind.solid_pattern()
   verdict_is_best(symmetry, kind, pattern, 0)
   verdict_is_best(symmetry, kind, pattern, 0xffff)
-  prove pattern.count_ones() + (pattern ^ kind.solid_pattern()).count_ones() <= 12 by { cases kind }
 }
 
 // With six mirrors, each orbit is one team.
 pub proof fn six_mirrors_make_one_team(kind: OrbitKind) {
   claim team_count(:full, kind) == 1
   claim unfolded(:full, kind, 0) == 0 and unfolded(:full, kind, 1) == kind.solid_pattern()
-
-  teams_are_sound(:full, kind)
 }
 
 proof fn teams_are_sound(symmetry: Symmetry, kind: OrbitKind) {

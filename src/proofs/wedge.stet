@@ -12,8 +12,6 @@ proof fn kinds_follow_each_other(position: Int, radius: Radius) {
   spec kind = OrbitKind.all[position]
   claim orbits_before(position + 1, radius) == kind.first_orbit(radius) + kind.orbit_count(radius)
   claim orbits_before(position + 1, radius) <= grid.orbit_count(radius)
-
-  grid.sectors_come_last(radius)
 }
 
 proof fn bits_of_one_kind(symmetry: Symmetry, kind: OrbitKind, count: Int, radius: Radius) {
@@ -31,7 +29,6 @@ proof fn size_holds_every_bit(symmetry: Symmetry, radius: Radius) {
   claim size(symmetry, radius) == first_bit(symmetry, grid.orbit_count(radius), radius).ceil_div(8)
 
   grid.sectors_come_last(radius)
-  bits_of_one_kind(symmetry, :centre, 1, radius)
   bits_of_one_kind(symmetry, :spine, OrbitKind.spine.orbit_count(radius), radius)
   bits_of_one_kind(symmetry, :seam, OrbitKind.seam.orbit_count(radius), radius)
   bits_of_one_kind(symmetry, :sector, OrbitKind.sector.orbit_count(radius), radius)
@@ -43,11 +40,7 @@ proof fn one_bit_each(wedge: [u8], orbit: Int, radius: Radius) {
   claim first_bit(:full, orbit, radius) == orbit
   claim winners_in(wedge, :full, orbit, radius) == low_bits.bit_at(wedge, orbit)
 
-  voting.six_mirrors_make_one_team(kind_of(orbit, radius))
-  if orbit > 0 {
-    voting.six_mirrors_make_one_team(kind_of(orbit - 1, radius))
-    one_bit_each(wedge, orbit - 1, radius)
-  }
+  if orbit > 0 { one_bit_each(wedge, orbit - 1, radius) }
 }
 
 // What `spread_row` makes of an orbit. It's wrong only for the centre and the wedge's spare bits.
@@ -68,7 +61,6 @@ proof fn rough_pattern_is_close(wedge: [u8], orbit: Int, radius: Radius) {
   one_bit_each(wedge, count, radius)
   one_bit_each(wedge, orbit, radius)
   voting.six_mirrors_make_one_team(kind_of(orbit, radius))
-  unfold pattern_from(wedge, :full, orbit, radius)
 }
 
 spec fn flaws_before(flake: Flake, symmetry: Symmetry, orbit: Size) -> List<Int> {
@@ -108,8 +100,6 @@ proof fn dissenters_are_spelt(flake: Flake, symmetry: Symmetry, orbit: Size) {
   } by {
     if k < count {
       prove Place.of(first + k, flake.radius) == Place { orbit, member: k }
-    } else {
-      cases kind_of(orbit, flake.radius)
     }
   }
 }
@@ -134,13 +124,6 @@ proof fn winners_are_spelt(flake: Flake, symmetry: Symmetry, orbit: Int) {
   unfold wedge_bits(flake, symmetry)
   voting.verdict_is_exact(symmetry, kind_of(orbit, flake.radius), flake.patterns[orbit])
   elected_grows(flake, symmetry, orbit + 1, grid.orbit_count(flake.radius))
-  prove every k in 0..64 {
-    has_bit(winners, k) == (k < count and is_set(wedge_bits(flake, symmetry), first + k))
-  } by {
-    if k < count {
-      prove elected(flake, symmetry, orbit + 1)[first + k] == has_bit(winners, k)
-    }
-  }
 }
 
 // With six mirrors, an orbit's one winner is ice if its cells all are, and air if none is.
@@ -154,7 +137,6 @@ proof fn one_winner_each(flake: Flake, orbit: Int) {
   claim if pattern == 0 { not is_set(run, orbit) } else { winners == Int(is_set(run, orbit)) }
   claim if pattern != 0 and pattern == solid_pattern(orbit, flake.radius) { is_set(run, orbit) }
 
-  unfold wedge_bits(flake, :full)
   one_bit_each([], grid.orbit_count(flake.radius), flake.radius)
   if orbit < grid.orbit_count(flake.radius) {
     spec kind = kind_of(orbit, flake.radius)
@@ -172,7 +154,6 @@ proof fn flaws_end(flake: Flake, symmetry: Symmetry, orbit: Size) {
   require grid.orbit_count(flake.radius) <= orbit <= flake.patterns.size
   claim flaws_before(flake, symmetry, orbit) == outvoted(flake, symmetry)
 
-  grid.sectors_come_last(flake.radius)
   bits.zeros_add_nothing(
     dissent(flake, symmetry),
     grid.cell_count(flake.radius),
@@ -197,10 +178,7 @@ proof fn flaws_skip(
     == flaws_before(flake, symmetry, first + from)
 
   if from < left.trailing_zeros() {
-    bits.none_below_the_lowest(left)
-    prove not has_bit(orbits.mixed, from)
     dissenters_are_spelt(flake, symmetry, first + from)
-    prove verdict_on(flake, symmetry, first + from).dissenters == 0
     bits.empty_run_adds_nothing(
       dissent(flake, symmetry),
       first_cell(first + from, flake.radius),
@@ -284,7 +262,6 @@ proof fn fours_skip(ballots: Ballots, start: Int, end: Int) {
 
   prove every i in 4 * start..4 * end { ballots.verdicts[ballots.patterns[i]].dissenters == 0 } by {
     prove not ballots.is_flawed(i / 4)
-    unfold ballots.is_flawed(i / 4)
   }
 
   orbits_skip(ballots, 4 * start, 4 * end)
@@ -298,7 +275,6 @@ proof fn orbits_skip(ballots: Ballots, start: Int, end: Int) {
 
   if start < end {
     orbits_skip(ballots, start, end - 1)
-    prove ballots.verdicts[ballots.patterns[end - 1]].dissenters == 0
     bits.empty_run_adds_nothing(
       ballots.lost,
       ballots.first_cell + (end - 1) * ballots.cell_count,
@@ -314,6 +290,5 @@ proof fn spare_bytes_can_go(wedge: [u8], flake: Flake, symmetry: Symmetry) {
 
   claim is_voted(wedge[..size(symmetry, flake.radius)], flake, symmetry)
 
-  unfold wedge_bits(flake, symmetry)
   size_holds_every_bit(symmetry, flake.radius)
 }

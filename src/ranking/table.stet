@@ -89,7 +89,6 @@ fn RowEnd.new(standing: Standing, symmetry: Symmetry, radius: Radius, widths: Wi
   proof has_few_digits(standing.flaw_bytes, 12)
   proof has_few_digits(standing.flaw_count, 11)
   proof has_few_digits(wedge.size(symmetry, radius), 11)
-  prove symmetry.title.size <= 19 by { cases symmetry }
   text = row_end_text(
     if standing.is_lopsided { "-" } else { "{standing.flaw_bytes}" },
     if standing.is_lopsided { "-" } else { "{standing.flaw_count}" },

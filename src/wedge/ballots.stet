@@ -27,7 +27,6 @@ simd fn fold_by_teams(flake: Flake, symmetry: Symmetry, edit wedge: [u8], edit f
   }
 
   proof flaws_end(flake, symmetry, grid.orbit_count(flake.radius))
-  proof unfold wedge_bits(flake, symmetry)
 }
 
 // A flake's orbits of one kind, with all that it takes to look up their votes.
@@ -78,12 +77,6 @@ inline fn Ballots.of(flake: Flake, symmetry: Symmetry, kind: OrbitKind) -> Ballo
       )
   } by {
     bits_of_one_kind(symmetry, kind, i, flake.radius)
-    prove pattern <= solid_pattern(first + i, flake.radius)
-    prove verdicts[pattern] == verdict_on(flake, symmetry, first + i)
-    prove first_cell(first + i, flake.radius)
-        == kind.first_cell(flake.radius) + i * kind.cell_count by {
-      cases kind
-    }
 
     winners_are_spelt(flake, symmetry, first + i)
     dissenters_are_spelt(flake, symmetry, first + i)
@@ -224,7 +217,6 @@ inline fn Ballots.list_flaws(self, first: Size, count: Size, flawed: u64, edit f
   claim flaws == ones(@lost, @first_cell + 4 * (first + count) * @cell_count)
 
   var left = flawed
-  proof bits.none_below_the_lowest(left)
   proof fours_skip(self, first, first + min(left.trailing_zeros(), count))
   while left != 0 {
     invariant is_rest_of(left, flawed)
@@ -240,13 +232,6 @@ inline fn Ballots.list_flaws(self, first: Size, count: Size, flawed: u64, edit f
       @lost,
       proof_only(4 * @cell_count),
     )
-    proof bits.none_below_the_lowest(left)
-    prove every four in first + step + 1..first + min(left.trailing_zeros(), count) {
-      not @is_flawed(four)
-    } by {
-      prove not has_bit(left, four - first)
-      prove not has_bit(flawed, four - first)
-    }
 
     proof fours_skip(self, first + step + 1, first + min(left.trailing_zeros(), count))
   }
@@ -262,15 +247,6 @@ inline fn Ballots.dissenters_of_four(self, position: Size) -> u64 {
     invariant spells(dissenters, @lost, start + i * @cell_count, (4 - i) * @cell_count)
 
     verdict = @verdicts[four[i]]
-    prove four[i] == @patterns[4 * position + i]
-    proof bits.runs_join(
-      verdict.dissenters,
-      @cell_count,
-      dissenters,
-      (3 - i) * @cell_count,
-      @lost,
-      start + i * @cell_count,
-    )
     dissenters = u64(verdict.dissenters) | (dissenters <<% @cell_count)
   }
 

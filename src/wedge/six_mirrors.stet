@@ -14,8 +14,9 @@ simd fn fold_fully(flake: Flake, survey: Survey, edit wedge: [u8], edit flaws: L
   proof size_holds_every_bit(:full, flake.radius)
   proof one_bit_each([], grid.orbit_count(flake.radius), flake.radius)
   for position, orbits in survey.blocks {
+    // The earlier blocks' winners and flaws are in place.
     invariant bits.begin_with(wedge, run, position * block_size)
-    invariant flaws == flaws_before(flake, :full, position * block_size)
+      and flaws == flaws_before(flake, :full, position * block_size)
 
     first = position * block_size
     winners = fold_block(flake, orbits, first, edit flaws)
@@ -23,7 +24,6 @@ simd fn fold_fully(flake: Flake, survey: Survey, edit wedge: [u8], edit flaws: L
   }
 
   proof flaws_end(flake, :full, flake.patterns.size)
-  proof one_winner_each(flake, 0)
 }
 
 // Lists a block's flaws under six mirrors, and returns its winners.
@@ -58,12 +58,10 @@ inline fn fold_block(
       has_bit(winners, k) == (is_set(run, first + k) and not has_bit(left, k))
     }
 
-    proof bits.none_below_the_lowest(left)
     k = take_lowest(edit left)
     verdict = verdicts[slot(first + k, block[k], flake)]
     prove verdict == verdict_on(flake, :full, first + k)
     proof one_winner_each(flake, first + k)
-    proof set_bit_if(winners, k, verdict.winners == 1)
     winners |= u64(verdict.winners) <<% k
     proof dissenters_are_spelt(flake, :full, first + k)
     bits.list_ones(

@@ -100,7 +100,6 @@ simd fn spread_by_teams(edit patterns: [u16], symmetry: Symmetry, wedge: [u8], r
       patterns[orbit] == pattern_from(wedge, symmetry, orbit, radius)
     } by {
       bits_of_one_kind(symmetry, kind, orbit - first, radius)
-      unfold pattern_from(wedge, symmetry, orbit, radius)
     }
 
     proof bits_of_one_kind(symmetry, kind, count, radius)
@@ -124,7 +123,6 @@ inline fn spread_orbits(
   mask = (u64(1) << team_count) - 1
   var k = 0
   while k + 4 <= orbits.size {
-    invariant 0 <= k <= orbits.size
     invariant every j in 0..k {
       orbits[j] == patterns[low_bits.number_at(wedge, start + j * team_count, team_count)]
     }
@@ -137,13 +135,6 @@ inline fn spread_orbits(
       }
 
       proof low_bits.field_is_number(winners, wedge, start + (k + i) * team_count, 0, team_count)
-      proof low_bits.right_shift_matches(
-        winners,
-        wedge,
-        start + (k + i) * team_count,
-        48 - 12 * i,
-        team_count,
-      )
       orbits[k + i] = patterns[Int(winners & mask)]
       winners >>= team_count
     }

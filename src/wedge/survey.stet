@@ -38,9 +38,6 @@ pub simd fn Survey.refill(edit self, flake: Flake) {
   @blocks.clear()
   var mixed_count = 0
   for position in 0..flake.patterns.size / block_size {
-    invariant @blocks.size == position
-    invariant every i, block in @blocks { block.describes(flake, i * block_size) }
-
     orbits = BlockSurvey.of(flake, position * block_size)
     @blocks.push(orbits)
     mixed_count += orbits.mixed.count_ones()
@@ -74,7 +71,6 @@ pub simd fn count_flaws(flake: Flake, survey: Survey) -> [Int; 16] {
   slab_size = 128
   var slab = 0
   while slab < survey.blocks.size {
-    invariant 0 <= slab <= survey.blocks.size
     invariant every i in 0..16 {
       totals[i] == flaws_before(flake, Symmetry.all[i], slab * block_size).size
     }
@@ -121,7 +117,6 @@ inline fn count_in_block(
   proof counts_skip(counts, flake, orbits, start, first, 0, left)
   while left != 0 {
     invariant is_rest_of(left, orbits.mixed)
-    invariant are_counts(counts, flake, start, first + left.trailing_zeros())
 
     k = take_lowest(edit left)
     spec before = counts
