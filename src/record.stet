@@ -56,6 +56,7 @@ pub fn compress(flake: Flake) -> Folded {
 // The same, but it reuses an earlier flake's lists.
 pub simd fn Layout.compress(self, flake: Flake, survey: Survey, edit folded: Folded) {
   proved require survey.describes(flake) and flake.radius == @radius
+  claim never panics
   claim folded.is_fold_of(flake) and is_cheapest(folded.symmetry, flake)
 
   // With six mirrors, each mixed orbit has a flaw. If there are few, that's worth trying first.
@@ -84,9 +85,7 @@ pub simd fn Layout.compress(self, flake: Flake, survey: Survey, edit folded: Fol
 }
 
 // Whether six mirrors with this many flaws take no more than any other symmetry would with none.
-inline fn Layout.six_mirrors_must_win(self, flaw_count: Size) -> Bool {
-  require flaw_count <= grid.cell_count(@radius)
-
+inline fn Layout.six_mirrors_must_win(self, flaw_count: flaw_list.Count) -> Bool {
   claim every other: Symmetry {
     every count in 0..=grid.cell_count(@radius) {
       if result and other != :full {
@@ -213,6 +212,7 @@ pub inline fn Packer.new(radius: Radius, count: Size) -> Packer {
 
 pub inline fn Packer.add(edit self, flake: Flake) {
   require flake.radius == @layout.radius
+  claim never panics
   claim @flakes == old @flakes + [flake] and @layout.radius == old @layout.radius
 
   spec before = @records

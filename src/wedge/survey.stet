@@ -3,7 +3,7 @@ part of wedge
 
 // Which of a flake's orbits are all ice, and which have both ice and air. Only those can have
 // flaws, and most flakes have few of them.
-pub type Survey { blocks: List<BlockSurvey>, pub readonly mixed_count: Size }
+pub type Survey { blocks: List<BlockSurvey>, pub readonly mixed_count: flaw_list.Count }
 
 data BlockSurvey { solid: u64, mixed: u64 }
 
@@ -33,6 +33,7 @@ pub fn Survey.empty() -> Survey { Survey { blocks: [], mixed_count: 0 } }
 
 // Does what `Survey.of` does, but reuses the list.
 pub simd fn Survey.refill(edit self, flake: Flake) {
+  claim never panics
   claim @describes(flake)
 
   @blocks.clear()
@@ -63,6 +64,7 @@ inline fn BlockSurvey.of(flake: Flake, first: Size) -> BlockSurvey {
 // How many flaws `fold` would list under each symmetry, by its position in the table.
 pub simd fn count_flaws(flake: Flake, survey: Survey) -> [Int; 16] {
   proved require survey.describes(flake)
+  claim never panics
   claim every i in 0..16 { result[i] == outvoted(flake, Symmetry.all[i]).size }
 
   var totals = [0; 16]
