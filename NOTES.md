@@ -33,6 +33,7 @@
 - `unpack` reads the flakes again after that check. If the file has been overwritten in place
   meanwhile, it stops with exit code 2, and draws nothing that wasn't checked. A `pack` to the same
   name doesn't disturb it.
+- A file of over 2^56 bytes counts as one that can't be read.
 - `rank` reports what the archive stores, and doesn't hold the votes again.
 - The exit code is 1 for a refused archive, 2 for a wrong request or a file that can't be read, and
   3 for a failed write. A closed pipe ends the program quietly, with 141.

@@ -38,31 +38,47 @@ radius of 126, flakes are grown a cell at a time, and above 500 they're drawn th
 several times slower for each cell. One flake of the largest radius takes 2.7 GB to pack.
 
 ## What's proved
-- Any archive, cut short at any byte, fails the check of its header and size as cut short. That's
-  proved of an archive that's made in memory. That `pack` writes the same bytes to a file, and that
-  a file's size reaches the check, are only tested.
-- No input can crash the code that checks a header or a run of records, short of running out of
-  memory. Each flaw that it reads is a cell of the grid, and none is listed twice. Cutting the file
-  into those runs, and unfolding what was read, are only tested.
-- In each vote among matching cells, the winner leaves no more flaws than the loser would. Which
-  cells match, skipping the vote where they all agree, and putting the winners together as a wedge,
-  are only tested.
-- The search among the symmetries picks the smallest calculated size, and the test that lets six
-  mirrors skip that search passes only if no other could be smaller. Counting the flaws for them,
-  acting on their answers, and that the calculation agrees with the bytes written, are only tested.
-- Flakes that tie share a standing. Sorting the standings loses none, puts cheaper flaws first, and
-  puts lopsided ones last. Filing each flake under its standing, and printing the rows, are only
-  tested.
+These are proved of the fast code that the program runs, for every radius, short of running out of
+memory. The lemmas are in src/proofs/.
+
+- **Every flake comes back cell for cell.** Any flakes can be packed into a run of records, and that
+  run unfolds to the same flakes, in order. No two cells of the grid share a bit of a flake, and its
+  spare bits are always zeros. The proof stops at the run. Joining the runs into a file, cutting
+  that into pieces again, its checksum, and what a drawing looks like are only tested.
+- **No other wedge leaves fewer flaws.** Under the same symmetry, any wedge and flaws that unfold to
+  a flake have at least as many flaws as its record lists. Each cell of an orbit votes in just one
+  team, which is checked as the program is built. That a team is the cells which the symmetry's
+  turns and mirrors carry to each other is only tested.
+- **The symmetry that's kept is the smallest.** Folding by any of the other fifteen would write at
+  least as many bytes, and a tie goes to the stronger one. The size that's calculated, for that
+  choice and for the ranking, is the number of bytes written.
+- **An archive that's cut at any byte is refused** as cut short, when `rank` or `unpack` opens it,
+  unless the file can't be read. A whole one passes that check. The header that `pack` writes has
+  the size of the whole file, whether it goes to a file or a device. For a file, that's the size
+  that the library's writer reports, and the writer is trusted. The proof supposes that the file
+  doesn't change while it's opened.
+- **Nothing is printed** by `rank` or `unpack` until the check of the whole archive has passed. That
+  check accepts any run of records that was packed. That it catches a flipped bit is only tested.
+- **No file can crash `rank`,** from opening it to printing the last row, unless it has 2^56 flakes.
+  For `unpack`, that's proved of each step: opening the file, checking it in pieces, unfolding and
+  drawing. The code that hands one step's result to the next, and has the cores take turns, is only
+  tested, and what the steps require of it is checked at run time.
+- **The ranking has every flake once, and in order.** Cheaper flaws come first and lopsided flakes
+  last, ties fall as NOTES.md says, and each row has its own flake's symmetry and flaws. Checking a
+  run of records gives the ranking what packing it did. Passing the runs to the ranking in order,
+  and laying out a row as text, are only tested.
 
 ## What's only tested
-- Every flake comes back cell for cell. That's tried on generated flakes under every symmetry, on a
-  lone cell in each place of a small grid, and on 5,000 flakes through the built program.
-- No other wedge leaves fewer flaws. That's tried for every pattern that a set of matching cells can
-  have, under every symmetry. Whole flakes are compared with a plain model in src/model.tests.
-- The sixteen symmetries are all that the grid has, and turning or mirroring a flake doesn't change
-  what its flaws cost.
-- A flipped bit is refused, and a crash during `pack` leaves the old archive or the new one.
-- The fast code for growing, folding, reading flaws, ranking and drawing gives the same answers as
+- The round trip through a real file. That's tried on generated flakes with pieces of 1 to 256
+  bytes, and on 5,000 flakes through the built program.
+- The sixteen symmetries are all that the grid has, and their teams are the right cells. Whole
+  flakes are compared with a plain model in src/model.tests, which moves cells by their coordinates.
+- Turning or mirroring a flake doesn't change what its flaws cost.
+- A lopsided flake's row shows no flaws.
+- A flipped bit is refused, a crash during `pack` leaves the old archive or the new one, and two
+  commands at once act as if one ran after the other.
+- The fast code for growing, for drawing and for laying out the ranking gives the same answers as
   plain versions do. test/known_winters.sh has checksums of what the untuned program wrote.
 
-Outside the checks of headers and records, indexes and arithmetic are checked at run time.
+In growing flakes, and in the rest of `pack` and `grow`, indexes and arithmetic are checked at run
+time.
