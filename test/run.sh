@@ -26,8 +26,9 @@ cmp ranking out
 # A device can't be saved as a file is, but gets the same bytes.
 expect_exit 0 "$PROGRAM" pack /dev/null
 cmp ranking out
-"$PROGRAM" pack /dev/stdout | cat > piped
-cat winter.snow ranking | cmp - piped
+"$PROGRAM" pack /dev/stdout 2> /dev/null | cat > piped
+expect_exit 0 "$PROGRAM" rank piped
+cmp winter.snow piped
 
 head -c 1000 winter.snow > cut.snow
 expect_exit 1 "$PROGRAM" rank cut.snow
