@@ -1,0 +1,44 @@
+#!/bin/sh
+# Sends archives through pipes, descriptors and devices, which the simulated machine doesn't have.
+set -eu
+
+complain() {
+  echo "$1"
+  exit 1
+}
+
+"$PROGRAM" pack winter.snow > ranking
+
+# Takes a line of shell that packs into the file "saved", and the ranking that it should show.
+expect_saved() {
+  rm -f saved
+  sh -c "\"\$PROGRAM\" pack $1" > shown 2>&1 || complain "pack $1: $(cat shown)"
+  cmp -s winter.snow saved || complain "pack $1: what's saved isn't the archive"
+  cmp -s "$2" shown || complain "pack $1: what's shown isn't $2"
+}
+
+# Whatever it's called, and whichever streams lead to it too, the archive's place gets the archive
+# and nothing else. The ranking is shown if there's a stream left for it.
+: > nothing
+for place in '> saved' '>> saved' '| cat > saved'; do
+  for name in /dev/stdout /dev/fd/1; do
+    expect_saved "$name $place" ranking
+  done
+done
+
+for name in saved /dev/stdout /dev/fd/1 /dev/fd/3; do
+  expect_saved "$name > saved 3>&1" ranking
+  expect_saved "$name > saved 3>&1 2>&1" nothing
+done
+
+for name in saved /dev/stderr /dev/fd/3; do
+  expect_saved "$name 2> saved 3>&2" ranking
+done
+
+for name in /dev/stdout /dev/stderr /dev/fd/3; do
+  expect_saved "$name 2>&1 3>&1 | cat > saved" nothing
+done
+
+# Nothing is read back from /dev/null, so the ranking needn't keep out of it.
+"$PROGRAM" pack /dev/null > /dev/null 2> shown
+cmp nothing shown
