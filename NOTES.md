@@ -29,6 +29,8 @@
   written to a device or read from a pipe. If memory runs out, the exit code is 102.
 - `pack` replaces a file that's already there. It writes a hidden file beside it as it goes, so if
   it's killed, that file stays until the next `pack` to the same name.
+- If the archive goes where standard output does, `pack` prints the ranking to standard error. If
+  that goes there too, it prints none. A terminal or /dev/null doesn't count.
 - An archive is checked whole before any of it is printed. Extra bytes at its end are refused too.
 - `unpack` reads the flakes again after that check. If the file has been overwritten in place
   meanwhile, it stops with exit code 2, and draws nothing that wasn't checked. A `pack` to the same

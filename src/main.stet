@@ -59,11 +59,22 @@ fn run(command: Command) {
 }
 
 fn pack(winter: Winter, file: cli.File) {
+  // This is asked first, since saving a file puts a new one in its place.
+  is_stdout_free = not would_spoil("/dev/stdout", file.path())
+  is_stderr_free = not would_spoil("/dev/stderr", file.path())
   ranked = packing.pack(winter, file.path()) catch e {
     fail Failure { exit_code: write_failed_code, message: "{e}" }
   }
 
-  ranked.print(print)
+  if is_stdout_free { ranked.print(print) } else if is_stderr_free { ranked.print(print_to_stderr) }
+}
+
+// Whether what's printed to the stream would land in the archive. A terminal or /dev/null keeps
+// neither. A path that can't be looked up can't be saved to, which is reported then.
+fn would_spoil(stream: Path, archive_path: Path) -> Bool {
+  (io.is_same_file(stream, archive_path) and io.stat(archive_path)?.kind != :char_device) catch _ {
+    false
+  }
 }
 
 fn rank(file: cli.File) {
@@ -163,8 +174,17 @@ fn print_in_pieces(edit waiting: List<u8>, more: [u8]) {
 }
 
 fn print(text: [u8]) {
-  io.write_stdout(text) catch e {
-    if e.reason is :closed { fail Failure { exit_code: closed_pipe_code, message: none } }
-    fail Failure { exit_code: write_failed_code, message: "the output is incomplete: {e}" }
+  io.write_stdout(text) catch e { fail lost_output(e) }
+}
+
+fn print_to_stderr(text: [u8]) {
+  if Stderr.write(text) is :failed(reason) { fail lost_output(io.error("/dev/stderr", reason)) }
+}
+
+fn lost_output(e: io.Error) -> Failure {
+  if e.reason is :closed {
+    return Failure { exit_code: closed_pipe_code, message: none }
   }
+
+  Failure { exit_code: write_failed_code, message: "the output is incomplete: {e}" }
 }
