@@ -42,3 +42,11 @@ done
 # Nothing is read back from /dev/null, so the ranking needn't keep out of it.
 "$PROGRAM" pack /dev/null > /dev/null 2> shown
 cmp nothing shown
+
+# A reader that leaves early ends the program quietly, whichever output it was reading.
+expect_quiet_end() {
+  { sh -c "\"\$PROGRAM\" $1; echo \$? > code" 2> err; } | head -c 1 > /dev/null
+  [ "$(cat code err)" = 141 ] || complain "$1: expected a quiet 141, but got $(cat code err)"
+}
+
+expect_quiet_end 'pack /dev/stdout -n 50000'
