@@ -50,3 +50,10 @@ expect_quiet_end() {
 }
 
 expect_quiet_end 'pack /dev/stdout -n 50000'
+expect_quiet_end 'pack /dev/fd/3 -n 50000 3>&1 > /dev/null'
+expect_quiet_end 'pack /dev/stdout -n 50000 2>&1 > large.snow'
+expect_quiet_end 'pack large.snow -n 50000'
+expect_quiet_end 'rank large.snow'
+expect_quiet_end 'unpack large.snow'
+expect_quiet_end 'grow -n 50000'
+expect_quiet_end 'grow -r 501'
