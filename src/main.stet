@@ -62,9 +62,7 @@ fn pack(winter: Winter, file: cli.File) {
   // This is asked first, since saving a file puts a new one in its place.
   is_stdout_free = not would_spoil("/dev/stdout", file.path())
   is_stderr_free = not would_spoil("/dev/stderr", file.path())
-  ranked = packing.pack(winter, file.path()) catch e {
-    fail Failure { exit_code: write_failed_code, message: "{e}" }
-  }
+  ranked = packing.pack(winter, file.path()) catch e { fail failed_write(e, "{e}") }
 
   if is_stdout_free { ranked.print(print) } else if is_stderr_free { ranked.print(print_to_stderr) }
 }
@@ -181,10 +179,12 @@ fn print_to_stderr(text: [u8]) {
   if Stderr.write(text) is :failed(reason) { fail lost_output(io.error("/dev/stderr", reason)) }
 }
 
-fn lost_output(e: io.Error) -> Failure {
+fn lost_output(e: io.Error) -> Failure { failed_write(e, "the output is incomplete: {e}") }
+
+fn failed_write(e: io.Error, message: Str) -> Failure {
   if e.reason is :closed {
     return Failure { exit_code: closed_pipe_code, message: none }
   }
 
-  Failure { exit_code: write_failed_code, message: "the output is incomplete: {e}" }
+  Failure { exit_code: write_failed_code, message }
 }
