@@ -57,3 +57,15 @@ expect_quiet_end 'rank large.snow'
 expect_quiet_end 'unpack large.snow'
 expect_quiet_end 'grow -n 50000'
 expect_quiet_end 'grow -r 501'
+
+# A place that can't take the archive is refused before a winter is grown for it. This one would
+# take hours, though little memory before it's stopped.
+expect_early_refusal() {
+  code=0
+  timeout 10 "$PROGRAM" pack "$1" -n 100000000 -r 500 > shown 2> err || code=$?
+  [ "$code" = 3 ] || complain "pack $1: expected exit code 3, but got $code"
+  cmp nothing shown
+}
+
+mkdir folder
+expect_early_refusal folder/
