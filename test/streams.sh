@@ -68,4 +68,13 @@ expect_early_refusal() {
 }
 
 mkdir folder
-expect_early_refusal folder/
+too_long=$(printf '%0300d' 0)
+for name in folder folder/ folder/. folder/.. missing/ missing/x winter.snow/ winter.snow/x \
+  "$too_long" /dev /dev/fd/999; do
+  expect_early_refusal "$name"
+done
+
+# A pipe isn't refused at all, whatever it's called.
+expect_saved '/dev/fd/3 3>&1 >&2 | cat > saved' ranking
+mkfifo pipe
+expect_saved 'pipe & timeout 10 cat pipe > saved; wait $!' ranking
