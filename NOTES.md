@@ -25,10 +25,12 @@
 - About one flake in four grows in uneven air, and has a weaker symmetry or none.
 - A flake depends only on the seed, the radius and its number, which starts at 1.
 - An archive's flakes share one radius, which the format limits to 65,535.
-- A winter needn't fit in memory, apart from a few bytes for each flake, unless its archive is
-  written to a device or read from a pipe. If memory runs out, the exit code is 102.
+- A winter needn't fit in memory, apart from a few bytes for each flake, unless its archive goes
+  through a pipe or a device. If memory runs out, the exit code is 102.
 - `pack` replaces a file that's already there. It writes a hidden file beside it as it goes, so if
   it's killed, that file stays until the next `pack` to the same name.
+- `pack` refuses a folder or a path that leads nowhere before it grows any flakes. Given a named
+  pipe, it waits for a reader.
 - If the archive goes where standard output does, `pack` prints the ranking to standard error. If
   that goes there too, it prints none. A terminal or /dev/null doesn't count.
 - An archive is checked whole before any of it is printed. Extra bytes at its end are refused too.

@@ -2,6 +2,7 @@
 import cli
 import file_changes { Writer }
 import io
+import system { FileKind }
 import ./archive
 import ./batches { Batch }
 import ./checksum { Checksum }
@@ -30,16 +31,24 @@ const sync_interval = 4 << 20
 // Saves the archive whole or not at all, and returns its ranking.
 pub fn pack(winter: Winter, path: Path) -> Ranking fails io.Error {
   // Whichever way it's saved, the header gives the size of the whole file. So any cut is caught.
+  claim before send(_, _, bytes) { archive.is_whole(bytes) }
   claim before io.save(_, bytes, _) { archive.is_whole(bytes) }
-  claim if succeeds { io.save returned _ or write returned _ }
+  claim if succeeds { send returned _ or write returned _ }
+
+  kind = io.stat(path)?.kind
+  if kind == :pipe { return pack_in_memory(winter, path, :pipe) }
 
   var ranking = Ranking(winter.radius), has_begun = false
   file_changes.save_by_writer(path, (edit out) => {
     has_begun = true
     ranking = write(winter, edit out)
   }) catch e {
-    if has_begun or e.reason is not :invalid { fail e }
-    return pack_in_memory(winter, path)
+    // A writer finds a device invalid, or a file that's named through /dev, but a bad path too.
+    if e.reason is :invalid and not has_begun and kind is some(found) and found != :folder {
+      return pack_in_memory(winter, path, found)
+    }
+
+    fail e
   }
 
   ranking
@@ -69,11 +78,18 @@ fn write(winter: Winter, edit out: Writer) -> Ranking {
   packed.ranking
 }
 
-// A device has to be written in order, so there the records wait until their size is known.
-fn pack_in_memory(winter: Winter, path: Path) -> Ranking {
+// A pipe or a device is written in order, so there the records wait until their size is known.
+fn pack_in_memory(winter: Winter, path: Path, kind: FileKind) -> Ranking {
   packed = pack_into(List<u8>(), winter, (edit all, records) => all.extend(records))
-  io.save(path, archive.encode(packed.sink, winter.radius))
+  send(path, kind, archive.encode(packed.sink, winter.radius))
   packed.ranking
+}
+
+// `io.save` refuses most pipes, and `io.save_or_print` most devices.
+fn send(path: Path, kind: FileKind, bytes: [u8]) {
+  claim if succeeds { io.save returned _ or io.save_or_print returned _ }
+
+  if kind == :pipe { io.save_or_print(path, add => add(bytes)) } else { io.save(path, bytes) }
 }
 
 type Packed<Sink> { sink: Sink, checksum: Checksum, ranking: Ranking }
