@@ -78,3 +78,18 @@ done
 expect_saved '/dev/fd/3 3>&1 >&2 | cat > saved' ranking
 mkfifo pipe
 expect_saved 'pipe & timeout 10 cat pipe > saved; wait $!' ranking
+
+# Takes a file, and the refusal that it earns when 50 MB follow it down a pipe. They might as well
+# never end, so the program mustn't wait for them.
+expect_rest_unread() {
+  for command in rank unpack; do
+    code=0
+    { cat "$1" && head -c 50000000 /dev/zero && : > drained; } 2> /dev/null |
+      "$PROGRAM" "$command" /dev/stdin > shown 2> err || code=$?
+    [ "$code" = 1 ] && grep -q "$2" err || complain "$command $1: got $code: $(cat err)"
+    [ ! -e drained ] || complain "$command $1: read the whole pipe before refusing it"
+    cmp nothing shown
+  done
+}
+
+expect_rest_unread ranking "isn't a snowflake archive"
