@@ -93,3 +93,20 @@ expect_rest_unread() {
 }
 
 expect_rest_unread ranking "isn't a snowflake archive"
+expect_rest_unread nothing "isn't a snowflake archive"
+
+# Nor does it read far past the size that a header gives, however small or large that is.
+printf SNO1 > sizeless.snow
+head -c 1000 large.snow > cut.snow
+for name in sizeless.snow cut.snow winter.snow large.snow; do
+  expect_rest_unread "$name" "more data after the archive's end"
+done
+
+# Wherever a pipe ends, it gets the answer that a file of the same bytes does.
+size=$(wc -c < large.snow)
+for kept in 0 3 13 14 17 18 131071 131072 131073 $((size - 1)) "$size" $((size + 1)); do
+  cat large.snow winter.snow | head -c "$kept" > start.snow
+  "$PROGRAM" rank /dev/stdin < start.snow > expected 2>&1 || echo $? >> expected
+  cat start.snow | "$PROGRAM" rank /dev/stdin > shown 2>&1 || echo $? >> shown
+  cmp expected shown
+done
