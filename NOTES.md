@@ -34,6 +34,8 @@
 - If the archive goes where standard output does, `pack` prints the ranking to standard error. If
   that goes there too, it prints none. A terminal or /dev/null doesn't count.
 - An archive is checked whole before any of it is printed. Extra bytes at its end are refused too.
+- A pipe or a device that isn't an archive, or that runs past the size in its header, is refused
+  within another 128 KB, even if it never ends.
 - `unpack` reads the flakes again after that check. If the file has been overwritten in place
   meanwhile, it stops with exit code 2, and draws nothing that wasn't checked. A `pack` to the same
   name doesn't disturb it.

@@ -57,9 +57,39 @@ pub fn open(path: Path, piece_size: Size = usual_piece_size) -> Archive fails io
   file_size = if file.stat().kind is :file { file.size() } else { 0 }
   if file_size > piece_size { return Archive(:file(file), file_size, piece_size) }
 
-  bytes = file.read_all()
+  bytes = read_in_order(file)
   size = bytes.size
   Archive(:memory(bytes), size, piece_size)
+}
+
+// Reads a file to its end. A pipe may have none, so this stops once more bytes couldn't make it an
+// archive.
+fn read_in_order(file: io.File) -> List<u8> fails io.Error | Damage {
+  claim never panics
+  claim every contents: List<u8> {
+    if succeeds and io.holds(file.name, contents) { result == contents }
+  }
+
+  claim every whole: List<u8> {
+    every kept in 0..=whole.size {
+      if archive.is_whole(whole) and io.holds(file.name, whole[..kept]) {
+        succeeds or fails io.Error
+      }
+    }
+  }
+
+  var bytes = List<u8>(), chunk = List.filled(usual_piece_size, u8(0))
+  loop {
+    invariant chunk.size == usual_piece_size
+    invariant every contents: List<u8> {
+      if io.holds(file.name, contents) { bytes.is_prefix_of(contents) }
+    }
+
+    count = file.read_at(bytes.size, edit chunk)
+    bytes.extend(chunk[..count])
+    if count < chunk.size { return bytes }
+    _ = archive.check_header(bytes[..header_size], bytes.size) catch :cut_short { continue }
+  }
 }
 
 fn Archive.new(take source: Source, size: Size, piece_size: Size) -> Archive {
