@@ -80,6 +80,8 @@ fn rank(file: cli.File) {
 
   // Nothing is printed until the whole archive has been checked.
   claim before io.write_stdout(_) { reading.Archive.rank returned _ }
+  claim never uses Console except [io.write_stdout]
+  claim never uses files except [files.read]
 
   ranked = from_archive(file, () => reading.open(file.path()).rank())
   ranked.print(print)
@@ -88,6 +90,8 @@ fn rank(file: cli.File) {
 fn unpack(file: cli.File, selection: Selection) {
   // Nothing is printed until the whole archive has been checked.
   claim before io.write_stdout(_) { reading.Archive.find returned _ }
+  claim never uses Console except [io.write_stdout]
+  claim never uses files except [files.read]
 
   packed = from_archive(file, () => reading.open(file.path()))
   wanted = match selection.flake {

@@ -35,6 +35,9 @@ pub fn pack(winter: Winter, path: Path) -> Ranking fails io.Error {
   claim before io.save(_, bytes, _) { archive.is_whole(bytes) }
   claim if succeeds { send returned _ or write returned _ }
 
+  // A write that fails partway isn't tried again from memory, where the winter may not fit.
+  claim before pack_in_memory(_, _, _) { write never called }
+
   kind = io.stat(path)?.kind
   if kind == :pipe { return pack_in_memory(winter, path, :pipe) }
 
