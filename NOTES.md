@@ -3,7 +3,12 @@
 ## Open questions
 - Should a weak symmetry count against a flake? The spec ranks by the bytes that the flaws take, so
   a flake that's flawless under one mirror outranks a six-fold one with a single flaw. It's built
-  that way, and the ranking shows each flake's symmetry.
+  that way, and the ranking shows each flake's symmetry. In 9 of 200 winters of 3,000 flakes, the
+  winner lacked six mirrors. Ranking by the whole record's bytes would count it against them.
+- Should a tie between equally strong symmetries go to the one with cheaper flaws? It goes by their
+  table's order, which can cost a flake some places. Flake 440 of `-n 1000 -r 10 -s 10` keeps six
+  turns and 36 bytes of flaws, where three mirrors would store it as small with 35. That's rare, and
+  changing it would change some archives' bytes.
 
 ## Rules that must always hold
 1. Every flake comes back cell for cell, including the centre and the cells on a mirror line.
@@ -16,7 +21,8 @@
 
 ## Other rules
 - A tied vote falls to air.
-- If two symmetries store a flake in as many bytes, the stronger one is kept.
+- If two symmetries store a flake in as many bytes, the stronger one is kept. If they're as strong,
+  it's the earlier one in the table in src/symmetry.stet.
 - A flake is lopsided if storing it whole is smaller than any symmetry. It ranks after all the
   others, in the archive's order, and shows no flaws.
 - Flaws that cost the same rank by the stronger symmetry, then fewer flaws, then the earlier flake.

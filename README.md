@@ -22,6 +22,9 @@ The ranking begins and ends like this:
 `--seed` (1). With the same options, `grow` prints just what `unpack` does. The format is described
 at the top of src/archive.stet.
 
+An archive can go through a pipe, as in `pack /dev/stdout | gzip` and `zcat | rank /dev/stdin`.
+There `pack` prints its ranking to standard error.
+
 ## Speed
 A winter of 5,000 flakes takes about 5 ms to pack, into 617 KB, and as long to unpack. These are the
 times for 500,000 flakes of radius 40, on four cores with AVX-512, with the output sent to /dev/null.
@@ -35,7 +38,8 @@ times for 500,000 flakes of radius 40, on four cores with AVX-512, with the outp
 
 Into a pipe or a file, `unpack` takes about 2 s, nearly all of it in the system's writes. Above a
 radius of 126, flakes are grown a cell at a time, and above 500 they're drawn that way too, which is
-several times slower for each cell. One flake of the largest radius takes 2.7 GB to pack.
+several times slower for each cell. One flake of the largest radius takes 2.7 GB to pack, and each
+core packs one at a time.
 
 ## What's proved
 These are proved of the fast code that the program runs, for every radius, short of running out of
@@ -50,13 +54,14 @@ memory. The lemmas are in src/proofs/.
   team, which is checked as the program is built. That a team is the cells which the symmetry's
   turns and mirrors carry to each other is only tested.
 - **The symmetry that's kept is the smallest.** Folding by any of the other fifteen would write at
-  least as many bytes, and a tie goes to the stronger one. The size that's calculated, for that
-  choice and for the ranking, is the number of bytes written.
+  least as many bytes, and a tie goes to the earlier one in their table. That the table has the
+  strongest first is only tested. The size that's calculated, for that choice and for the ranking,
+  is the number of bytes written.
 - **An archive that's cut at any byte is refused** as cut short, when `rank` or `unpack` opens it,
   unless the file can't be read. A whole one passes that check. The header that `pack` writes has
-  the size of the whole file, whether it goes to a file or a device. For a file, that's the size
-  that the library's writer reports, and the writer is trusted. The proof supposes that the file
-  doesn't change while it's opened.
+  the size of the whole file, wherever it goes. For a file, that's the size that the library's
+  writer reports, and the writer is trusted. The proof supposes that the file doesn't change while
+  it's opened.
 - **Nothing is printed** by `rank` or `unpack` until the check of the whole archive has passed. That
   check accepts any run of records that was packed. That it catches a flipped bit is only tested.
 - **No file can crash `rank`,** from opening it to printing the last row, unless it has 2^56 flakes.
@@ -71,6 +76,8 @@ memory. The lemmas are in src/proofs/.
 ## What's only tested
 - The round trip through a real file. That's tried on generated flakes with pieces of 1 to 256
   bytes, and on 5,000 flakes through the built program.
+- A pipe or a device gets the whole archive and nothing else, and a pipe that can't be an archive
+  isn't read to its end (test/streams.sh).
 - The sixteen symmetries are all that the grid has, and their teams are the right cells. Whole
   flakes are compared with a plain model in src/model.tests, which moves cells by their coordinates.
 - Turning or mirroring a flake doesn't change what its flaws cost.
