@@ -80,7 +80,6 @@ fn read_in_order(file: io.File) -> List<u8> fails io.Error | Damage {
 
   var bytes = List<u8>(), chunk = List.filled(usual_piece_size, u8(0))
   loop {
-    invariant chunk.size == usual_piece_size
     invariant every contents: List<u8> {
       if io.holds(file.name, contents) { bytes.is_prefix_of(contents) }
     }

@@ -18,8 +18,6 @@ proof fn only_one_is_cheapest(symmetry: Symmetry, flake: Flake) {
       + flaw_list.size(wedge.outvoted(flake, symmetry).size, flake.radius)
 
   prove is_cheapest(cheapest(flake), flake)
-
-  unfold size_under(symmetry, flake)
 }
 
 proof fn one_more_record(bytes: [u8], start: Int, flakes: [Flake], flake: Flake) {

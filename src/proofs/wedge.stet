@@ -94,7 +94,6 @@ proof fn dissenters_are_spelt(flake: Flake, symmetry: Symmetry, orbit: Size) {
   grid.sectors_come_last(flake.radius)
   prove flake.patterns[orbit] <= solid_pattern(orbit, flake.radius)
   voting.flaws_are_few(symmetry, kind_of(orbit, flake.radius), flake.patterns[orbit])
-  unfold dissent(flake, symmetry)
   prove every k in 0..64 {
     has_bit(dissenters, k) == (k < count and is_set(dissent(flake, symmetry), first + k))
   } by {

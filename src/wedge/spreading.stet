@@ -130,6 +130,8 @@ inline fn spread_orbits(
     var winners = low_bits.peek_at(wedge, start + k * team_count)
     for i in 0..4 {
       invariant low_bits.word_matches(winners, wedge, start + (k + i) * team_count, 0, 48 - 12 * i)
+
+      // Each orbit so far has the pattern that its winners in the wedge stand for.
       invariant every j in 0..k + i {
         orbits[j] == patterns[low_bits.number_at(wedge, start + j * team_count, team_count)]
       }
