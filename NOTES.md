@@ -1,14 +1,7 @@
 # Notes
 
 ## Open questions
-- Should a weak symmetry count against a flake? The spec ranks by the bytes that the flaws take, so
-  a flake that's flawless under one mirror outranks a six-fold one with a single flaw. It's built
-  that way, and the ranking shows each flake's symmetry. In 9 of 200 winters of 3,000 flakes, the
-  winner lacked six mirrors. Ranking by the whole record's bytes would count it against them.
-- Should a tie between equally strong symmetries go to the one with cheaper flaws? It goes by their
-  table's order, which can cost a flake some places. Flake 440 of `-n 1000 -r 10 -s 10` keeps six
-  turns and 36 bytes of flaws, where three mirrors would store it as small with 35. That's rare, and
-  changing it would change some archives' bytes.
+None.
 
 ## Rules that must always hold
 1. Every flake comes back cell for cell, including the centre and the cells on a mirror line.
@@ -18,13 +11,19 @@
 5. The ranking has every flake once, cheapest flaws first, and a lopsided flake never passes for a
    perfect one.
 6. A flake's flaws cost the same whichever way up it lies.
+7. After an add, every flake, old or added, comes back cell for cell under its number, with nothing
+   but air put around it.
+8. An add happens whole or not at all, even if it's killed. Two adds at once never lose a flake.
+9. The same flakes, in the same order and at the same final radius, make the same archive byte for
+   byte, whether they came by `pack`, by one add or by many.
 
 ## Other rules
 - A tied vote falls to air.
 - If two symmetries store a flake in as many bytes, the stronger one is kept. If they're as strong,
-  it's the earlier one in the table in src/symmetry.stet.
+  it's the earlier one in the table in src/symmetry.stet, even if the other's flaws cost less.
 - A flake is lopsided if storing it whole is smaller than any symmetry. It ranks after all the
   others, in the archive's order, and shows no flaws.
+- The ranking goes by the flaws' bytes, however weak the symmetry.
 - Flaws that cost the same rank by the stronger symmetry, then fewer flaws, then the earlier flake.
 - The flaws' bytes include their count, so a flawless flake costs 1 byte.
 - A symmetry's name gives its first mirror line, in degrees anticlockwise from the horizontal.
@@ -32,13 +31,20 @@
 - A flake depends only on the seed, the radius and its number, which starts at 1.
 - An archive's flakes share one radius, which the format limits to 65,535.
 - A winter needn't fit in memory, apart from a few bytes for each flake, unless its archive goes
-  through a pipe or a device. If memory runs out, the exit code is 102.
-- `pack` replaces a file that's already there. It writes a hidden file beside it as it goes, so if
-  it's killed, that file stays until the next `pack` to the same name.
+  through a pipe or a device. `add` also holds the new flakes, packed. If memory runs out, the exit
+  code is 102.
+- `pack` replaces a file that's already there. It and `add` write a hidden file beside the archive
+  as they go, so if one is killed, that file stays until the next save to the same name.
 - `pack` refuses a folder or a path that leads nowhere before it grows any flakes. Given a named
   pipe, it waits for a reader.
-- If the archive goes where standard output does, `pack` prints the ranking to standard error. If
-  that goes there too, it prints none. A terminal or /dev/null doesn't count.
+- If the archive goes where standard output does, `pack` and `add` print the ranking to standard
+  error. If that goes there too, they print none. A terminal or /dev/null doesn't count.
+- `add` checks the archive before it reads any drawings, and stops reading them at their first
+  mistake. Spaces are ignored even inside the word `flake`, but a byte-order mark is a mistake.
+- Once it has read its drawings, an `add` waits for any other that's saving the same archive. So
+  does a `pack`, though it fails with exit code 3 if that add is just creating the archive.
+- If `add` can't print its rows, the flakes stay added, and its message says so. They may also stay
+  added if the disk fails in the save's very last step, once the new archive has its name.
 - An archive is checked whole before any of it is printed. Extra bytes at its end are refused too.
 - A pipe or a device that isn't an archive, or that runs past the size in its header, is refused
   within another 128 KB, even if it never ends.
