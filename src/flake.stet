@@ -72,6 +72,34 @@ pub inline fn Flake.flip_at(edit self, place: Place) {
   @patterns[place.orbit] ^= u16(1) << place.member
 }
 
+// The same flake on a grid that's at least as large, with rings of air around it.
+pub fn Flake.widened(self, radius: Radius) -> Flake {
+  require radius >= @radius
+  claim never panics
+  claim result.radius == radius
+  claim every cell: Cell {
+    if cell.is_on_grid(radius) {
+      result.is_ice_at(cell.place(radius))
+        == (cell.is_on_grid(@radius) and @is_ice_at(cell.place(@radius)))
+    }
+  } by {
+    if cell.is_on_grid(radius) { grid.places_keep_their_order(cell, @radius, radius) }
+  }
+
+  // Each kind's orbits go outward ring by ring, so the new ones come after the old.
+  var patterns = List.filled(pattern_count(radius), u16(0))
+  @copy_orbits(:centre, edit patterns, radius)
+  @copy_orbits(:spine, edit patterns, radius)
+  @copy_orbits(:seam, edit patterns, radius)
+  @copy_orbits(:sector, edit patterns, radius)
+  Flake { radius, patterns }
+}
+
+fn Flake.copy_orbits(self, kind: OrbitKind, edit patterns: [u16], radius: Radius) {
+  first = kind.first_orbit(radius)
+  patterns[first..first + kind.orbit_count(@radius)].copy_from(@orbits(kind))
+}
+
 // Flakes that agree cell for cell are equal, since their spare bits are zeros.
 pub proof fn cells_decide(a: Flake, b: Flake) {
   require a.radius == b.radius

@@ -1,3 +1,6 @@
+import ./helpers { SmallRadius, all_cells }
+import ./samples { Sample }
+
 fn drawing(flake: Flake) -> Text {
   var text = ""
   flake.draw(line => text.add(line.utf8_lossy()))
@@ -22,4 +25,18 @@ test "the smallest flake is just its centre" {
   expect drawing(flake) == "#\n"
   flake.flip(0)
   expect drawing(flake) == ".\n"
+}
+
+fn ice(flake: Flake) -> List<Cell> {
+  all_cells(flake.radius).filter(cell => flake.is_ice(cell.number(flake.radius)))
+}
+
+test "a widened flake has its ice in the same cells" (
+  sample: Sample,
+  radius: SmallRadius,
+  rings: SmallRadius,
+) {
+  flake = sample.flake(radius)
+  wider = flake.widened(radius + rings)
+  expect wider.radius == radius + rings and ice(wider) == ice(flake)
 }

@@ -204,3 +204,20 @@ pub proof fn places_differ(a: Cell, b: Cell, radius: Radius) {
 
   positions_differ(a.locate().0, b.locate().0, radius)
 }
+
+// On a larger grid, a cell keeps its place among the orbits of its kind, and new cells come later.
+pub proof fn places_keep_their_order(cell: Cell, inner: Radius, outer: Radius) {
+  require inner <= outer, cell.is_on_grid(outer)
+
+  spec place = cell.place(outer)
+  spec kind = kind_of(place.orbit, outer)
+  spec offset = place.orbit - kind.first_orbit(outer)
+  claim cell.is_on_grid(inner) == (offset < kind.orbit_count(inner))
+  claim if cell.is_on_grid(inner) {
+    cell.place(inner).orbit == kind.first_orbit(inner) + offset
+      and cell.place(inner).member == place.member
+  }
+
+  prove cell.is_on_grid(inner) == (cell.ring() <= inner)
+  inner_orbits_come_first(cell.locate().0, inner, outer)
+}

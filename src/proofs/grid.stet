@@ -1,4 +1,4 @@
-// Why no two cells share a place.
+// Why no two cells share a place, and why a larger grid keeps their order.
 part of grid
 
 proof fn positions_differ(a: Orbit, b: Orbit, radius: Radius) {
@@ -15,4 +15,18 @@ proof fn rings_follow_each_other(ring: Radius, later: Radius) {
   require 0 < ring <= later
   claim OrbitKind.sector.orbit_count(ring - 1) + (ring - 1) / 2
     <= OrbitKind.sector.orbit_count(later)
+}
+
+proof fn inner_orbits_come_first(orbit: Orbit, inner: Radius, outer: Radius) {
+  require inner <= outer, orbit.along + orbit.aside <= outer
+
+  spec ring = orbit.along + orbit.aside
+  spec offset = orbit.position(outer) - orbit.kind().first_orbit(outer)
+  claim (ring <= inner) == (offset < orbit.kind().orbit_count(inner))
+  claim if ring <= inner {
+    orbit.position(inner) == orbit.kind().first_orbit(inner) + offset
+  }
+
+  if 0 < ring <= inner { rings_follow_each_other(ring, inner) }
+  if inner + 1 < ring { rings_follow_each_other(inner + 1, ring - 1) }
 }
