@@ -205,12 +205,13 @@ spec fn Ranking.filed_under(self, standing: Standing) -> List<Member> {
   if @ties.get(standing.key()) is some(tie) { tie.filed } else { [] }
 }
 
-// Prints a table of the flakes, from the nearest to perfect to the furthest, a page at a time.
-pub fn Ranking.print<E>(self, add: fn([u8]) fails E) {
+// Prints a table of the flakes, from the nearest to perfect to the furthest, a page at a time. The
+// archive's first `unlisted` flakes keep their ranks, but their rows are left out.
+pub fn Ranking.print<E>(self, unlisted: Size = 0, add: fn([u8]) fails E) {
   claim never panics
 
   standings = @standings()
-  var table = Table(@radius, @flake_count, standings)
+  var table = Table(@radius, @flake_count, unlisted, standings)
   @list_rows(standings, edit table, add)
   table.finish(add)
 }

@@ -4,10 +4,10 @@ import ./helpers { SmallRadius }
 import ./record
 import ./samples { Sample }
 
-fn printed(flakes: [Summary], radius: Radius) -> Text {
+fn printed(flakes: [Summary], radius: Radius, unlisted: Size = 0) -> Text {
   var ranking = Ranking(radius), text = ""
   for batch in flakes.chunks(3) { ranking.add(batch) }
-  ranking.print(page => text.add(page.utf8_lossy()))
+  ranking.print(unlisted, page => text.add(page.utf8_lossy()))
   text
 }
 
@@ -104,6 +104,18 @@ test "a lopsided flake shows no flaws and widens no column, even if its record l
   flakes = [folded(:lopsided, 1_000_000), folded(:mirror_0, 99_999)]
   expect printed(flakes, 1000) == plainly_printed(flakes, 1000)
   expect printed(flakes, 1000).lines()[2].words().list()[..4] == ["2", "1", "-", "-"]
+}
+
+test "leaving out the first flakes changes no other line" (picks: List<(Symmetry, u32)>, cut: u8) {
+  flakes = picks.map(((symmetry, flaw_count)) => folded(symmetry, flaw_count))
+  unlisted = Int(cut) % (flakes.size + 1)
+  whole = printed(flakes, 65_535)
+  kept = whole.lines().filter(line => {
+    not (line.words().get(1)?.to_int() is some(number) and number <= unlisted)
+  })
+
+  expect printed(flakes, 65_535, unlisted).lines() == kept
+  expect kept.size == 1 + flakes.size - unlisted
 }
 
 fn expect_number(number: Int, width: Size) {

@@ -22,6 +22,7 @@ type Table {
   page: List<u8>,
   filled: Size,
   flake_count: Size,
+  unlisted: Size,  // flakes up to this number take a rank, but aren't shown
   row_count: Size = 0,
   rows: ProofOnly<List<Row>> = proof_only([]),
 }
@@ -30,7 +31,7 @@ type Table {
 
 spec fn digit_count(number: Int) -> Int { "{number}".size }
 
-fn Table.new(radius: Radius, flake_count: Size, standings: [Standing]) -> Table {
+fn Table.new(radius: Radius, flake_count: Size, unlisted: Size, standings: [Standing]) -> Table {
   claim never panics
   claim result.rows == [] and result.flake_count == flake_count
 
@@ -48,7 +49,7 @@ fn Table.new(radius: Radius, flake_count: Size, standings: [Standing]) -> Table 
   page.extend(row_end_text("flaw bytes", "flaws", "wedge bytes", "symmetry", widths))
   filled = page.size
   page.grow_to(page_size + longest_row, 0)
-  Table { radius, widths, page, filled, flake_count }
+  Table { radius, widths, page, filled, flake_count, unlisted }
 }
 
 // The rows of one standing share `row_ends`, which has one for each symmetry that's been seen.
@@ -64,13 +65,15 @@ inline fn Table.add_row<E>(
 
   proof digits_grow(@row_count + 1, @flake_count)
   proof digits_grow(row.member.number, @flake_count)
+  @row_count += 1
+  @rows = proof_only(@rows + [row])
+  if row.member.number <= @unlisted { return }
+
   edit row_end = row_ends[Int(row.member.symmetry)]
   if row_end.size == 0 {
     row_end = RowEnd(row.standing, row.member.symmetry, @radius, @widths)
   }
 
-  @row_count += 1
-  @rows = proof_only(@rows + [row])
   edit line = @page[@filled..@filled + longest_row]
   numbers_width = @widths.rank + 2 + @widths.flake
   put_number(edit line, @row_count, @widths.rank)
