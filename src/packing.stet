@@ -44,7 +44,8 @@ pub fn pack(winter: Winter, path: Path) -> Ranking fails io.Error {
   var ranking = Ranking(winter.radius), has_begun = false
   file_changes.save_by_writer(path, (edit out) => {
     has_begun = true
-    ranking = write(winter, edit out)
+    grower = Nursery(winter.seed, winter.radius)
+    ranking = write(edit out, winter.radius, winter.run_count(), at => winter.run(grower, at))
   }) catch e {
     // A writer finds a device invalid, or a file that's named through /dev, but a bad path too.
     if e.reason is :invalid and not has_begun and kind is some(found) and found != :folder {
@@ -57,7 +58,13 @@ pub fn pack(winter: Winter, path: Path) -> Ranking fails io.Error {
   ranking
 }
 
-fn write(winter: Winter, edit out: Writer) -> Ranking {
+// Writes the archive that has these runs in order. They're made on all cores.
+pub fn write<E: Copy>(
+  edit out: Writer,
+  radius: Radius,
+  run_count: Size,
+  run_at: concurrent fn(Size) -> Run fails E,
+) -> Ranking {
   // The header is filled in after the last byte is added, with the size that the file then has.
   claim if succeeds { Writer.rewrite(at: 0) returned _ }
   claim before Writer.add(_, _) { Writer.rewrite never called }
@@ -65,8 +72,8 @@ fn write(winter: Winter, edit out: Writer) -> Ranking {
     at >= archive.header_size or (at == 0 and archive.declares(data, writer.position()))
   }
 
-  out.add(archive.header(0, winter.radius))  // The size isn't known until the end.
-  packed = pack_into(out.take(), winter, (edit writer, records) => {
+  out.add(archive.header(0, radius))  // The size isn't known until the end.
+  packed = pack_into(out.take(), radius, run_count, run_at, (edit writer, records) => {
     before = writer.position()
     writer.add(records)
     if writer.position() / sync_interval > before / sync_interval { writer.sync() }
@@ -75,7 +82,7 @@ fn write(winter: Winter, edit out: Writer) -> Ranking {
   out = take packed.sink
   out.add([0; archive.checksum_size])
   records_size = Size(out.position() - archive.header_size - archive.checksum_size)
-  header = archive.header(records_size, winter.radius)
+  header = archive.header(records_size, radius)
   out.rewrite(0, header)
   out.rewrite(archive.header_size + records_size, archive.trailer(header, packed.checksum))
   packed.ranking
@@ -83,9 +90,23 @@ fn write(winter: Winter, edit out: Writer) -> Ranking {
 
 // A pipe or a device is written in order, so there the records wait until their size is known.
 fn pack_in_memory(winter: Winter, path: Path, kind: FileKind) -> Ranking {
-  packed = pack_into(List<u8>(), winter, (edit all, records) => all.extend(records))
-  send(path, kind, archive.encode(packed.sink, winter.radius))
-  packed.ranking
+  grower = Nursery(winter.seed, winter.radius)
+  (bytes, ranking) = encode(winter.radius, winter.run_count(), at => winter.run(grower, at))
+  send(path, kind, bytes)
+  ranking
+}
+
+// Returns the bytes that `write` would write.
+pub fn encode<E: Copy>(
+  radius: Radius,
+  run_count: Size,
+  run_at: concurrent fn(Size) -> Run fails E,
+) -> (List<u8>, Ranking) {
+  claim if succeeds { archive.is_whole(result.0) }
+
+  packed =
+    pack_into(List<u8>(), radius, run_count, run_at, (edit all, records) => all.extend(records))
+  (archive.encode(packed.sink, radius), packed.ranking)
 }
 
 // `io.save` refuses most pipes, and `io.save_or_print` most devices.
@@ -99,15 +120,15 @@ type Packed<Sink> { sink: Sink, checksum: Checksum, ranking: Ranking }
 
 fn pack_into<Sink: Owned, E: Copy>(
   take sink: Sink,
-  winter: Winter,
+  radius: Radius,
+  run_count: Size,
+  run_at: concurrent fn(Size) -> Run fails E,
   add: concurrent fn(edit Sink, [u8]) fails E,
 ) -> Packed<Sink> {
-  grower = Nursery(winter.seed, winter.radius)
-  batch_size = (batch_cells / grid.cell_count(winter.radius)).clamp(1, max_batch_size)
   batches.fold(
-    winter.flakes.ceil_div(batch_size),
-    Packed { sink, checksum: Checksum {}, ranking: Ranking(winter.radius) },
-    position => pack_batch(grower, Batch.at(position, batch_size, winter.flakes)),
+    run_count,
+    Packed { sink, checksum: Checksum {}, ranking: Ranking(radius) },
+    run_at,
     (edit packed, take run) => {
       add(edit packed.sink, run.records)
       packed.checksum = packed.checksum.followed_by(run.checksum)
@@ -117,11 +138,23 @@ fn pack_into<Sink: Owned, E: Copy>(
 }
 
 // One batch's part of the archive.
-type Run { records: List<u8>, checksum: Checksum, summaries: List<Summary> }
+pub type Run { records: List<u8>, checksum: Checksum, summaries: List<Summary> }
 
-fn pack_batch(grower: Nursery, batch: Batch) -> Run {
+pub fn Run.new(take records: List<u8>, take summaries: List<Summary>) -> Run {
+  Run { checksum: Checksum.of(records), records, summaries }
+}
+
+// How many flakes are best packed in one run.
+pub fn batch_size(radius: Radius) -> Size {
+  (batch_cells / grid.cell_count(radius)).clamp(1, max_batch_size)
+}
+
+fn Winter.run_count(self) -> Size { @flakes.ceil_div(batch_size(@radius)) }
+
+fn Winter.run(self, grower: Nursery, position: Size) -> Run {
+  batch = Batch.at(position, batch_size(@radius), @flakes)
   var packer = Packer(grower.radius, batch.count)
   grower.grow(batch, flake => packer.add(flake))
   (records, summaries) = packer.finish()
-  Run { checksum: Checksum.of(records), records, summaries }
+  Run(records, summaries)
 }
