@@ -4,6 +4,11 @@ import cores
 // The flakes at these indexes, which count from 0.
 pub data Batch { first: Size, count: Size }
 
+// No file has more bytes than this, so none has as many flakes.
+pub const most_flakes: Size = 1 << 56
+
+pub const all_flakes = Batch { first: 0, count: most_flakes }
+
 // The batch at this position, when `total` flakes are dealt `size` at a time.
 pub fn Batch.at(position: Size, size: Size, total: Size) -> Batch {
   first = position * size

@@ -3,7 +3,7 @@ import cli
 import io
 import system
 import ./archive { Damage }
-import ./batches { Batch }
+import ./batches { Batch, all_flakes, most_flakes }
 import ./flake { Flake }
 import ./grid { Radius }
 import ./nursery { Nursery }
@@ -30,9 +30,6 @@ Command is cli.Cli
 Selection is cli.Cli { flake as "-f --flake" }
 
 type Failure { exit_code: u8, message: Text? }
-
-// No file has more bytes than this, so none has as many flakes.
-const most_flakes: Size = 1 << 56
 
 const refused_code: u8 = 1
 const bad_request_code: u8 = 2
@@ -96,7 +93,7 @@ fn unpack(file: cli.File, selection: Selection) {
   packed = from_archive(file, () => reading.open(file.path()))
   wanted = match selection.flake {
     some(number) => Batch { first: min(number - 1, most_flakes), count: 1 }
-    none => Batch { first: 0, count: most_flakes }
+    none => all_flakes
   }
 
   (stretches, count) =

@@ -91,6 +91,18 @@ fn read_in_order(file: io.File) -> List<u8> fails io.Error | Damage {
   }
 }
 
+// An archive in memory, of records that have just been packed.
+pub fn Archive.of(records: [u8], radius: Radius) -> Archive {
+  bytes = archive.encode(records, radius)
+  Archive {
+    header: copy bytes[..header_size],
+    records_end: bytes.size - checksum_size,
+    source: :memory(bytes),
+    layout: Layout(radius),
+    piece_size: usual_piece_size,
+  }
+}
+
 fn Archive.new(take source: Source, size: Size, piece_size: Size) -> Archive {
   proved require piece_size > 0 and source.has_size(size)
 
@@ -179,13 +191,20 @@ fn Archive.stretches(
 }
 
 // Reads a stretch again, and fails if the file has been overwritten since it was checked.
-pub fn Archive.flakes(self, stretch: Stretch) -> List<Flake> fails io.Error | Damage {
+pub fn Archive.records(self, stretch: Stretch) -> List<u8> fails io.Error {
   require @has(stretch)
   claim never panics
 
   bytes = @source.read(stretch.offset, stretch.checksum.size)
   if @source is :file(file) and Checksum.of(bytes) != stretch.checksum { fail file.error(:changed) }
-  @layout.unfold(bytes) catch Invalid {} { fail Damage.bad_flake }
+  bytes
+}
+
+pub fn Archive.flakes(self, stretch: Stretch) -> List<Flake> fails io.Error | Damage {
+  require @has(stretch)
+  claim never panics
+
+  @layout.unfold(@records(stretch)) catch Invalid {} { fail Damage.bad_flake }
 }
 
 // Some whole records, with the index of the first one's flake.

@@ -410,6 +410,23 @@ inline fn Layout.unfold_one(self, bytes: [u8], start: Size, edit flaws: List<Siz
   (flake, outline.flaws.end)
 }
 
+// Returns the same flakes' records for a grid that's at least as large, and their summaries. On the
+// same grid, they stay as they were stored.
+pub fn Layout.refit(self, take bytes: List<u8>, radius: Radius) -> (List<u8>, List<Summary>)
+    fails Invalid {
+  require radius >= @radius
+
+  if radius == @radius {
+    summaries = @check(bytes)
+    return (bytes, summaries)
+  }
+
+  flakes = @unfold(bytes)
+  var packer = Packer(radius, flakes.size)
+  for flake in flakes { packer.add(flake.widened(radius)) }
+  packer.finish()
+}
+
 // How many bytes a flake's record takes.
 pub inline fn Layout.size(self, flake: Summary) -> Size {
   claim never panics

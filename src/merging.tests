@@ -1,0 +1,50 @@
+import system { FakeDisk }
+import ./flake { Flake }
+import ./helpers { SmallRadius }
+import ./samples { Sample }
+import ./wedge
+
+with Fs, Disk, FileInfo, FileControl = FakeDisk.new()
+
+fn records_of(flakes: [Flake]) -> List<u8> {
+  var records = List<u8>()
+  for flake in flakes {
+    record.write(edit records, record.compress(flake), flake.radius)
+  }
+
+  records
+}
+
+fn merged(parts: [Archive]) -> List<u8> {
+  merger = Merger(parts)
+  packing.encode(merger.radius, merger.run_count(), at => merger.run(at)).0
+}
+
+test "merging makes the archive that packing all the flakes at the largest radius would" (
+  first: (List<Sample>, SmallRadius),
+  second: (List<Sample>, SmallRadius),
+) {
+  largest = max(first.1, second.1)
+  var parts = List<Archive>(), all = List<Flake>()
+  for (samples, radius) in [first, second] {
+    flakes = samples.map(sample => sample.flake(radius))
+    parts.push(Archive.of(records_of(flakes), radius))
+    for flake in flakes { all.push(flake.widened(largest)) }
+  }
+
+  expect merged(parts) == archive.encode(records_of(all), largest)
+}
+
+test "a record stays as it was stored, unless its radius grows" {
+  flake = Sample { symmetry: :full, seed: 1, blemishes: [] }.flake(6)
+  var wasteful = List<u8>()
+  record.write(edit wasteful, wedge.fold(flake, :lopsided), 6)
+  expect merged([Archive.of(wasteful, 6), Archive.of([], 6)]) == archive.encode(wasteful, 6)
+  expect merged([Archive.of(wasteful, 6), Archive.of([], 7)])
+    == archive.encode(records_of([flake.widened(7)]), 7)
+}
+
+test "small flakes that become large are packed a few at a time" {
+  parts = [Archive.of(records_of(List.filled(50, Flake.empty(0))), 0), Archive.of([], 65_535)]
+  expect Merger(parts).run_count() == 50
+}
