@@ -2,20 +2,23 @@
 import cli
 import io
 import system
+import ./adding
 import ./archive { Damage }
 import ./batches { Batch, all_flakes, most_flakes }
+import ./drawings { Mistake }
 import ./flake { Flake }
 import ./grid { Radius }
 import ./nursery { Nursery }
 import ./packing { Winter }
 import ./painting { Painter }
-import ./ranking { too_many_flakes }
+import ./ranking { Ranking, too_many_flakes }
 import ./reading
 import ./turns
 
 // Stores each snowflake as one voted wedge and its flaws, and ranks flakes by their flaws' bytes.
 type Command =
   | pack(archive: cli.File, Winter)  // grow a winter's flakes, save them and print their ranking
+  | add(archive: cli.File, drawings: cli.File)  // add drawn flakes, and print how they rank
   | rank(archive: cli.File)  // print an archive's ranking
   | unpack(archive: cli.File, Selection)  // draw an archive's flakes
   | grow(Winter)  // draw a winter's flakes without packing them
@@ -49,6 +52,7 @@ fn main() -> u8 {
 fn run(command: Command) {
   match command {
     :pack(file, winter) => pack(winter, file)
+    :add(file, drawings_file) => add(drawings_file, file)
     :rank(file) => rank(file)
     :unpack(file, selection) => unpack(file, selection)
     :grow(winter) => grow(winter)
@@ -56,12 +60,61 @@ fn run(command: Command) {
 }
 
 fn pack(winter: Winter, file: cli.File) {
-  // This is asked first, since saving a file puts a new one in its place.
-  is_stdout_free = not would_spoil("/dev/stdout", file.path())
-  is_stderr_free = not would_spoil("/dev/stderr", file.path())
+  outlet = Outlet.apart_from(file.path())
   ranked = packing.pack(winter, file.path()) catch e { fail failed_write(e, "{e}") }
+  outlet.print(ranked)
+}
 
-  if is_stdout_free { ranked.print(print) } else if is_stderr_free { ranked.print(print_to_stderr) }
+fn add(drawings_file: cli.File, file: cli.File) {
+  from_archive(file, () => adding.check_place(file.path()))
+  drawn = read_drawings(drawings_file)
+  outlet = Outlet.apart_from(file.path())
+  added = adding.add(drawn, file.path()) catch problem {
+    fail match problem {
+      io.Error(e) => failed_write(e, "{e}")
+      Damage(damage) => refusal(file, damage)
+    }
+  }
+
+  // Without this word, the same flakes might well be added again.
+  outlet.print(added.ranking, unlisted: added.old_count) catch failure {
+    fail Failure {
+      ..failure,
+      message: failure.message.map(why => "the flakes were added, but {why}"),
+    }
+  }
+}
+
+fn read_drawings(file: cli.File) -> List<reading.Archive> {
+  drawn = adding.pack_drawings(file.path()) catch problem {
+    fail bad_request(match problem {
+      io.Error(e) => "{e}"
+      Mistake(mistake) => "\"{file.text()}\": line {mistake.line}: {mistake.problem}"
+    })
+  }
+
+  if drawn.is_empty() {
+    fail bad_request("\"{file.text()}\": there's no drawing in it")
+  }
+
+  drawn
+}
+
+// Where a command that saves an archive prints its ranking.
+type Outlet = stdout | stderr | nowhere
+
+// This has to be asked before the save, which puts a new file in the old one's place.
+fn Outlet.apart_from(archive_path: Path) -> Outlet {
+  if not would_spoil("/dev/stdout", archive_path) { return :stdout }
+  if would_spoil("/dev/stderr", archive_path) { :nowhere } else { :stderr }
+}
+
+fn Outlet.print(self, ranked: Ranking, unlisted: Size = 0) {
+  match self {
+    :stdout => ranked.print(unlisted, print)
+    :stderr => ranked.print(unlisted, print_to_stderr)
+    :nowhere => {}
+  }
 }
 
 // Whether what's printed to the stream would land in the archive. A terminal or /dev/null keeps
@@ -100,8 +153,7 @@ fn unpack(file: cli.File, selection: Selection) {
     from_archive(file, () => packed.find(wanted, painting.batch_size(packed.radius())))
 
   if selection.flake is some(number) and number > count {
-    message = "there's no flake {number}: the archive has {count}"
-    fail Failure { exit_code: bad_request_code, message }
+    fail bad_request("there's no flake {number}: the archive has {count}")
   }
 
   draw(packed.radius(), stretches.size, position => {
@@ -116,14 +168,17 @@ fn from_archive<T: Owned>(file: cli.File, step: fn() -> T fails io.Error | Damag
     fails Failure {
   step() catch problem {
     fail match problem {
-      io.Error(e) => Failure { exit_code: bad_request_code, message: "{e}" }
-      Damage(damage) => Failure {
-        exit_code: refused_code,
-        message: "\"{file.text()}\": {damage.message}",
-      }
+      io.Error(e) => bad_request("{e}")
+      Damage(damage) => refusal(file, damage)
     }
   }
 }
+
+fn refusal(file: cli.File, damage: Damage) -> Failure {
+  Failure { exit_code: refused_code, message: "\"{file.text()}\": {damage.message}" }
+}
+
+fn bad_request(message: Str) -> Failure { Failure { exit_code: bad_request_code, message } }
 
 fn grow(winter: Winter) {
   grower = Nursery(winter.seed, winter.radius)

@@ -124,3 +124,193 @@ test "a winter of several batches makes the archive that one batch would" with s
     expect read_file_bytes("winter") == archive.encode(records, 3)
   })
 }
+
+fn ranking_of(rows: [Str]) -> CommandResult {
+  heading = "rank  flake  flaw bytes  flaws  wedge bytes  symmetry"
+  CommandResult { stdout: "{heading}\n{rows.join("\n")}\n" }
+}
+
+fn add_drawings(name: Str, text: Str) -> CommandResult {
+  write_file("drawn", text)
+  run_command("add {name} drawn")
+}
+
+const three_drawings = """
+  flake 882
+      # . . . #
+     . # . . # .
+    . . # . # . .
+   . . . # # . . .
+  # # # # . # # # .
+   . . . # # . . .
+    . . # . # . .
+     . # . . # .
+      # . . . #
+
+  flake from the porch, #2
+      # . # . .
+     # # . # # .
+    # . # . # . .
+   . . . # . . # #
+  . # . . . . # . #
+   . . # # # . # .
+    # . # # . . .
+     . . . . . #
+      . . . . .
+  flake
+      . . . . .
+     . # . . # .
+    . . # . # . .
+   . . . # # . . .
+  . # # # # # # # .
+   . . . # # . . .
+    . . # . # . .
+     . # . . # .
+      . . . . .
+
+  """
+
+const large_star = """
+  flake 1
+           # . . . . . . . . #
+          . # . . . . . . . # .
+         . . # . . . . . . # . .
+        . . . # . . . . . # . . .
+       . . . . # . . . . # . . . .
+      . . . . . # . . . # . . . . .
+     . . . . . . # . . # . # . . . .
+    . . . . . . . # . # . . . . . . .
+   . . . . . . . . # # . . . . . . . .
+  # # # # # # # # # # # # # # # # # # #
+   . . . . . . . . # # . . . . . . . .
+    . . . . . . . # . # . . . . . . .
+     . . . . . . # . . # . . . . . .
+      . . . . . # . . . # . . . . .
+       . . . . # . . . . # . . . .
+        . . . # . . . . . # . . .
+         . . # . . . . . . # . .
+          . # . . . . . . . # .
+           # . . . . . . . . #
+
+  """
+
+const widened_porch_flake = """
+  flake 2
+           . . . . . . . . . .
+          . . . . . . . . . . .
+         . . . . . . . . . . . .
+        . . . . . . . . . . . . .
+       . . . . . . . . . . . . . .
+      . . . . . # . # . . . . . . .
+     . . . . . # # . # # . . . . . .
+    . . . . . # . # . # . . . . . . .
+   . . . . . . . . # . . # # . . . . .
+  . . . . . . # . . . . # . # . . . . .
+   . . . . . . . # # # . # . . . . . .
+    . . . . . # . # # . . . . . . . .
+     . . . . . . . . . . # . . . . .
+      . . . . . . . . . . . . . . .
+       . . . . . . . . . . . . . .
+        . . . . . . . . . . . . .
+         . . . . . . . . . . . .
+          . . . . . . . . . . .
+           . . . . . . . . . .
+
+  """
+
+test "a collection grows by drawings of different sizes" with scenarios {
+  with_archive(() => {
+    expect add_drawings("mine", three_drawings) == ranking_of([
+      "   1      3           1      0            2  six mirrors",
+      "   2      1           2      1            2  six mirrors",
+      "   3      2           -      -            8  lopsided",
+    ])
+
+    untidy = "flake 1\r\n#.#\r\n\t.##.\r\n\r\n####.\r\n.##.\r\n#.#\r\nflake 1\r\n#"
+    expect add_drawings("mine", untidy) == ranking_of([
+      "   2      5           1      0            2  six mirrors",
+      "   4      4           2      1            2  six mirrors",
+    ])
+
+    short_row = "flake 1\n # #\n# # #\n # #\n\nflake 2\n # #\n# #\n # #\n"
+    expect add_drawings("mine", short_row) == CommandResult {
+      exit_code: 2,
+      stderr: "snowflake: \"drawn\": line 8: this row is too short: it needs 3 cells, not 2\n",
+    }
+
+    expect add_drawings("mine", large_star)
+      == ranking_of(["   5      6           3      1            4  six mirrors"])
+    expect run_command("rank mine") == ranking_of([
+      "   1      3           1      0            4  six mirrors",
+      "   2      5           1      0            4  six mirrors",
+      "   3      1           3      1            4  six mirrors",
+      "   4      4           3      1            4  six mirrors",
+      "   5      6           3      1            4  six mirrors",
+      "   6      2          16     21            4  six mirrors",
+    ])
+
+    expect run_command("unpack mine -f 2") == CommandResult { stdout: widened_porch_flake }
+  })
+}
+
+fn failure(exit_code: Int, message: Str) -> CommandResult {
+  CommandResult { exit_code, stderr: "snowflake: {message}\n" }
+}
+
+test "bad drawings neither change an archive nor create one" with scenarios {
+  name = each("winter", "new")
+  with_archive(() => {
+    before = read_file_bytes(name)
+    expect add_drawings(name, "flake 1\n#\nflake 2\n  . . .\n . # # .\n. # # # .\n . # # .\n")
+      == failure(2, `"drawn": line 7: the file ends before the drawing's last row`)
+    expect add_drawings(name, " \n") == failure(2, `"drawn": there's no drawing in it`)
+    expect run_command("add {name} x") == failure(2, `"x": no such file or folder`)
+    expect read_file_bytes(name) == before
+  })
+}
+
+test "add refuses what rank does, even if the drawings are bad too" with scenarios {
+  text = each("flake 1\n#\n", "sleet", "")
+  with_archive(() => {
+    var damaged = read_file_bytes("winter") else panic("it was just packed")
+    damaged[archive.header_size + 1] ^= 1
+    diary = copy "It snowed all day, and well into the night.\n".bytes
+    for bytes in [diary[..], damaged[..], damaged[..20], damaged[..0]] {
+      write_file("bad", bytes)
+      refused = run_command("rank bad")
+      expect refused.exit_code == 1 and add_drawings("bad", text) == refused
+      expect run_command("add bad missing") == refused
+      expect read_file_bytes("bad") == copy bytes
+    }
+  })
+}
+
+test "add exits with 2 for a folder, and with 3 for a failed save" with scenarios {
+  with_archive(() => {
+    expect add_drawings(".", large_star).exit_code == 2
+    expect add_drawings("no/x", large_star) == failure(3, `"no/x": no such file or folder`)
+  })
+}
+
+test "the same flakes make the same archive by pack, by one add or by many" with scenarios {
+  winter = "-s 3 -r {each(0, 1, 2, 11)}"
+  with_archive(() => {
+    packed = run_command("pack all -n 6 {winter}")
+    expect add_drawings("one", run_command("unpack all").stdout) == packed
+    expect run_command("pack many -n 2 {winter}").exit_code == 0
+    for number in 3..=6 {
+      expect add_drawings("many", run_command("unpack all -f {number}").stdout).exit_code == 0
+    }
+
+    expect read_file_bytes("one") == read_file_bytes("all")
+    expect read_file_bytes("many") == read_file_bytes("all")
+  })
+}
+
+test "whatever fails, an add happens whole or not at all" with scenarios {
+  (name, text) = each(("winter", "flake\n#"), ("winter", large_star), ("new", "flake\n#"))
+  with_archive(() => {
+    write_file("drawn", text)
+    check_all_or_nothing("add {name} drawn", reads: ["unpack {name}"])
+  })
+}

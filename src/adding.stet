@@ -1,0 +1,73 @@
+// Adds drawn flakes to an archive.
+//
+// The final radius isn't known until the last drawing. So the drawings are first packed into small
+// archives in memory, and those are then merged with the one that's saved.
+import file_changes
+import io
+import ./archive { Damage }
+import ./batches { Batch }
+import ./drawings { Mistake }
+import ./merging { Merger }
+import ./packing
+import ./ranking { Ranking }
+import ./reading { Archive }
+import ./record { Packer }
+
+// A packer keeps a summary of each flake, which for a tiny one is larger than its drawing.
+const usual_part_size = 16_384
+
+// Fails unless the path is free, or is a plain file that holds a sound archive.
+pub fn check_place(path: Path) fails io.Error | Damage {
+  found = io.stat(path) else return
+  if found.kind == :folder { fail io.error(path, :is_folder) }
+  if found.kind != :file { fail io.error(path, :not_file) }
+  _ = reading.open(path).find(Batch { first: 0, count: 0 }, 1)
+}
+
+// Returns archives that have the drawings' flakes in order, some with air around them already.
+pub fn pack_drawings(path: Path, part_size: Size = usual_part_size) -> List<Archive>
+    fails io.Error | Mistake {
+  var input = drawings.open(path), parts = List<Archive>()
+  var next = input.next(), radius = 0
+  while next is some(first) {
+    radius = max(radius, first.radius)
+    var packer = Packer(radius, 1)
+    while next is some(flake) and flake.radius <= radius and packer.summaries.size < part_size {
+      if flake.radius == radius { packer.add(flake) } else { packer.add(flake.widened(radius)) }
+      next = input.next()
+    }
+
+    parts.push(Archive.of(packer.records, radius))
+  }
+
+  parts
+}
+
+// The whole archive's ranking, and how many of its flakes it had before.
+pub data Added { ranking: Ranking, old_count: Size }
+
+// Saves the archive with the drawn flakes after its own, whole or not at all.
+pub fn add(take drawn: List<Archive>, path: Path) -> Added fails io.Error | Damage {
+  if io.stat(path) is none { return create(drawn, path) }
+
+  drawn.insert(0, reading.open(path))
+  rewrite(drawn, path)
+}
+
+fn create(drawn: [Archive], path: Path) -> Added {
+  merger = Merger(drawn)
+  (bytes, ranking) = packing.encode(merger.radius, merger.run_count(), at => merger.run(at))
+  io.save_new(path, bytes)
+  Added { ranking, old_count: 0 }
+}
+
+// The first part is the archive that's replaced.
+fn rewrite(parts: [Archive], path: Path) -> Added {
+  merger = Merger(parts)
+  var ranking = Ranking(merger.radius)
+  file_changes.save_by_writer(path, (edit out) => {
+    ranking = packing.write(edit out, merger.radius, merger.run_count(), at => merger.run(at))
+  })
+
+  Added { ranking, old_count: merger.flake_counts[0] }
+}

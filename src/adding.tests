@@ -1,0 +1,42 @@
+import system { FakeDisk }
+import ./flake { Flake }
+import ./grid { Radius }
+import ./helpers { SmallRadius, all_cells }
+import ./samples { Sample }
+
+with Fs, Disk, FileInfo, FileControl = FakeDisk.new()
+
+// The plain version moves each flake to the largest grid by its cells' coordinates.
+fn plainly_packed(flakes: [Flake]) -> List<u8> {
+  radius: Radius = flakes.map(flake => flake.radius).max() else 0
+  var records = List<u8>()
+  for flake in flakes {
+    var moved = Flake.empty(radius)
+    for cell in all_cells(flake.radius) {
+      if flake.is_ice(cell.number(flake.radius)) { moved.flip(cell.number(radius)) }
+    }
+
+    record.write(edit records, record.compress(moved), radius)
+  }
+
+  archive.encode(records, radius)
+}
+
+test "drawings of any sizes make the plain version's archive, however they're dealt into adds" (
+  steps: List<(Sample, SmallRadius, Bool)>,
+  part_size: SmallRadius,
+) {
+  var flakes = List<Flake>(), text = List<u8>(), saved_count = 0
+  for (sample, radius, ends_add) in steps {
+    flake = sample.flake(radius)
+    text.extend("flake\n")
+    flake.draw(line => text.extend(line))
+    flakes.push(flake)
+    if not ends_add and flakes.size < steps.size { continue }
+
+    io.save("drawn", replace(edit text, []))
+    expect add(pack_drawings("drawn", part_size + 1), "mine").old_count == saved_count
+    expect io.read("mine") == plainly_packed(flakes)
+    saved_count = flakes.size
+  }
+}
