@@ -3,10 +3,12 @@
 // The final radius isn't known until the last drawing. So the drawings are first packed into small
 // archives in memory, and those are then merged with the one that's saved.
 import file_changes
+import file_details
 import io
 import ./archive { Damage }
 import ./batches { Batch }
 import ./drawings { Mistake }
+import ./locking
 import ./merging { Merger }
 import ./packing
 import ./ranking { Ranking }
@@ -48,16 +50,23 @@ pub data Added { ranking: Ranking, old_count: Size }
 
 // Saves the archive with the drawn flakes after its own, whole or not at all.
 pub fn add(take drawn: List<Archive>, path: Path) -> Added fails io.Error | Damage {
-  if io.stat(path) is none { return create(drawn, path) }
+  if io.stat(path) is none and create(drawn, path) is some(added) { return added }
 
+  _lock = locking.lock(path)
   drawn.insert(0, reading.open(path))
   rewrite(drawn, path)
 }
 
-fn create(drawn: [Archive], path: Path) -> Added {
+// Returns none if another command creates it first. Until then, there's no file to lock.
+fn create(drawn: [Archive], path: Path) -> Added? {
   merger = Merger(drawn)
   (bytes, ranking) = packing.encode(merger.radius, merger.run_count(), at => merger.run(at))
-  io.save_new(path, bytes)
+
+  // Unlike other saves, this one wouldn't follow a link to where the archive belongs.
+  io.save_new(file_details.resolve_link(path), bytes) catch io.Error { reason: :exists, .. } {
+    return none
+  }
+
   Added { ranking, old_count: 0 }
 }
 

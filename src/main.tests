@@ -314,3 +314,29 @@ test "whatever fails, an add happens whole or not at all" with scenarios {
     check_all_or_nothing("add {name} drawn", reads: ["unpack {name}"])
   })
 }
+
+test "two adds at once act as if one ran after the other" with scenarios {
+  name = each("winter", "new")
+  with_archive(() => {
+    write_file("small", "flake\n#")
+    write_file("large", large_star)
+    check_concurrent("add {name} small", "add {name} large")
+  })
+}
+
+test "an add and another command at once act as if one ran after the other" with scenarios {
+  other = each(Concurrent.pack_one, :rank, :unpack).arguments
+  (first, second) = each((other, "add winter drawn"), ("add winter drawn", other))
+  with_archive(() => {
+    write_file("drawn", large_star)
+    check_concurrent(first, second)
+  })
+}
+
+test "a pack and an add that both create an archive don't undo each other" with scenarios {
+  (first, second) = each(("pack new -n 1", "add new drawn"), ("add new drawn", "pack new -n 1"))
+  with_archive(() => {
+    write_file("drawn", large_star)
+    check_concurrent(first, second, busy: ["busy"])
+  })
+}

@@ -7,6 +7,7 @@ import ./archive
 import ./batches { Batch }
 import ./checksum { Checksum }
 import ./grid { Radius }
+import ./locking
 import ./nursery { Nursery }
 import ./ranking { Ranking }
 import ./record { Packer, Summary }
@@ -41,11 +42,14 @@ pub fn pack(winter: Winter, path: Path) -> Ranking fails io.Error {
   kind = io.stat(path)?.kind
   if kind == :pipe { return pack_in_memory(winter, path, :pipe) }
 
-  var ranking = Ranking(winter.radius), has_begun = false
+  var ranking = Ranking(winter.radius), has_begun = false, lock: io.File? = none
   file_changes.save_by_writer(path, (edit out) => {
     has_begun = true
     grower = Nursery(winter.seed, winter.radius)
     ranking = write(edit out, winter.radius, winter.run_count(), at => winter.run(grower, at))
+
+    // An add that's under way would undo this save. If the file can't be locked, there's none.
+    lock = locking.lock(path) catch _ { none }
   }) catch e {
     // A writer finds a device invalid, or a file that's named through /dev, but a bad path too.
     if e.reason is :invalid and not has_begun and kind is some(found) and found != :folder {
@@ -55,6 +59,7 @@ pub fn pack(winter: Winter, path: Path) -> Ranking fails io.Error {
     fail e
   }
 
+  _ = take lock
   ranking
 }
 
