@@ -50,6 +50,13 @@ pub data Added { ranking: Ranking, old_count: Size }
 
 // Saves the archive with the drawn flakes after its own, whole or not at all.
 pub fn add(take drawn: List<Archive>, path: Path) -> Added fails io.Error | Damage {
+  claim if succeeds {
+    io.save_new returned _ or file_changes.save_by_writer returned _
+  }
+
+  claim before io.save_new(_, bytes, _) { archive.is_whole(bytes) }
+  claim before reading.open(_, _) { io.File.lock returned _ }
+
   if io.stat(path) is none and create(drawn, path) is some(added) { return added }
 
   _lock = locking.lock(path)

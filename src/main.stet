@@ -66,6 +66,14 @@ fn pack(winter: Winter, file: cli.File) {
 }
 
 fn add(drawings_file: cli.File, file: cli.File) {
+  // No file changes until the archive and the drawings have passed.
+  claim before adding.add(_, _) { adding.check_place returned _ and read_drawings returned _ }
+  claim never uses files except [files.read, adding.add]
+
+  // Nothing is printed until the archive has been saved.
+  claim before io.write_stdout(_) { adding.add returned _ }
+  claim never uses Console except [io.write_stdout]
+
   from_archive(file, () => adding.check_place(file.path()))
   drawn = read_drawings(drawings_file)
   outlet = Outlet.apart_from(file.path())

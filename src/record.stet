@@ -415,6 +415,16 @@ inline fn Layout.unfold_one(self, bytes: [u8], start: Size, edit flaws: List<Siz
 pub fn Layout.refit(self, take bytes: List<u8>, radius: Radius) -> (List<u8>, List<Summary>)
     fails Invalid {
   require radius >= @radius
+  claim every packed: List<Flake> {
+    if are_records(bytes, packed, @radius) {
+      succeeds
+        and if radius == @radius {
+          result.0 == bytes
+        } else {
+          are_records(result.0, packed.map(flake => flake.widened(radius)), radius)
+        }
+    }
+  }
 
   if radius == @radius {
     summaries = @check(bytes)
@@ -423,7 +433,13 @@ pub fn Layout.refit(self, take bytes: List<u8>, radius: Radius) -> (List<u8>, Li
 
   flakes = @unfold(bytes)
   var packer = Packer(radius, flakes.size)
-  for flake in flakes { packer.add(flake.widened(radius)) }
+  for i, flake in flakes {
+    invariant packer.layout.radius == radius
+    invariant packer.flakes == flakes[..i].map(done => done.widened(radius))
+
+    packer.add(flake.widened(radius))
+  }
+
   packer.finish()
 }
 
