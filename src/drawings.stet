@@ -99,17 +99,51 @@ inline fn Drawings.next_mark(edit self) -> u8? fails io.Error {
 
 fn Drawings.mistake(self, take problem: Text) -> Mistake { Mistake { line: @line, problem } }
 
-// The rows go from north to south, and each one's cells from west to east.
+// The rows go from north to south, and each one's cells from the grid's western edge.
+spec fn shows_ice(rows: [BitSet], cell: Cell, radius: Radius) -> Bool {
+  rows.get(radius - cell.r) is some(row) and row.has(cell.q - max(-radius, -radius - cell.r))
+}
+
 fn flake_of(rows: [BitSet], radius: Radius) -> Flake {
   require rows.size == 2 * radius + 1
+  claim never panics
+  claim result.radius == radius
+  claim every cell: Cell {
+    if cell.is_on_grid(radius) {
+      result.is_ice_at(cell.place(radius)) == shows_ice(rows, cell, radius)
+    }
+  }
 
   var flake = Flake.empty(radius)
-  for index, ice in rows {
-    r = radius - index
-    for column in ice.iter() {
-      flake.flip_at(Cell { q: column - radius - min(r, 0), r }.place(radius))
+  for r in -radius..radius + 1 {
+    invariant is_copied_up_to(Cell { q: -radius, r }, flake, rows, radius)
+
+    row = rows[radius - r]
+    west = -radius - min(r, 0)
+    for q in west..radius - max(r, 0) + 1 {
+      invariant is_copied_up_to(Cell { q, r }, flake, rows, radius)
+
+      cell = Cell { q, r }
+      prove every other: Cell {
+        if other.is_on_grid(radius) and other != cell { other.place(radius) != cell.place(radius) }
+      } by {
+        if other.is_on_grid(radius) and other != cell { grid.places_differ(other, cell, radius) }
+      }
+
+      if row.has(q - west) { flake.flip_at(cell.place(radius)) }
     }
   }
 
   flake
+}
+
+// Whether the flake has the rows' ice to the south of this cell and due west of it, and no other.
+spec fn is_copied_up_to(next: Cell, flake: Flake, rows: [BitSet], radius: Radius) -> Bool {
+  flake.radius == radius and every cell: Cell {
+    if cell.is_on_grid(radius) {
+      flake.is_ice_at(cell.place(radius))
+        == ((cell.r < next.r or (cell.r == next.r and cell.q < next.q))
+          and shows_ice(rows, cell, radius))
+    }
+  }
 }
