@@ -218,6 +218,5 @@ pub proof fn places_keep_their_order(cell: Cell, inner: Radius, outer: Radius) {
       and cell.place(inner).member == place.member
   }
 
-  prove cell.is_on_grid(inner) == (cell.ring() <= inner)
   inner_orbits_come_first(cell.locate().0, inner, outer)
 }

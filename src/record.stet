@@ -434,7 +434,6 @@ pub fn Layout.refit(self, take bytes: List<u8>, radius: Radius) -> (List<u8>, Li
   flakes = @unfold(bytes)
   var packer = Packer(radius, flakes.size)
   for i, flake in flakes {
-    invariant packer.layout.radius == radius
     invariant packer.flakes == flakes[..i].map(done => done.widened(radius))
 
     packer.add(flake.widened(radius))

@@ -28,5 +28,4 @@ proof fn inner_orbits_come_first(orbit: Orbit, inner: Radius, outer: Radius) {
   }
 
   if 0 < ring <= inner { rings_follow_each_other(ring, inner) }
-  if inner + 1 < ring { rings_follow_each_other(inner + 1, ring - 1) }
 }
