@@ -9,6 +9,7 @@ the grid's symmetries, from six mirrors down to none, and keeps the one that sto
     tmp/snowflake rank tmp/winter.snow                 # rank it again, from the archive
     tmp/snowflake unpack tmp/winter.snow --flake 882   # draw the winner; without --flake, draw all
     tmp/snowflake grow --flakes 2 --radius 16          # draw flakes without packing them
+    tmp/snowflake add tmp/winter.snow mine.txt         # add your own flakes, and see how they rank
 
 The ranking begins and ends like this:
 
@@ -25,6 +26,26 @@ at the top of src/archive.stet.
 An archive can go through a pipe, as in `pack /dev/stdout | gzip` and `zcat | rank /dev/stdin`.
 There `pack` prints its ranking to standard error.
 
+## Adding your own flakes
+`add ARCHIVE DRAWINGS` puts drawn flakes after the archive's own, or creates the archive. It prints
+just the new flakes' rows of the ranking. This gathers a winter's winner:
+
+    tmp/snowflake unpack tmp/winter.snow -f 882 | tmp/snowflake add tmp/best.snow /dev/stdin
+
+A drawing is a line that starts with `flake`, and then a hexagon of `#` for ice and `.` for air. A
+first row of R+1 cells gives it radius R. Spaces, tabs, carriage returns and blank lines are ignored.
+
+    flake from the porch
+      # . #
+     . # # .
+    # # # # .
+     . # # .
+      # . #
+
+An archive's flakes all take the largest radius among them, so smaller ones get rings of air. If that
+widens the old flakes, they're packed afresh, and may rank differently. A bad drawing is reported
+with its line, and then nothing is added.
+
 ## Speed
 A winter of 5,000 flakes takes about 5 ms to pack, into 617 KB, and as long to unpack. These are the
 times for 500,000 flakes of radius 40, on four cores with AVX-512, with the output sent to /dev/null.
@@ -40,6 +61,11 @@ Into a pipe or a file, `unpack` takes about 2 s, nearly all of it in the system'
 radius of 126, flakes are grown a cell at a time, and above 500 they're drawn that way too, which is
 several times slower for each cell. One flake of the largest radius takes 2.7 GB to pack, and each
 core packs one at a time.
+
+Adding 5,000 drawings to those 500,000 flakes takes under a second, and so does widening them all by
+a ring. `add` reads about 100 MB of drawings a second, on one core, so one of the largest radius
+takes over a minute. It holds the new flakes in memory, packed, but neither their text nor the old
+archive.
 
 ## What's proved
 These are proved of the fast code that the program runs, for every radius, short of running out of
@@ -71,7 +97,13 @@ memory. The lemmas are in src/proofs/.
 - **The ranking has every flake once, and in order.** Cheaper flaws come first and lopsided flakes
   last, ties fall as NOTES.md says, and each row has its own flake's symmetry and flaws. Checking a
   run of records gives the ranking what packing it did. Passing the runs to the ranking in order,
-  and laying out a row as text, are only tested.
+  laying out a row as text, and which rows `add` leaves out, are only tested.
+- **Widening a flake puts nothing but air around it.** Every cell stays where it was from the centre.
+  When an archive's radius grows, a packed run becomes the records of the same flakes, widened and
+  in order, and otherwise it keeps its bytes. A drawing's flake has ice just where its rows do.
+  Reading those rows from the text, and putting the old and new runs in order, are only tested.
+- **`add` changes no file** until it has checked the archive and read the drawings, and prints nothing
+  on standard output until a save has succeeded.
 
 ## What's only tested
 - The round trip through a real file. That's tried on generated flakes with pieces of 1 to 256
@@ -84,8 +116,12 @@ memory. The lemmas are in src/proofs/.
 - A lopsided flake's row shows no flaws.
 - A flipped bit is refused, a crash during `pack` leaves the old archive or the new one, and two
   commands at once act as if one ran after the other.
+- An add happens whole or not at all, under kills, power cuts and a failing disk, and adds at once
+  lose no flake. That's simulated, and test/add.sh tries real kills and sixteen adds at once.
+- The same flakes make the same bytes by `pack`, by one add or by many.
+- A bad drawing is blamed on the line that a plain reader blames.
 - The fast code for growing, for drawing and for laying out the ranking gives the same answers as
   plain versions do. test/known_winters.sh has checksums of what the untuned program wrote.
 
-In growing flakes, and in the rest of `pack` and `grow`, indexes and arithmetic are checked at run
-time.
+In growing flakes, and in the rest of `pack`, `add` and `grow`, indexes and arithmetic are checked at
+run time.
