@@ -308,6 +308,7 @@ test "the same flakes make the same archive by pack, by one add or by many" with
 }
 
 test "whatever fails, an add happens whole or not at all" with scenarios {
+  set_time_limit(120s)
   (name, text) = each(("winter", "flake\n#"), ("winter", large_star), ("new", "flake\n#"))
   with_archive(() => {
     write_file("drawn", text)
