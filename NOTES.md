@@ -41,8 +41,8 @@ None.
   error. If that goes there too, they print none. A terminal or /dev/null doesn't count.
 - `add` checks the archive before it reads any drawings, and stops reading them at their first
   mistake. Spaces are ignored even inside the word `flake`, but a byte-order mark is a mistake.
-- Once it has read its drawings, an `add` waits for any other that's saving the same archive. So
-  does a `pack`, though it fails with exit code 3 if that add is just creating the archive.
+- Once it has read its drawings, an `add` waits for any other that's saving or creating the same
+  archive. A `pack` waits for such an add too.
 - If `add` can't print its rows, the flakes stay added, and its message says so. They may also stay
   added if the disk fails in the save's very last step, once the new archive has its name.
 - An archive is checked whole before any of it is printed. Extra bytes at its end are refused too.

@@ -117,7 +117,8 @@ memory. The lemmas are in src/proofs/.
 - A flipped bit is refused, a crash during `pack` leaves the old archive or the new one, and two
   commands at once act as if one ran after the other.
 - An add happens whole or not at all, under kills, power cuts and a failing disk, and adds at once
-  lose no flake. That's simulated, and test/add.sh tries real kills and sixteen adds at once.
+  all succeed and lose no flake, even if they race to create the archive. That's simulated, and
+  test/add.sh tries real kills and sixteen adds at once.
 - The same flakes make the same bytes by `pack`, by one add or by many.
 - A bad drawing is blamed on the line that a plain reader blames.
 - The fast code for growing, for drawing and for laying out the ranking gives the same answers as

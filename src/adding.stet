@@ -81,7 +81,7 @@ fn create(drawn: [Archive], path: Path) -> Added? {
 fn rewrite(parts: [Archive], path: Path) -> Added {
   merger = Merger(parts)
   var ranking = Ranking(merger.radius)
-  file_changes.save_by_writer(path, (edit out) => {
+  locking.save(path, (edit out) => {
     ranking = packing.write(edit out, merger.radius, merger.run_count(), at => merger.run(at))
   })
 

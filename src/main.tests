@@ -1,4 +1,5 @@
 // These tests run the real main on a simulated machine.
+import tasks
 import server/scenarios {
   CommandResult, check_all_or_nothing, check_concurrent, read_file_bytes, run_command, write_file,
 }
@@ -325,6 +326,21 @@ test "two adds at once act as if one ran after the other" with scenarios {
   })
 }
 
+// It takes three for one to replace the new archive while another is still trying to create it.
+test "adds that race to create an archive all succeed" with scenarios {
+  with_archive(() => {
+    write_file("drawn", "flake\n#")
+    simulate(only: [], () => {
+      tasks.each_index(4, _ => {
+        added = run_command("add new drawn")
+        expect (added.exit_code, added.stderr) == (0, "")
+      })
+    })
+
+    expect run_command("unpack new").stdout.count("#") == 4
+  })
+}
+
 test "an add and another command at once act as if one ran after the other" with scenarios {
   other = each(Concurrent.pack_one, :rank, :unpack).arguments
   (first, second) = each((other, "add winter drawn"), ("add winter drawn", other))
@@ -338,6 +354,6 @@ test "a pack and an add that both create an archive don't undo each other" with 
   (first, second) = each(("pack new -n 1", "add new drawn"), ("add new drawn", "pack new -n 1"))
   with_archive(() => {
     write_file("drawn", large_star)
-    check_concurrent(first, second, busy: ["busy"])
+    check_concurrent(first, second)
   })
 }

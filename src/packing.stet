@@ -43,7 +43,7 @@ pub fn pack(winter: Winter, path: Path) -> Ranking fails io.Error {
   if kind == :pipe { return pack_in_memory(winter, path, :pipe) }
 
   var ranking = Ranking(winter.radius), has_begun = false, lock: io.File? = none
-  file_changes.save_by_writer(path, (edit out) => {
+  locking.save(path, (edit out) => {
     has_begun = true
     grower = Nursery(winter.seed, winter.radius)
     ranking = write(edit out, winter.radius, winter.run_count(), at => winter.run(grower, at))
