@@ -1,7 +1,9 @@
 # Notes
 
 ## Open questions
-None.
+- Should `resize` ever cut ice off a flake? Its ticket allows any smaller radius, and doesn't say
+  what becomes of ice that lies beyond it. Cutting would break rule 1 and couldn't be undone, so
+  such a resize is refused as a wrong request. If cutting is wanted, it could be an option.
 
 ## Rules that must always hold
 1. Every flake comes back cell for cell, including the centre and the cells on a mirror line.
@@ -16,6 +18,10 @@ None.
 8. An add happens whole or not at all, even if it's killed. Two adds at once never lose a flake.
 9. The same flakes, in the same order and at the same final radius, make the same archive byte for
    byte, whether they came by `pack`, by one add or by many.
+10. A resize only adds or removes air. Every flake keeps its number, its centre and all its ice.
+11. A resize happens whole or not at all, even if it's killed, and never undoes an add or a pack.
+12. An archive that `pack` or `add` made, resized to a larger radius and then back, is the same byte
+    for byte.
 
 ## Other rules
 - A tied vote falls to air.
@@ -33,18 +39,22 @@ None.
 - A winter needn't fit in memory, apart from a few bytes for each flake, unless its archive goes
   through a pipe or a device. `add` also holds the new flakes, packed. If memory runs out, the exit
   code is 102.
-- `pack` replaces a file that's already there. It and `add` write a hidden file beside the archive
-  as they go, so if one is killed, that file stays until the next save to the same name.
+- `pack` replaces a file that's already there. It, `add` and `resize` write a hidden file beside the
+  archive as they go, so if one is killed, that file stays until the next save to the same name.
 - `pack` refuses a folder or a path that leads nowhere before it grows any flakes. Given a named
   pipe, it waits for a reader.
-- If the archive goes where standard output does, `pack` and `add` print the ranking to standard
-  error. If that goes there too, they print none. A terminal or /dev/null doesn't count.
+- If the archive goes where standard output does, `pack`, `add` and `resize` print the ranking to
+  standard error. If that goes there too, they print none. A terminal or /dev/null doesn't count.
 - `add` checks the archive before it reads any drawings, and stops reading them at their first
   mistake. Spaces are ignored even inside the word `flake`, but a byte-order mark is a mistake.
 - Once it has read its drawings, an `add` waits for any other that's saving or creating the same
-  archive. A `pack` waits for such an add too.
+  archive. A `pack` or a `resize` waits for such an add too, and all three wait for a `resize`.
 - If `add` can't print its rows, the flakes stay added, and its message says so. They may also stay
-  added if the disk fails in the save's very last step, once the new archive has its name.
+  added if the disk fails in the save's very last step, once the new archive has its name. The same
+  goes for `resize` and the new radius.
+- If a flake has ice beyond the new radius, `resize` names the first such flake, exits with 2 and
+  changes nothing.
+- A `resize` to the radius that the archive has already saves nothing, so it works on a read-only one.
 - An archive is checked whole before any of it is printed. Extra bytes at its end are refused too.
 - A pipe or a device that isn't an archive, or that runs past the size in its header, is refused
   within another 128 KB, even if it never ends.
