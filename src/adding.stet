@@ -35,7 +35,7 @@ pub fn pack_drawings(path: Path, part_size: Size = usual_part_size) -> List<Arch
     radius = max(radius, first.radius)
     var packer = Packer(radius, 1)
     while next is some(flake) and flake.radius <= radius and packer.summaries.size < part_size {
-      if flake.radius == radius { packer.add(flake) } else { packer.add(flake.widened(radius)) }
+      if flake.radius == radius { packer.add(flake) } else { packer.add(flake.resized(radius)) }
       next = input.next()
     }
 

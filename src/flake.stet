@@ -72,21 +72,32 @@ pub inline fn Flake.flip_at(edit self, place: Place) {
   @patterns[place.orbit] ^= u16(1) << place.member
 }
 
-// The same flake on a grid that's at least as large, with rings of air around it.
-pub fn Flake.widened(self, radius: Radius) -> Flake {
-  require radius >= @radius
+// Beyond its grid, a flake is all air.
+pub spec fn Flake.has_ice_in(self, cell: Cell) -> Bool {
+  cell.is_on_grid(@radius) and @is_ice_at(cell.place(@radius))
+}
+
+// Whether a grid of this radius has room for all the flake's ice.
+pub fn Flake.fits(self, radius: Radius) -> Bool {
+  radius >= @radius
+    or (@orbits_fit(:spine, radius) and @orbits_fit(:seam, radius) and @orbits_fit(:sector, radius))
+}
+
+// Each kind's orbits go outward ring by ring, so a smaller grid has the first of them.
+fn Flake.orbits_fit(self, kind: OrbitKind, radius: Radius) -> Bool {
+  @orbits(kind)[kind.orbit_count(radius)..].all(pattern => pattern == 0)
+}
+
+// The same flake on another grid, with more rings of air around it or fewer.
+pub fn Flake.resized(self, radius: Radius) -> Flake {
+  require @fits(radius)
   claim never panics
   claim result.radius == radius
-  claim every cell: Cell {
-    if cell.is_on_grid(radius) {
-      result.is_ice_at(cell.place(radius))
-        == (cell.is_on_grid(@radius) and @is_ice_at(cell.place(@radius)))
-    }
-  } by {
-    if cell.is_on_grid(radius) { grid.places_keep_their_order(cell, @radius, radius) }
+  claim every cell: Cell { result.has_ice_in(cell) == @has_ice_in(cell) } by {
+    spec (inner, outer) = (min(@radius, radius), max(@radius, radius))
+    if cell.is_on_grid(outer) { grid.places_keep_their_order(cell, inner, outer) }
   }
 
-  // Each kind's orbits go outward ring by ring, so the new ones come after the old.
   var patterns = List.filled(pattern_count(radius), u16(0))
   @copy_orbits(:centre, edit patterns, radius)
   @copy_orbits(:spine, edit patterns, radius)
@@ -95,9 +106,11 @@ pub fn Flake.widened(self, radius: Radius) -> Flake {
   Flake { radius, patterns }
 }
 
+// Copies the orbits of one kind that both grids have.
 fn Flake.copy_orbits(self, kind: OrbitKind, edit patterns: [u16], radius: Radius) {
   first = kind.first_orbit(radius)
-  patterns[first..first + kind.orbit_count(@radius)].copy_from(@orbits(kind))
+  count = kind.orbit_count(min(@radius, radius))
+  patterns[first..first + count].copy_from(@orbits(kind)[..count])
 }
 
 // Flakes that agree cell for cell are equal, since their spare bits are zeros.

@@ -37,6 +37,18 @@ test "a widened flake has its ice in the same cells" (
   rings: SmallRadius,
 ) {
   flake = sample.flake(radius)
-  wider = flake.widened(radius + rings)
+  wider = flake.resized(radius + rings)
   expect wider.radius == radius + rings and ice(wider) == ice(flake)
+  expect wider.resized(radius) == flake
+}
+
+test "one cell of ice fits just the grids that reach its ring, and stays where it was" {
+  for cell in all_cells(9) {
+    var flake = Flake.empty(9)
+    flake.flip(cell.number(9))
+    for radius in 0..=10 {
+      expect flake.fits(radius) == (cell.ring() <= radius)
+      if flake.fits(radius) { expect ice(flake.resized(radius)) == [cell] }
+    }
+  }
 }

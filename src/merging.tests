@@ -29,7 +29,7 @@ test "merging makes the archive that packing all the flakes at the largest radiu
   for (samples, radius) in [first, second] {
     flakes = samples.map(sample => sample.flake(radius))
     parts.push(Archive.of(records_of(flakes), radius))
-    for flake in flakes { all.push(flake.widened(largest)) }
+    for flake in flakes { all.push(flake.resized(largest)) }
   }
 
   expect merged(parts) == archive.encode(records_of(all), largest)
@@ -41,7 +41,7 @@ test "a record stays as it was stored, unless its radius grows" {
   record.write(edit wasteful, wedge.fold(flake, :lopsided), 6)
   expect merged([Archive.of(wasteful, 6), Archive.of([], 6)]) == archive.encode(wasteful, 6)
   expect merged([Archive.of(wasteful, 6), Archive.of([], 7)])
-    == archive.encode(records_of([flake.widened(7)]), 7)
+    == archive.encode(records_of([flake.resized(7)]), 7)
 }
 
 test "small flakes that become large are packed a few at a time" {

@@ -421,7 +421,7 @@ pub fn Layout.refit(self, take bytes: List<u8>, radius: Radius) -> (List<u8>, Li
         and if radius == @radius {
           result.0 == bytes
         } else {
-          are_records(result.0, packed.map(flake => flake.widened(radius)), radius)
+          are_records(result.0, packed.map(flake => flake.resized(radius)), radius)
         }
     }
   }
@@ -434,9 +434,9 @@ pub fn Layout.refit(self, take bytes: List<u8>, radius: Radius) -> (List<u8>, Li
   flakes = @unfold(bytes)
   var packer = Packer(radius, flakes.size)
   for i, flake in flakes {
-    invariant packer.flakes == flakes[..i].map(done => done.widened(radius))
+    invariant packer.flakes == flakes[..i].map(done => done.resized(radius))
 
-    packer.add(flake.widened(radius))
+    packer.add(flake.resized(radius))
   }
 
   packer.finish()
