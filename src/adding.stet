@@ -13,7 +13,7 @@ import ./merging { Merger }
 import ./packing
 import ./ranking { Ranking }
 import ./reading { Archive }
-import ./record { Packer }
+import ./record { Packer, TooWide }
 
 // A packer keeps a summary of each flake, which for a tiny one is larger than its drawing.
 const usual_part_size = 16_384
@@ -49,7 +49,7 @@ pub fn pack_drawings(path: Path, part_size: Size = usual_part_size) -> List<Arch
 pub data Added { ranking: Ranking, old_count: Size }
 
 // Saves the archive with the drawn flakes after its own, whole or not at all.
-pub fn add(take drawn: List<Archive>, path: Path) -> Added fails io.Error | Damage {
+pub fn add(take drawn: List<Archive>, path: Path) -> Added fails io.Error | Damage | TooWide {
   claim if succeeds {
     io.save_new returned _ or file_changes.save_by_writer returned _
   }
@@ -66,7 +66,7 @@ pub fn add(take drawn: List<Archive>, path: Path) -> Added fails io.Error | Dama
 
 // Returns none if another command creates it first. Until then, there's no file to lock.
 fn create(drawn: [Archive], path: Path) -> Added? {
-  merger = Merger(drawn)
+  merger = Merger.at_largest_radius(drawn)
   (bytes, ranking) = packing.encode(merger.radius, merger.run_count(), at => merger.run(at))
 
   // Unlike other saves, this one wouldn't follow a link to where the archive belongs.
@@ -79,11 +79,6 @@ fn create(drawn: [Archive], path: Path) -> Added? {
 
 // The first part is the archive that's replaced.
 fn rewrite(parts: [Archive], path: Path) -> Added {
-  merger = Merger(parts)
-  var ranking = Ranking(merger.radius)
-  locking.save(path, (edit out) => {
-    ranking = packing.write(edit out, merger.radius, merger.run_count(), at => merger.run(at))
-  })
-
-  Added { ranking, old_count: merger.flake_counts[0] }
+  merger = Merger.at_largest_radius(parts)
+  Added { ranking: merger.save(path), old_count: merger.flake_counts[0] }
 }

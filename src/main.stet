@@ -13,6 +13,7 @@ import ./packing { Winter }
 import ./painting { Painter }
 import ./ranking { Ranking, too_many_flakes }
 import ./reading
+import ./record { TooWide }
 import ./turns
 
 // Stores each snowflake as one voted wedge and its flaws, and ranks flakes by their flaws' bytes.
@@ -81,6 +82,7 @@ fn add(drawings_file: cli.File, file: cli.File) {
     fail match problem {
       io.Error(e) => failed_write(e, "{e}")
       Damage(damage) => refusal(file, damage)
+      TooWide(_) => panic("an add never moves a flake to a smaller grid")
     }
   }
 

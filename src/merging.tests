@@ -15,8 +15,9 @@ fn records_of(flakes: [Flake]) -> List<u8> {
   records
 }
 
-fn merged(parts: [Archive]) -> List<u8> {
-  merger = Merger(parts)
+fn merged(parts: [Archive]) -> List<u8> { encoded(Merger.at_largest_radius(parts)) }
+
+fn encoded(merger: Merger) -> List<u8> {
   packing.encode(merger.radius, merger.run_count(), at => merger.run(at)).0
 }
 
@@ -46,5 +47,20 @@ test "a record stays as it was stored, unless its radius grows" {
 
 test "small flakes that become large are packed a few at a time" {
   parts = [Archive.of(records_of(List.filled(50, Flake.empty(0))), 0), Archive.of([], 65_535)]
-  expect Merger(parts).run_count() == 50
+  expect Merger.at_largest_radius(parts).run_count() == 50
+}
+
+test "large flakes that become small are unfolded a few at a time" {
+  parts = [Archive.of(records_of(List.filled(3, Flake.empty(700))), 700)]
+  expect Merger(parts, 0).run_count() == 3
+}
+
+test "a smaller radius is refused for the first flake that it would cut, whichever run has it" {
+  first = each(0, 511, 512, 1099)
+  var flakes = List.filled(1100, Flake.empty(3))
+  for edit flake in flakes[first..] { flake.flip(grid.Cell { q: 1, r: 1 }.number(3)) }
+  parts = [Archive.of(records_of(flakes), 3)]
+  expect encoded(Merger(parts, 1)) fails TooWide { index: first }
+  expect encoded(Merger(parts, 2))
+    == archive.encode(records_of(flakes.map(flake => flake.resized(2))), 2)
 }

@@ -410,19 +410,26 @@ inline fn Layout.unfold_one(self, bytes: [u8], start: Size, edit flaws: List<Siz
   (flake, outline.flaws.end)
 }
 
-// Returns the same flakes' records for a grid that's at least as large, and their summaries. On the
-// same grid, they stay as they were stored.
+// The flake at this index has ice beyond the grid that it was to be moved to.
+pub data TooWide { index: Size }
+
+// Returns the same flakes' records for another grid, and their summaries. On the same grid, they
+// stay as they were stored.
 pub fn Layout.refit(self, take bytes: List<u8>, radius: Radius) -> (List<u8>, List<Summary>)
-    fails Invalid {
-  require radius >= @radius
+    fails Invalid | TooWide {
   claim every packed: List<Flake> {
     if are_records(bytes, packed, @radius) {
-      succeeds
-        and if radius == @radius {
-          result.0 == bytes
-        } else {
-          are_records(result.0, packed.map(flake => flake.resized(radius)), radius)
-        }
+      succeeds == every flake in packed { flake.fits(radius) }
+    }
+  }
+
+  claim every packed: List<Flake> {
+    if succeeds and are_records(bytes, packed, @radius) {
+      if radius == @radius {
+        result.0 == bytes
+      } else {
+        are_records(result.0, packed.map(flake => flake.resized(radius)), radius)
+      }
     }
   }
 
@@ -433,9 +440,10 @@ pub fn Layout.refit(self, take bytes: List<u8>, radius: Radius) -> (List<u8>, Li
 
   flakes = @unfold(bytes)
   var packer = Packer(radius, flakes.size)
-  for i, flake in flakes {
-    invariant packer.flakes == flakes[..i].map(done => done.resized(radius))
+  for index, flake in flakes {
+    invariant packer.flakes == flakes[..index].map(done => done.resized(radius))
 
+    if not flake.fits(radius) { fail TooWide { index } }
     packer.add(flake.resized(radius))
   }
 
