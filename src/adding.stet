@@ -6,7 +6,6 @@ import file_changes
 import file_details
 import io
 import ./archive { Damage }
-import ./batches { Batch }
 import ./drawings { Mistake }
 import ./locking
 import ./merging { Merger }
@@ -20,10 +19,7 @@ const usual_part_size = 16_384
 
 // Fails unless the path is free, or is a plain file that holds a sound archive.
 pub fn check_place(path: Path) fails io.Error | Damage {
-  found = io.stat(path) else return
-  if found.kind == :folder { fail io.error(path, :is_folder) }
-  if found.kind != :file { fail io.error(path, :not_file) }
-  _ = reading.open(path).find(Batch { first: 0, count: 0 }, 1)
+  if io.stat(path) is not none { _ = reading.open_to_replace(path) }
 }
 
 // Returns archives that have the drawings' flakes in order, some with air around them already.

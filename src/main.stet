@@ -14,12 +14,14 @@ import ./painting { Painter }
 import ./ranking { Ranking, too_many_flakes }
 import ./reading
 import ./record { TooWide }
+import ./resizing
 import ./turns
 
 // Stores each snowflake as one voted wedge and its flaws, and ranks flakes by their flaws' bytes.
 type Command =
   | pack(archive: cli.File, Winter)  // grow a winter's flakes, save them and print their ranking
   | add(archive: cli.File, drawings: cli.File)  // add drawn flakes, and print how they rank
+  | resize(archive: cli.File, radius: Radius)  // set an archive's radius, and print its ranking
   | rank(archive: cli.File)  // print an archive's ranking
   | unpack(archive: cli.File, Selection)  // draw an archive's flakes
   | grow(Winter)  // draw a winter's flakes without packing them
@@ -34,6 +36,11 @@ Command is cli.Cli
 Selection is cli.Cli { flake as "-f --flake" }
 
 type Failure { exit_code: u8, message: Text? }
+
+// Says what was done before the failure, and stays done.
+fn Failure.although(self, done: Str) -> Failure {
+  Failure { ..self, message: @message.map(why => "{done}, but {why}") }
+}
 
 const refused_code: u8 = 1
 const bad_request_code: u8 = 2
@@ -54,6 +61,7 @@ fn run(command: Command) {
   match command {
     :pack(file, winter) => pack(winter, file)
     :add(file, drawings_file) => add(drawings_file, file)
+    :resize(file, radius) => resize(file, radius)
     :rank(file) => rank(file)
     :unpack(file, selection) => unpack(file, selection)
     :grow(winter) => grow(winter)
@@ -88,10 +96,7 @@ fn add(drawings_file: cli.File, file: cli.File) {
 
   // Without this word, the same flakes might well be added again.
   outlet.print(added.ranking, unlisted: added.old_count) catch failure {
-    fail Failure {
-      ..failure,
-      message: failure.message.map(why => "the flakes were added, but {why}"),
-    }
+    fail failure.although("the flakes were added")
   }
 }
 
@@ -108,6 +113,31 @@ fn read_drawings(file: cli.File) -> List<reading.Archive> {
   }
 
   drawn
+}
+
+fn resize(file: cli.File, radius: Radius) {
+  // No file changes until the archive has passed.
+  claim before resizing.resize(_, _, _) { reading.open_to_replace returned _ }
+  claim never uses files except [files.read, resizing.resize]
+
+  // Nothing is printed until the archive has its radius.
+  claim before io.write_stdout(_) { resizing.resize returned _ }
+  claim never uses Console except [io.write_stdout]
+
+  checked = from_archive(file, () => reading.open_to_replace(file.path()))
+  outlet = Outlet.apart_from(file.path())
+  ranked = resizing.resize(checked, file.path(), radius) catch problem {
+    fail match problem {
+      // The archive may be removed while this waits for its turn.
+      io.Error(e) if e.reason is :missing => bad_request("{e}")
+      io.Error(e) => failed_write(e, "{e}")
+      Damage(damage) => refusal(file, damage)
+      TooWide(flake) =>
+        bad_request("\"{file.text()}\": flake {flake.index + 1} has ice beyond radius {radius}")
+    }
+  }
+
+  outlet.print(ranked) catch failure { fail failure.although("the archive was resized") }
 }
 
 // Where a command that saves an archive prints its ranking.

@@ -270,18 +270,22 @@ test "bad drawings neither change an archive nor create one" with scenarios {
   })
 }
 
+fn bad_archives() -> List<List<u8>> {
+  var damaged = read_file_bytes("winter") else panic("it was just packed")
+  damaged[archive.header_size + 1] ^= 1
+  diary = copy "It snowed all day, and well into the night.\n".bytes
+  [diary, damaged, copy damaged[..20], []]
+}
+
 test "add refuses what rank does, even if the drawings are bad too" with scenarios {
   text = each("flake 1\n#\n", "sleet", "")
   with_archive(() => {
-    var damaged = read_file_bytes("winter") else panic("it was just packed")
-    damaged[archive.header_size + 1] ^= 1
-    diary = copy "It snowed all day, and well into the night.\n".bytes
-    for bytes in [diary[..], damaged[..], damaged[..20], damaged[..0]] {
+    for bytes in bad_archives() {
       write_file("bad", bytes)
       refused = run_command("rank bad")
       expect refused.exit_code == 1 and add_drawings("bad", text) == refused
       expect run_command("add bad missing") == refused
-      expect read_file_bytes("bad") == copy bytes
+      expect read_file_bytes("bad") == bytes
     }
   })
 }
@@ -355,5 +359,154 @@ test "a pack and an add that both create an archive don't undo each other" with 
   with_archive(() => {
     write_file("drawn", large_star)
     check_concurrent(first, second)
+  })
+}
+
+const three_of_radius_4 = """
+  flake 1
+      # . . . #
+     . # . . # .
+    . . # . # # .
+   . . . # # . . .
+  # # # # # # # # #
+   . . . # # . . .
+    . . # . # . .
+     . # . . # .
+      # . . . #
+  flake 2
+      # . # . .
+     # # . # # .
+    . . . . # . .
+   . . . # . . # #
+  . . . . . . # . #
+   . . # # # . # .
+    # . # # . . .
+     . . . . . #
+      . . . . .
+  flake 3
+      . . . . .
+     . # . # # .
+    . # # . # . .
+   . . . # # . # .
+  . # # # # # # # .
+   . # . # # . . .
+    . . # . # # .
+     . # # . # .
+      . . . . .
+
+  """
+
+const with_wide_margin = """
+  flake with a wide margin
+           . . . . . . . . . .
+          . . . . . . . . . . .
+         . . . . . . . . . . . .
+        . . . . . . . . . . . . .
+       . . . . . . . . . . . . . .
+      . . . . . . . . . . . . . . .
+     . . . . . . . . . . . . . . . .
+    . . . . . . . # . # . . . . . . .
+   . . . . . . . . # # . . . . . . . .
+  . . . . . . . # # # # # . . . . . . .
+   . . . . . . . . # # . . . . . . . .
+    . . . . . . . # . # . . . . . . .
+     . . . . . . . . . . . . . . . .
+      . . . . . . . . . . . . . . .
+       . . . . . . . . . . . . . .
+        . . . . . . . . . . . . .
+         . . . . . . . . . . . .
+          . . . . . . . . . . .
+           . . . . . . . . . .
+
+  """
+
+const with_narrow_margin = """
+  flake 4
+      . . . . .
+     . . . . . .
+    . . # . # . .
+   . . . # # . . .
+  . . # # # # # . .
+   . . . # # . . .
+    . . # . # . .
+     . . . . . .
+      . . . . .
+
+  """
+
+test "a collection that a margin of air has widened is narrowed, and widened again" with scenarios {
+  with_archive(() => {
+    expect add_drawings("mine", three_of_radius_4 + with_wide_margin) == ranking_of([
+      "   1      4           1      0            4  six mirrors",
+      "   2      3           1      0            6  six turns",
+      "   3      1           3      1            4  six mirrors",
+      "   4      2          16     20            4  six mirrors",
+    ])
+
+    expect run_command("resize mine 4") == ranking_of([
+      "   1      4           1      0            2  six mirrors",
+      "   2      3           1      0            2  six turns",
+      "   3      1           2      1            2  six mirrors",
+      "   4      2           -      -            8  lopsided",
+    ])
+
+    expect run_command("unpack mine")
+      == CommandResult { stdout: three_of_radius_4 + with_narrow_margin }
+    at_40 = ranking_of([
+      "   1      4           1      0           56  six mirrors",
+      "   2      1           3      1           56  six mirrors",
+      "   3      3          10      6           56  six mirrors",
+      "   4      2          26     20           56  six mirrors",
+    ])
+
+    expect run_command("resize mine 40") == at_40
+    saved = read_file_bytes("mine")
+    expect run_command("resize mine 65536") is CommandResult { exit_code: 2, stdout: "", .. }
+    expect run_command("resize mine 40") == at_40 and run_command("rank mine") == at_40
+    expect read_file_bytes("mine") == saved
+  })
+}
+
+test "a resize that would cut off ice is refused, and changes nothing" with scenarios {
+  with_archive(() => {
+    expect add_drawings("mine", with_wide_margin + three_of_radius_4).exit_code == 0
+    before = read_file_bytes("mine")
+    expect run_command("resize mine 3") == failure(2, `"mine": flake 2 has ice beyond radius 3`)
+    expect run_command("resize mine 0") == failure(2, `"mine": flake 1 has ice beyond radius 0`)
+    expect read_file_bytes("mine") == before
+  })
+}
+
+test "a wrong request neither resizes an archive nor creates one" with scenarios {
+  with_archive(() => {
+    before = read_file_bytes("winter")
+    for request in ["winter", "winter -1", "winter 7.5", "winter wide", "winter 7 8", ". 7"] {
+      expect run_command("resize {request}") is CommandResult { exit_code: 2, stdout: "", .. }
+    }
+
+    expect run_command("resize missing 40") == failure(2, `"missing": no such file or folder`)
+    expect read_file_bytes("winter") == before and read_file_bytes("missing") is none
+  })
+}
+
+test "resize refuses what rank does, whatever the radius" with scenarios {
+  radius = each(0, 6, 40)
+  with_archive(() => {
+    for bytes in bad_archives() {
+      write_file("bad", bytes)
+      refused = run_command("rank bad")
+      expect refused.exit_code == 1 and run_command("resize bad {radius}") == refused
+      expect read_file_bytes("bad") == bytes
+    }
+  })
+}
+
+test "an add takes the new radius as the archive's own, even if it has no flakes" with scenarios {
+  radius = each(0, 3, 12)
+  with_archive(() => {
+    expect run_command("pack winter -n 0 -r 6").exit_code == 0
+    expect run_command("resize winter {radius}") == run_command("pack other -n 0 -r {radius}")
+    expect add_drawings("winter", "flake\n#") == add_drawings("other", "flake\n#")
+    expect read_file_bytes("winter") == read_file_bytes("other")
   })
 }

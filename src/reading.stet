@@ -62,6 +62,18 @@ pub fn open(path: Path, piece_size: Size = usual_piece_size) -> Archive fails io
   Archive(:memory(bytes), size, piece_size)
 }
 
+// Fails unless the path is a plain file that holds a sound archive.
+pub fn open_to_replace(path: Path) -> Archive fails io.Error | Damage {
+  claim if succeeds { Archive.find returned _ }
+
+  found = io.stat(path) else fail io.error(path, :missing)
+  if found.kind == :folder { fail io.error(path, :is_folder) }
+  if found.kind != :file { fail io.error(path, :not_file) }
+  opened = open(path)
+  _ = opened.find(Batch { first: 0, count: 0 }, 1)
+  opened
+}
+
 // Reads a file to its end. A pipe may have none, so this stops once more bytes couldn't make it an
 // archive.
 fn read_in_order(file: io.File) -> List<u8> fails io.Error | Damage {
