@@ -510,3 +510,46 @@ test "an add takes the new radius as the archive's own, even if it has no flakes
     expect read_file_bytes("winter") == read_file_bytes("other")
   })
 }
+
+test "whatever fails, a resize happens whole or not at all" with scenarios {
+  set_time_limit(120s)
+  radius = each(6, 12)
+  with_archive(() => {
+    expect run_command("resize winter 9").exit_code == 0
+    check_all_or_nothing("resize winter {radius}", reads: ["unpack winter"])
+  })
+}
+
+test "a resize and another command at once act as if one ran after the other" with scenarios {
+  set_time_limit(120s)
+  one = "resize winter {each(6, 8)}"
+  other = each(
+    "add winter drawn",
+    "pack winter -n 1 -r 4",
+    "resize winter 8",
+    "resize winter 12",
+    "unpack winter",
+  )
+
+  (first, second) = each((one[..], other), (other, one[..]))
+  with_archive(() => {
+    write_file("drawn", large_star)
+    check_concurrent(first, second)
+  })
+}
+
+test "adds and resizes at once all succeed, and lose no flake" with scenarios {
+  set_time_limit(120s)
+  commands = ["add new drawn", "resize new 3", "add new drawn", "resize new 5"]
+  with_archive(() => {
+    expect add_drawings("new", "flake\n#").exit_code == 0
+    simulate(only: [], () => {
+      tasks.each_index(commands.size, index => {
+        finished = run_command(commands[index])
+        expect (finished.exit_code, finished.stderr) == (0, "")
+      })
+    })
+
+    expect run_command("unpack new").stdout.count("#") == 3
+  })
+}
