@@ -113,6 +113,13 @@ fn Flake.copy_orbits(self, kind: OrbitKind, edit patterns: [u16], radius: Radius
   patterns[first..first + count].copy_from(@orbits(kind)[..count])
 }
 
+// A flake that has been widened always fits its old grid, and is the same there as before.
+pub proof fn narrowing_undoes_widening(flake: Flake, radius: Radius) {
+  require radius >= flake.radius
+  claim flake.resized(radius).fits(flake.radius)
+  claim flake.resized(radius).resized(flake.radius) == flake
+}
+
 // Flakes that agree cell for cell are equal, since their spare bits are zeros.
 pub proof fn cells_decide(a: Flake, b: Flake) {
   require a.radius == b.radius

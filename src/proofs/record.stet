@@ -32,6 +32,17 @@ proof fn one_more_record(bytes: [u8], start: Int, flakes: [Flake], flake: Flake)
   }
 }
 
+proof fn records_share_a_radius(bytes: [u8], flakes: [Flake], radius: Radius) {
+  decreases flakes.size
+  claim if are_records(bytes, flakes, radius) {
+    every flake in flakes { flake.radius == radius }
+  }
+
+  if are_records(bytes, flakes, radius) and flakes.first() is some(first) {
+    records_share_a_radius(bytes[record_size(first)..], flakes[1..], radius)
+  }
+}
+
 // What a reader finds where a flake's record starts.
 proof fn record_reads_back(bytes: [u8], start: Int, flake: Flake, radius: Radius) {
   spec symmetry = cheapest(flake)
