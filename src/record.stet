@@ -444,7 +444,6 @@ pub fn Layout.refit(self, take bytes: List<u8>, radius: Radius) -> (List<u8>, Li
   var packer = Packer(radius, flakes.size)
   for index, flake in flakes {
     invariant packer.flakes == flakes[..index].map(done => done.resized(radius))
-    invariant every done in flakes[..index] { done.fits(radius) }
 
     if not flake.fits(radius) { fail TooWide { index } }
     packer.add(flake.resized(radius))
