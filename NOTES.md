@@ -54,7 +54,8 @@
   goes for `resize` and the new radius.
 - If a flake has ice beyond the new radius, `resize` names the first such flake, exits with 2 and
   changes nothing.
-- A `resize` to the radius that the archive has already saves nothing, so it works on a read-only one.
+- A `resize` to the radius that the archive has already saves nothing, so it waits for no other
+  command, and works on a read-only archive.
 - An archive is checked whole before any of it is printed. Extra bytes at its end are refused too.
 - A pipe or a device that isn't an archive, or that runs past the size in its header, is refused
   within another 128 KB, even if it never ends.

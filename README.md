@@ -10,6 +10,7 @@ the grid's symmetries, from six mirrors down to none, and keeps the one that sto
     tmp/snowflake unpack tmp/winter.snow --flake 882   # draw the winner; without --flake, draw all
     tmp/snowflake grow --flakes 2 --radius 16          # draw flakes without packing them
     tmp/snowflake add tmp/winter.snow mine.txt         # add your own flakes, and see how they rank
+    tmp/snowflake resize tmp/winter.snow 60            # set its radius, and rank it afresh
 
 The ranking begins and ends like this:
 
@@ -46,6 +47,16 @@ An archive's flakes all take the largest radius among them, so smaller ones get 
 widens the old flakes, they're packed afresh, and may rank differently. A bad drawing is reported
 with its line, and then nothing is added.
 
+## Setting an archive's radius
+`resize ARCHIVE RADIUS` gives an archive any radius from 0 to 65,535, and prints its whole ranking.
+Use it to undo a drawing's wide margin of air, or to compare two archives' costs at one radius:
+
+    tmp/snowflake resize tmp/winter.snow 40
+
+Each flake keeps its number and its centre, and is packed afresh, so its symmetry and costs may
+change. Only air is ever removed. If a flake has ice beyond the new radius, `resize` names that
+flake, exits with 2 and leaves the archive as it was.
+
 ## Speed
 A winter of 5,000 flakes takes about 5 ms to pack, into 617 KB, and as long to unpack. These are the
 times for 500,000 flakes of radius 40, on four cores with AVX-512, with the output sent to /dev/null.
@@ -66,6 +77,9 @@ Adding 5,000 drawings to those 500,000 flakes takes under a second, and so does 
 a ring. `add` reads about 100 MB of drawings a second, on one core, so one of the largest radius
 takes over a minute. It holds the new flakes in memory, packed, but neither their text nor the old
 archive.
+
+Resizing those 500,000 flakes from radius 40 to 60, or back, takes 0.6 s and under 15 MB. Narrowing
+from the largest radius takes 2.2 GB for each core.
 
 ## What's proved
 These are proved of the fast code that the program runs, for every radius, short of running out of
@@ -98,12 +112,18 @@ memory. The lemmas are in src/proofs/.
   last, ties fall as NOTES.md says, and each row has its own flake's symmetry and flaws. Checking a
   run of records gives the ranking what packing it did. Passing the runs to the ranking in order,
   laying out a row as text, and which rows `add` leaves out, are only tested.
-- **Widening a flake puts nothing but air around it.** Every cell stays where it was from the centre.
-  When an archive's radius grows, a packed run becomes the records of the same flakes, widened and
-  in order, and otherwise it keeps its bytes. A drawing's flake has ice just where its rows do.
-  Reading those rows from the text, and putting the old and new runs in order, are only tested.
+- **Changing a flake's radius only adds or removes air.** All its ice stays where it was from the
+  centre. At another radius, a packed run becomes the records of the same flakes, in order, and at
+  its own it keeps its bytes. A run is refused if any ice would be lost, and never for a larger
+  radius. That every smaller radius with room for the ice is accepted is only tested.
+- **A flake that's widened can be narrowed again,** and is then the same flake. That the archive is
+  the same byte for byte is only tested.
+- **A drawing's flake has ice just where its rows do.** Reading those rows from the text, and putting
+  the old and new runs in order, are only tested.
 - **`add` changes no file** until it has checked the archive and read the drawings, and prints nothing
   on standard output until a save has succeeded.
+- **`resize` changes no file** until it has checked the archive. If that has the radius already, it
+  isn't saved again. Otherwise nothing is printed on standard output until a save has succeeded.
 
 ## What's only tested
 - The round trip through a real file. That's tried on generated flakes with pieces of 1 to 256
@@ -119,10 +139,13 @@ memory. The lemmas are in src/proofs/.
 - An add happens whole or not at all, under kills, power cuts and a failing disk, and adds at once
   all succeed and lose no flake, even if they race to create the archive. That's simulated, and
   test/add.sh tries real kills and sixteen adds at once.
+- A resize happens whole or not at all under the same faults, and takes turns with adds, packs and
+  other resizes. It makes the same bytes as a plain version. test/resize.sh tries real kills and
+  races, and takes 500,000 flakes to a larger radius and back.
 - The same flakes make the same bytes by `pack`, by one add or by many.
 - A bad drawing is blamed on the line that a plain reader blames.
 - The fast code for growing, for drawing and for laying out the ranking gives the same answers as
   plain versions do. test/known_winters.sh has checksums of what the untuned program wrote.
 
-In growing flakes, and in the rest of `pack`, `add` and `grow`, indexes and arithmetic are checked at
-run time.
+In growing flakes, and in the rest of `pack`, `add`, `resize` and `grow`, indexes and arithmetic are
+checked at run time.
