@@ -85,52 +85,52 @@ from the largest radius takes 2.2 GB for each core.
 These are proved of the fast code that the program runs, for every radius, short of running out of
 memory. The lemmas are in src/proofs/.
 
-- **Every flake comes back cell for cell.** Any flakes can be packed into a run of records, and that
-  run unfolds to the same flakes, in order. No two cells of the grid share a bit of a flake, and its
-  spare bits are always zeros. The proof stops at the run. Joining the runs into a file, cutting
-  that into pieces again, its checksum, and what a drawing looks like are only tested.
-- **No other wedge leaves fewer flaws.** Under the same symmetry, any wedge and flaws that unfold to
-  a flake have at least as many flaws as its record lists. Each cell of an orbit votes in just one
-  team, which is checked as the program is built. That a team is the cells which the symmetry's
-  turns and mirrors carry to each other is only tested.
-- **The symmetry that's kept is the smallest.** Folding by any of the other fifteen would write at
-  least as many bytes, and a tie goes to the earlier one in their table. That the table has the
-  strongest first is only tested. The size that's calculated, for that choice and for the ranking,
-  is the number of bytes written.
-- **An archive that's cut at any byte is refused** as cut short, when `rank` or `unpack` opens it,
-  unless the file can't be read. A whole one passes that check. The header that `pack` writes has
-  the size of the whole file, wherever it goes. For a file, that's the size that the library's
-  writer reports, and the writer is trusted. The proof supposes that the file doesn't change while
-  it's opened.
-- **Nothing is printed** by `rank` or `unpack` until the check of the whole archive has passed. That
-  check accepts any run of records that was packed. That it catches a flipped bit is only tested.
+The program works on flakes in batches, and the proofs about packing and resizing cover one batch.
+Joining batches into a file, splitting it up again, keeping them in order, and the file's checksum
+are only tested.
+
+- **Every flake comes back cell for cell.** Any batch of flakes can be packed, and unpacks to the
+  same flakes, in order. How they're then drawn as text is only tested.
+- **No other wedge leaves fewer flaws** under the same symmetry. That the cells which vote together
+  are the ones that the symmetry's turns and mirrors match up is only tested.
+- **The symmetry that's kept is the smallest.** None of the other fifteen would write fewer bytes,
+  and a tie goes to the earlier one in their table. The sizes that this choice and the ranking go by
+  are the numbers of bytes written. That the table has the strongest first is only tested.
+- **An archive that's cut at any byte is refused** as cut short when `rank` or `unpack` opens it, and
+  a whole one passes that check. This supposes that the file can be read, and doesn't change while
+  it's opened. The check goes by the size in the header, and `pack` puts the whole archive's size
+  there, trusting the library's count of the bytes written.
+- **Nothing is printed** on standard output by `rank` or `unpack` until the archive has passed its
+  check. The part that checks the flakes accepts any batch that was packed. That the whole check
+  accepts every sound archive, and catches damage such as a flipped bit, is only tested.
 - **No file can crash `rank`,** from opening it to printing the last row, unless it has 2^56 flakes.
-  For `unpack`, that's proved of each step: opening the file, checking it in pieces, unfolding and
-  drawing. The code that hands one step's result to the next, and has the cores take turns, is only
-  tested, and what the steps require of it is checked at run time.
-- **The ranking has every flake once, and in order.** Cheaper flaws come first and lopsided flakes
-  last, ties fall as NOTES.md says, and each row has its own flake's symmetry and flaws. Checking a
-  run of records gives the ranking what packing it did. Passing the runs to the ranking in order,
-  laying out a row as text, and which rows `add` leaves out, are only tested.
+  For `unpack`, that's proved of each step: opening, checking, unpacking and drawing. The code that
+  joins those steps is only tested, and what they require of it is checked at run time.
+- **The ranking has every flake that it's given, once and in order.** Cheaper flaws come first and
+  lopsided flakes last, ties fall as NOTES.md says, and each row has its own flake's symmetry and
+  flaws. A flake is read back with the symmetry and number of flaws that it was packed with. Printing
+  the rows is only tested. So is that `add` and `resize` show the rows that `rank` would, and which
+  ones `add` leaves out.
 - **Changing a flake's radius only adds or removes air.** All its ice stays where it was from the
-  centre. At another radius, a packed run becomes the records of the same flakes, in order, and at
-  its own it keeps its bytes. A run is refused if any ice would be lost, and never for a larger
-  radius. That every smaller radius with room for the ice is accepted is only tested.
+  centre. A batch keeps its flakes in order, and at its own radius it keeps its bytes. It's refused
+  if any ice would be lost, and never for a larger radius. That every smaller radius with room for
+  the ice is accepted, and that a refusal names the right flake, are only tested.
 - **A flake that's widened can be narrowed again,** and is then the same flake. That the archive is
   the same byte for byte is only tested.
-- **A drawing's flake has ice just where its rows do.** Reading those rows from the text, and putting
-  the old and new runs in order, are only tested.
-- **`add` changes no file** until it has checked the archive and read the drawings, and prints nothing
-  on standard output until a save has succeeded.
-- **`resize` changes no file** until it has checked the archive. If that has the radius already, it
-  isn't saved again. Otherwise nothing is printed on standard output until a save has succeeded.
+- **A drawing's flake has ice just where its rows do.** Reading those rows from the text, and passing
+  each flake on to the archive, are only tested.
+- **`add` and `resize` check first, then save, then print.** Neither changes a file until its check
+  of the archive has passed, and `add` has read its drawings. Neither prints on standard output
+  until its save has succeeded, except that `resize` saves nothing if the archive has that radius
+  already. Only this order is proved. What the checks catch and what's saved are only tested.
+  Nothing ensures that the file they replace is still the one they read: see REVIEWS.md.
 
 ## What's only tested
 - The round trip through a real file. That's tried on generated flakes with pieces of 1 to 256
   bytes, and on 5,000 flakes through the built program.
 - A pipe or a device gets the whole archive and nothing else, and a pipe that can't be an archive
   isn't read to its end (test/streams.sh).
-- The sixteen symmetries are all that the grid has, and their teams are the right cells. Whole
+- The sixteen symmetries are all that the grid has, and the right cells vote together. Whole
   flakes are compared with a plain model in src/model.tests, which moves cells by their coordinates.
 - Turning or mirroring a flake doesn't change what its flaws cost.
 - A lopsided flake's row shows no flaws.
