@@ -65,3 +65,85 @@ These gaps are already named in README.md or NOTES.md. Each was tried, and could
   and 100,000,001 of radius 0. `pack` matched `grow | add` at radii 0 to 2, 126, 127, 500 and 501.
 - Odd radii, drawings and file names, links that stay put, pipes, and `unpack` piped into an `add` to
   the same archive.
+
+## 2027-01-07, at f8a38eb
+Three more bugs were found. Two lose flakes without a warning, and one wastes disk space. The code
+hasn't changed since the last review, so bugs 1 and 2 still stand. The pauses suit four cores.
+
+### Bug 3: a small archive that's overwritten during a resize or an add loses its new flakes
+
+    snowflake pack winter.snow -n 1000 > /dev/null
+    snowflake resize winter.snow 5000 > /dev/null &
+    sleep 0.3; snowflake pack /dev/stdout -n 3 > winter.snow
+    snowflake rank winter.snow   # three flakes
+    wait $!
+
+**Right answer:** winter.snow keeps its three new flakes, whether or not the resize succeeds. A resize
+"never undoes an add or a pack" (NOTES.md, rule 11).
+
+**What it did:** both commands exited with 0, and winter.snow held the old 1,000 flakes, in five
+tries of five. An archive that `cp` put there was lost likewise, and an `add` of a drawing of radius
+5,000 lost one too. Unlike in bugs 1 and 2, no name moves.
+
+The last review says that a `cp` is noticed, but that depends on the old archive's size. With 1,200
+flakes (142 KB), the resize exited with 3 and kept the copy. With 1,000 (119 KB), it didn't.
+
+### Bug 4: if two packs create an archive at once, a resize or an add can undo a later add
+Here strace holds up one sync for half a second, as a slow disk would. The archive mustn't exist yet.
+
+    rm -f winter.snow; printf 'flake\n#\n' > mine.txt
+    strace -f -o /dev/null -e inject=fsync:delay_exit=500ms:when=1 \
+      snowflake pack winter.snow -n 3 -s 2 > /dev/null & slow=$!
+    sleep 0.2; snowflake pack winter.snow -n 1000 > /dev/null
+    snowflake resize winter.snow 5000 > /dev/null &
+    wait $slow; snowflake add winter.snow mine.txt
+    snowflake rank winter.snow   # four flakes
+    wait
+
+**Right answer:** the added flake is kept, since both packs had ended before the add began. A resize
+never undoes an add (rule 11), and two adds at once never lose a flake (rule 8).
+
+**What it did:** all the commands succeeded, and the add reported flake 4. Then winter.snow held just
+the 1,000 flakes, in five tries of five. If the archive existed beforehand, the added flake was kept.
+
+It also happened without strace, once in 848 tries. Packs of 30,000 and 33,000 flakes and an add of
+one drawing of radius 300 were started within 15 ms. When both packs had ended, a second add reported
+flake 33,001. All four exited with 0, and the archive ended with 30,001 flakes.
+
+### Bug 5: a killed save's hidden file can outlast later saves
+
+    timeout 1 snowflake pack winter.snow -n 50000000 &
+    sleep 0.1; timeout 1 snowflake pack winter.snow -n 50000000; wait
+    snowflake pack winter.snow -n 3; ls -lA
+
+**Right answer:** no hidden file is left. NOTES.md says that it "stays until the next save to the same
+name".
+
+**What it did:** the second pack's hidden file, of about 90 MB, stayed through a later `pack`, `add`
+and `resize`, in three tries of three. Ctrl-C on a `pack` that's waiting for a resize leaves one too.
+Repeating these commands didn't pile up more of them.
+
+### For the owner to decide
+- If the save's last sync fails, `add` exits with 3 and the flakes stay added, as NOTES.md allows.
+  But the message is only "the system reported an error", just as if nothing had been saved. So even
+  a person who reads it may add the flakes twice.
+- /dev/stdin is refused with 2 if it's a socket, which is how some programs feed their children.
+- `flock winter.snow snowflake add winter.snow mine.txt` waits on its own wrapper's lock. It prints
+  what it's waiting for, and doesn't end.
+- An add through one hard link leaves the archive's other names with the old flakes, with no message.
+
+### What else was tried, and was right
+- 3,498 runs of `pack`, `add`, `resize`, `rank` and `unpack`, each with one file system call made to
+  fail. None hung, left a broken archive or gave a wrong answer with exit code 0.
+- SIGINT, SIGTERM and SIGHUP while saving, waiting and reading drawings, and low limits on file size
+  and open files. The old archive stayed. An add and a resize kept its mode and owner.
+- A 4.5 GB archive of 36,000,000 flakes through every command that takes one, and to radius 41 and
+  back byte for byte, in about 100 MB of memory.
+- A drawing of random cells at radius 65,535, which came back cell for cell. Adding it took six
+  minutes and 5.5 GB, where README.md says "over a minute".
+- 6,000 sound and spoilt drawing files against a separate reader: each cell, and each line blamed.
+- Which flake a refused resize names when many batches have one, 1,000 times. One to four cores gave
+  the same bytes.
+- Drawings typed at a terminal, a terminal that hangs up, non-blocking pipes and closed streams.
+
+Not tried: real power cuts, a user other than root, and a processor with other vector instructions.
