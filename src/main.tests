@@ -258,6 +258,44 @@ fn failure(exit_code: Int, message: Str) -> CommandResult {
   CommandResult { exit_code, stderr: "snowflake: {message}\n" }
 }
 
+test "drawings whose lines end in carriage returns are all added" with scenarios {
+  with_archive(() => {
+    expect add_drawings("mine", "flake a\r#\rflake b\r.\rflake c\n#\n") == ranking_of([
+      "   1      1           1      0            1  six mirrors",
+      "   2      2           1      0            1  six mirrors",
+      "   3      3           1      0            1  six mirrors",
+    ])
+
+    porch = "flake from the porch\r  # . #\r . # # .\r# # # # .\r . # # .\r  # . #\r"
+    expect add_drawings("mine", porch)
+      == ranking_of(["   4      4           2      1            1  six mirrors"])
+    mixed = "flake d\r\r\n # .\r\n. # #\n\r . #\rflake e\r\n#\r"
+    expect add_drawings("mine", mixed) == ranking_of([
+      "   4      6           1      0            1  six mirrors",
+      "   6      5           2      1            1  two mirrors at 30",
+    ])
+
+    expect add_drawings("mine", "flake f\r#\r\nflake g\n\r # #\r\n# #\r # #\r")
+      == failure(2, `"drawn": line 6: this row is too short: it needs 3 cells, not 2`)
+    expect add_drawings("mine", "flake h\n #\r#\n# # #\n # #\n")
+      == failure(2, `"drawn": line 3: a new drawing has to begin here, with "flake"`)
+    expect add_drawings("mine", "flake i\r # #\r# # #\r")
+      == failure(2, `"drawn": line 3: the file ends before the drawing's last row`)
+
+    speck = "  . . .\n . . . .\n. . # . .\n . . . .\n  . . .\n"
+    kept = [
+      "flake 1\n{speck}",
+      "flake 2\n  . . .\n . . . .\n. . . . .\n . . . .\n  . . .\n",
+      "flake 3\n{speck}",
+      "flake 4\n  # . #\n . # # .\n# # # # .\n . # # .\n  # . #\n",
+      "flake 5\n  . . .\n . # . .\n. . # # .\n . . # .\n  . . .\n",
+      "flake 6\n{speck}",
+    ]
+
+    expect run_command("unpack mine") == CommandResult { stdout: kept.join("") }
+  })
+}
+
 test "bad drawings neither change an archive nor create one" with scenarios {
   name = each("winter", "new")
   with_archive(() => {
