@@ -26,11 +26,34 @@ test "reading undoes drawing" (samples: List<(Sample, SmallRadius)>) {
   expect read(drawn(flakes)) == flakes
 }
 
+table Ending | text: Str {
+  newline    | "\n"
+  old_mac    | "\r"
+  windows    | "\r\n"
+  spaced_out | " \r\t\n\r"
+}
+
+test "every drawing is read, whichever way each of its lines ends" (
+  samples: List<(Sample, SmallRadius)>,
+  first: Ending,
+  others: List<Ending>,
+) {
+  flakes = samples.map(((sample, radius)) => sample.flake(radius))
+  endings = [first] + others
+  var text = List<u8>()
+  for index, line in drawn(flakes).split('\n').list() {
+    text.extend(line)
+    text.extend(endings[index % endings.size].text)
+  }
+
+  expect read(text) == flakes
+}
+
 test "spaces, blank lines and the rest of a caption are ignored" {
   tidy = read("flake 1\n # .\n. # #\n . .\n")
   expect tidy.size == 1
   expect read("flake\n#.\n.##\n..") == tidy
-  expect read("\n \t\r\n  flakes, café #2.\r\n\n#\t.\r\n\r\n . # # \n.\r.\n\n ") == tidy
+  expect read("\n \t\r\n  flakes, café #2.\r\n\n#\t.\r\n\r\n . # # \n. .\r\n\n ") == tidy
   expect read("f l a k e\n#.\n.##\n..") == tidy
   expect read("") == [] and read("\n \r\n") == []
 }
@@ -60,6 +83,16 @@ test "a file that ends inside a drawing is blamed on its last line" {
   }
 }
 
+test "a carriage return and a newline end one line only if they come together, in that order" {
+  for (gap, line) in [("\r", 2), ("\r\n", 2), ("\n\r", 3), ("\r \n", 3), ("\r\r\n\n", 4)] {
+    expect complaint("flake{gap}o").starts_with("{line}: ")
+  }
+
+  // Wherever the reader's buffer ends, one of these has an ending that's split by it.
+  margin = each("", " ")
+  expect complaint("{margin}{"\r\n".repeat(40_000)}o").starts_with("40001: ")
+}
+
 test "a first row can give any radius up to the largest" {
   row = "#".repeat(65_536)
   expect complaint("flake\n{row}\n{row}.\n") == "3: the file ends before the drawing's last row"
@@ -67,8 +100,9 @@ test "a first row can give any radius up to the largest" {
 }
 
 // The plain version takes whole lines, and keeps a list of the widths that are still owed.
-fn plain_bad_line(text: [u8]) -> Int? {
-  var lines = text.split('\n').map(line => line.filter(byte => not " \t\r".bytes.has(byte)))
+fn plain_bad_line(untidy: [u8]) -> Int? {
+  text = untidy.replace("\r\n", "\n").replace("\r", "\n")
+  var lines = text.split('\n').map(line => line.filter(byte => not " \t".bytes.has(byte)))
   if text.ends_with("\n") { _ = lines.pop() }
 
   var owed = List<Int>(), has_caption = false
@@ -98,7 +132,7 @@ test "a spoiled text is blamed on the line that the plain version blames" (
   radii: List<SmallRadius>,
   slips: List<(u16, Slip)>,
 ) {
-  insertions = ["#", ".", " ", "\t", "\r", "\n", "flake", "\nflake\n", "f", "é"]
+  insertions = ["#", ".", " ", "\t", "\r", "\n", "\r\n", "flake", "\nflake\n", "f", "é"]
   var text = drawn(radii.map(radius => Flake.empty(radius % 3)))
   for (pick, slip) in slips {
     at = Int(pick) % (text.size + 1)
