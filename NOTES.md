@@ -22,6 +22,8 @@
 11. A resize happens whole or not at all, even if it's killed, and never undoes an add or a pack.
 12. An archive that `pack` or `add` made, resized to a larger radius and then back, is the same byte
     for byte.
+13. An add that succeeds adds every drawing, and gives the same archive whichever way their lines
+    end.
 
 ## Other rules
 - A tied vote falls to air.

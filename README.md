@@ -34,7 +34,8 @@ just the new flakes' rows of the ranking. This gathers a winter's winner:
     tmp/snowflake unpack tmp/winter.snow -f 882 | tmp/snowflake add tmp/best.snow /dev/stdin
 
 A drawing is a line that starts with `flake`, and then a hexagon of `#` for ice and `.` for air. A
-first row of R+1 cells gives it radius R. Spaces, tabs, carriage returns and blank lines are ignored.
+first row of R+1 cells gives it radius R. Spaces, tabs and blank lines are ignored. A line ends at a
+newline, a carriage return, or a carriage return and then a newline, and a file may mix them.
 
     flake from the porch
       # . #
@@ -143,7 +144,8 @@ are only tested.
   other resizes. It makes the same bytes as a plain version. test/resize.sh tries real kills and
   races, and takes 500,000 flakes to a larger radius and back.
 - The same flakes make the same bytes by `pack`, by one add or by many.
-- A bad drawing is blamed on the line that a plain reader blames.
+- Every drawing is read, however its lines end, and a bad one is blamed on the line that a plain
+  reader blames.
 - The fast code for growing, for drawing and for laying out the ranking gives the same answers as
   plain versions do. test/known_winters.sh has checksums of what the untuned program wrote.
 

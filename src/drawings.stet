@@ -13,7 +13,7 @@ const longest_first_row = 65_536
 pub data Mistake { line: Size, problem: Text }
 
 // `line` is the line that has the last byte which was read.
-pub type Drawings { input: io.Reader, line: Size = 0, is_within_line: Bool = false }
+pub type Drawings { input: io.Reader, line: Size = 0, last_byte: u8 = '\n' }
 
 pub fn open(path: Path) -> Drawings fails io.Error { Drawings { input: io.reader(path) } }
 
@@ -84,14 +84,17 @@ fn Drawings.start_line(edit self) -> u8? fails io.Error {
   }
 }
 
-// Returns the next byte that isn't ignored, or none at the end of the text.
+// Returns the next byte that isn't ignored, or none at the end of the text. Any line's ending, be
+// it a newline, a carriage return or the two together, comes as one newline.
 inline fn Drawings.next_mark(edit self) -> u8? fails io.Error {
   while @input.fill(1) > 0 {
     byte = @input.buffered()[0]
     @input.skip(1)
-    if not @is_within_line { @line += 1 }
-    @is_within_line = byte != '\n'
-    if byte is not ' ' | '\t' | '\r' { return byte }
+    previous = replace(edit @last_byte, byte)
+    if previous == '\r' and byte == '\n' { continue }
+    if previous is '\r' | '\n' { @line += 1 }
+    if byte == '\r' { return '\n' }
+    if byte is not ' ' | '\t' { return byte }
   }
 
   none
