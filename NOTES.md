@@ -1,10 +1,5 @@
 # Notes
 
-## Open questions
-- Should `resize` ever cut ice off a flake? Its ticket allows any smaller radius, and doesn't say
-  what becomes of ice that lies beyond it. Cutting would break rule 1 and couldn't be undone, so
-  such a resize is refused as a wrong request. If cutting is wanted, it could be an option.
-
 ## Rules that must always hold
 1. Every flake comes back cell for cell, including the centre and the cells on a mirror line.
 2. For the symmetry chosen, no other wedge could leave fewer flaws.
@@ -55,7 +50,7 @@
   added if the disk fails in the save's very last step, once the new archive has its name. The same
   goes for `resize` and the new radius.
 - If a flake has ice beyond the new radius, `resize` names the first such flake, exits with 2 and
-  changes nothing.
+  changes nothing. It never cuts ice, and has no option to.
 - A `resize` to the radius that the archive has already saves nothing, so it waits for no other
   command, and works on a read-only archive.
 - An archive is checked whole before any of it is printed. Extra bytes at its end are refused too.
