@@ -19,6 +19,7 @@
     for byte.
 13. An add that succeeds adds every drawing, and gives the same archive whichever way their lines
     end.
+14. An add or a resize never writes over flakes that it didn't read, short of the limit in README.md.
 
 ## Other rules
 - A tied vote falls to air.
@@ -46,6 +47,8 @@
   mistake. Spaces are ignored even inside the word `flake`, but a byte-order mark is a mistake.
 - Once it has read its drawings, an `add` waits for any other that's saving or creating the same
   archive. A `pack` or a `resize` waits for such an add too, and all three wait for a `resize`.
+- Once it has its turn, an `add` or a `resize` takes a `touch` of the archive for a change, but not
+  a `chmod` or a new hard link. If the archive goes while `add` reads its drawings, it creates one.
 - If `add` can't print its rows, the flakes stay added, and its message says so. They may also stay
   added if the disk fails in the save's very last step, once the new archive has its name. The same
   goes for `resize` and the new radius.
@@ -62,4 +65,5 @@
 - A file of over 2^56 bytes counts as one that can't be read.
 - `rank` reports what the archive stores, and doesn't hold the votes again.
 - The exit code is 1 for a refused archive, 2 for a wrong request or a file that can't be read, and
-  3 for a failed write. A closed pipe ends the program quietly, with 141.
+  3 for a failed write or an archive that changed under an `add` or a `resize`. A closed pipe ends
+  the program quietly, with 141.

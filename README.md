@@ -58,6 +58,18 @@ Each flake keeps its number and its centre, and is packed afresh, so its symmetr
 change. Only air is ever removed. If a flake has ice beyond the new radius, `resize` names that
 flake, exits with 2 and leaves the archive as it was.
 
+## If the archive changes meanwhile
+`add` and `resize` only replace the archive that they read, as they read it. If it's moved, removed,
+replaced or overwritten while they work, or a link to it is pointed elsewhere, they say that the
+archive changed, exit with 3 and save nothing. A change that comes before their turn may instead
+leave them working on what's there then.
+
+**The limit:** they look once more after the new archive is on the disk, just before they rename it
+into place. The system can't do both in one step, so another program's change in that last instant,
+usually some microseconds, is lost. So is what a program writes afterwards to the old file, if it
+still has that open. They go by the file's identity, size, time of modification and last four bytes,
+which are its checksum, and miss an edit that keeps all of those.
+
 ## Speed
 A winter of 5,000 flakes takes about 5 ms to pack, into 617 KB, and as long to unpack. These are the
 times for 500,000 flakes of radius 40, on four cores with AVX-512, with the output sent to /dev/null.
@@ -124,7 +136,6 @@ are only tested.
   of the archive has passed, and `add` has read its drawings. Neither prints on standard output
   until its save has succeeded, except that `resize` saves nothing if the archive has that radius
   already. Only this order is proved. What the checks catch and what's saved are only tested.
-  Nothing ensures that the file they replace is still the one they read: see REVIEWS.md.
 
 ## What's only tested
 - The round trip through a real file. That's tried on generated flakes with pieces of 1 to 256
@@ -143,6 +154,8 @@ are only tested.
 - A resize happens whole or not at all under the same faults, and takes turns with adds, packs and
   other resizes. It makes the same bytes as a plain version. test/resize.sh tries real kills and
   races, and takes 500,000 flakes to a larger radius and back.
+- An add or a resize saves nothing over an archive that has changed. That's simulated with nine kinds
+  of change before each file operation, and test/meanwhile.sh tries a real `mv`, `rm`, `cp` and `ln`.
 - The same flakes make the same bytes by `pack`, by one add or by many.
 - Every drawing is read, however its lines end, and a bad one is blamed on the line that a plain
   reader blames.

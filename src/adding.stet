@@ -2,24 +2,23 @@
 //
 // The final radius isn't known until the last drawing. So the drawings are first packed into small
 // archives in memory, and those are then merged with the one that's saved.
-import file_changes
 import file_details
 import io
 import ./archive { Damage }
 import ./drawings { Mistake }
-import ./locking
 import ./merging { Merger }
 import ./packing
 import ./ranking { Ranking }
 import ./reading { Archive }
 import ./record { Packer, TooWide }
+import ./saving
 
 // A packer keeps a summary of each flake, which for a tiny one is larger than its drawing.
 const usual_part_size = 16_384
 
 // Fails unless the path is free, or is a plain file that holds a sound archive.
 pub fn check_place(path: Path) fails io.Error | Damage {
-  if io.stat(path) is not none { _ = reading.open_to_replace(path) }
+  _ = reading.open_to_replace(path) catch io.Error { reason: :missing, .. } { return }
 }
 
 // Returns archives that have the drawings' flakes in order, some with air around them already.
@@ -46,18 +45,18 @@ pub data Added { ranking: Ranking, old_count: Size }
 
 // Saves the archive with the drawn flakes after its own, whole or not at all.
 pub fn add(take drawn: List<Archive>, path: Path) -> Added fails io.Error | Damage | TooWide {
-  claim if succeeds {
-    io.save_new returned _ or file_changes.save_by_writer returned _
-  }
+  claim if succeeds { io.save_new returned _ or saving.update returned _ }
 
   claim before io.save_new(_, bytes, _) { archive.is_whole(bytes) }
-  claim before reading.open(_, _) { io.File.lock returned _ }
+  claim never uses files except [files.read, io.save_new, saving.update, Merger.write]
 
   if io.stat(path) is none and create(drawn, path) is some(added) { return added }
 
-  _lock = locking.lock(path)
-  drawn.insert(0, reading.open(path))
-  rewrite(drawn, path)
+  saving.update(path, (take saved, edit out) => {
+    drawn.insert(0, saved)
+    merger = Merger.at_largest_radius(drawn)
+    Added { ranking: merger.write(edit out), old_count: merger.flake_counts[0] }
+  })
 }
 
 // Returns none if another command creates it first. Until then, there's no file to lock.
@@ -71,10 +70,4 @@ fn create(drawn: [Archive], path: Path) -> Added? {
   }
 
   Added { ranking, old_count: 0 }
-}
-
-// The first part is the archive that's replaced.
-fn rewrite(parts: [Archive], path: Path) -> Added {
-  merger = Merger.at_largest_radius(parts)
-  Added { ranking: merger.save(path), old_count: merger.flake_counts[0] }
 }

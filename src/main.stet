@@ -83,11 +83,12 @@ fn add(drawings_file: cli.File, file: cli.File) {
   claim before io.write_stdout(_) { adding.add returned _ }
   claim never uses Console except [io.write_stdout]
 
-  from_archive(file, () => adding.check_place(file.path()))
+  from_archive_to_replace(file, () => adding.check_place(file.path()))
   drawn = read_drawings(drawings_file)
   outlet = Outlet.apart_from(file.path())
   added = adding.add(drawn, file.path()) catch problem {
     fail match problem {
+      io.Error(e) if e.reason is :changed => archive_changed(file)
       io.Error(e) => failed_write(e, "{e}")
       Damage(damage) => refusal(file, damage)
       TooWide(_) => panic("an add never moves a flake to a smaller grid")
@@ -124,12 +125,11 @@ fn resize(file: cli.File, radius: Radius) {
   claim before io.write_stdout(_) { resizing.resize returned _ }
   claim never uses Console except [io.write_stdout]
 
-  checked = from_archive(file, () => reading.open_to_replace(file.path()))
+  checked = from_archive_to_replace(file, () => reading.open_to_replace(file.path()))
   outlet = Outlet.apart_from(file.path())
   ranked = resizing.resize(checked, file.path(), radius) catch problem {
     fail match problem {
-      // The archive may be removed while this waits for its turn.
-      io.Error(e) if e.reason is :missing => bad_request("{e}")
+      io.Error(e) if e.reason is :changed | :missing => archive_changed(file)
       io.Error(e) => failed_write(e, "{e}")
       Damage(damage) => refusal(file, damage)
       TooWide(flake) =>
@@ -211,6 +211,25 @@ fn from_archive<T: Owned>(file: cli.File, step: fn() -> T fails io.Error | Damag
       io.Error(e) => bad_request("{e}")
       Damage(damage) => refusal(file, damage)
     }
+  }
+}
+
+// The same for the first check of an archive that's to be replaced, where a change stops the save.
+fn from_archive_to_replace<T: Owned>(file: cli.File, step: fn() -> T fails io.Error | Damage) -> T
+    fails Failure {
+  step() catch problem {
+    fail match problem {
+      io.Error(e) if e.reason is :changed => archive_changed(file)
+      io.Error(e) => bad_request("{e}")
+      Damage(damage) => refusal(file, damage)
+    }
+  }
+}
+
+fn archive_changed(file: cli.File) -> Failure {
+  Failure {
+    exit_code: write_failed_code,
+    message: "\"{file.text()}\": the archive changed meanwhile, so nothing was saved",
   }
 }
 

@@ -674,7 +674,7 @@ fn outcome_of(steps: fn() -> CommandResult) -> Outcome {
   Outcome { printed, files }
 }
 
-fn archive_changed() -> CommandResult {
+fn changed_meanwhile() -> CommandResult {
   failure(3, `"top/here/current": the archive changed meanwhile, so nothing was saved`)
 }
 
@@ -693,7 +693,7 @@ fn check_change(change: Change, command: Str) {
     }),
     outcome_of(() => {
       change.make()
-      archive_changed()
+      changed_meanwhile()
     }),
   ]
 
@@ -751,7 +751,7 @@ test "links that move to and fro don't mix up two archives" with scenarios {
         change.make()
         run_command(command)
       }),
-      outcome_of(archive_changed),
+      outcome_of(changed_meanwhile),
     ]
 
     expect allowed.has(outcome_of(() => simulate(only: [], () => {

@@ -1,10 +1,10 @@
 // Joins archives into one, at a radius that needn't be any of theirs.
+import file_changes { Writer }
 import io
 import ./archive { Damage }
 import ./batches
 import ./flaw_list { Invalid }
 import ./grid { Radius }
-import ./locking
 import ./packing { Run }
 import ./ranking { Ranking }
 import ./reading { Archive, Stretch }
@@ -56,12 +56,7 @@ pub fn Merger.run(self, position: Size) -> Run fails io.Error | Damage | TooWide
   Run(records, summaries)
 }
 
-// Saves the joined archive whole or not at all, and returns its ranking.
-pub fn Merger.save(self, path: Path) -> Ranking fails io.Error | Damage | TooWide {
-  var ranking = Ranking(@radius)
-  locking.save(path, (edit out) => {
-    ranking = packing.write(edit out, @radius, @run_count(), at => @run(at))
-  })
-
-  ranking
+// Writes the joined archive, and returns its ranking.
+pub fn Merger.write(self, edit out: Writer) -> Ranking fails io.Error | Damage | TooWide {
+  packing.write(edit out, @radius, @run_count(), at => @run(at))
 }

@@ -62,6 +62,12 @@ pub fn open(path: Path, piece_size: Size = usual_piece_size) -> Archive fails io
   Archive(:memory(bytes), size, piece_size)
 }
 
+// Opens the archive in a plain file.
+pub fn open_plain(take file: io.File) -> Archive fails io.Error | Damage {
+  size = file.size()
+  Archive(:file(file), size, usual_piece_size)
+}
+
 // Fails unless the path is a plain file that holds a sound archive.
 pub fn open_to_replace(path: Path) -> Archive fails io.Error | Damage {
   claim if succeeds { Archive.find returned _ }
@@ -69,9 +75,15 @@ pub fn open_to_replace(path: Path) -> Archive fails io.Error | Damage {
   found = io.stat(path) else fail io.error(path, :missing)
   if found.kind == :folder { fail io.error(path, :is_folder) }
   if found.kind != :file { fail io.error(path, :not_file) }
-  opened = open(path)
-  _ = opened.find(Batch { first: 0, count: 0 }, 1)
-  opened
+  {
+    opened = open(path)
+    _ = opened.find(Batch { first: 0, count: 0 }, 1)
+    opened
+  } catch problem {
+    // An archive that's being overwritten can look wrong in any way.
+    if io.stat(path) != found { fail io.error(path, :changed) }
+    fail problem
+  }
 }
 
 // Reads a file to its end. A pipe may have none, so this stops once more bytes couldn't make it an

@@ -1,30 +1,32 @@
 // Gives an archive another radius.
-import file_changes
 import file_details
 import io
 import ./archive { Damage }
 import ./grid { Radius }
-import ./locking
 import ./merging { Merger }
 import ./ranking { Ranking }
 import ./reading { Archive }
 import ./record { TooWide }
+import ./saving
 
 // Saves the archive at this radius, whole or not at all, and returns its ranking. `checked` is what
 // the path held a moment ago, and another command may have replaced it since.
 pub fn resize(checked: Archive, path: Path, radius: Radius) -> Ranking
     fails io.Error | Damage | TooWide {
-  claim if checked.radius() == radius { file_changes.save_by_writer never called }
-  claim if succeeds and checked.radius() != radius { file_changes.save_by_writer returned _ }
-  claim before reading.open(_, _) { io.File.lock returned _ }
+  claim if checked.radius() == radius { saving.update never called }
+  claim if succeeds and checked.radius() != radius { saving.update returned _ }
+  claim never uses files except [files.read, io.sync_parent, saving.update, Merger.write]
 
   if checked.radius() == radius {
     // An earlier resize may have been killed just before its last sync.
     io.sync_parent(file_details.resolve_link(path))
-    return checked.rank()
+
+    // It has passed its check once, so it can only fail now if it's been overwritten.
+    return checked.rank() catch Damage(_) { fail io.error(path, :changed) }
   }
 
-  _lock = locking.lock(path)
-  parts = [reading.open(path)]
-  Merger(parts, radius).save(path)
+  saving.update(path, (take saved, edit out) => {
+    parts = [saved]
+    Merger(parts, radius).write(edit out)
+  })
 }

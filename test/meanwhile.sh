@@ -18,7 +18,7 @@ is_being_written() { set -- here/.winter.snow.*; [ -s "$1" ]; }
 stop_halfway() {
   [ "$command" = add ] && operand=radius$2 || operand=$2
   for _ in 1 2 3 4 5; do
-    rm -rf here
+    rm -rf here out err
     mkdir here
     cp "$1" here/winter.snow
     cp other.snow here/other.snow
