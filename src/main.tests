@@ -776,3 +776,40 @@ fn finish(process: HostProcess) -> CommandResult {
   exit_code = process.wait_for_exit(1h) else panic("nothing keeps it waiting")
   CommandResult { exit_code, stdout: process.stdout(), stderr: process.stderr() }
 }
+
+// What each command printed, and the archive afterwards.
+data Overlap { printed: List<CommandResult>, saved: List<u8>? }
+
+// Runs the commands one at a time in each order that begins with these, on a missing archive.
+fn in_every_order(commands: [Str], order: [Int]) -> List<Overlap> {
+  if order.size < commands.size {
+    left = List.filled_by(commands.size, index => index).filter(index => not order.has(index))
+    return left.flat_map(next => in_every_order(commands, order + [next]))
+  }
+
+  var printed = List.filled(commands.size, CommandResult {})
+  for index in order { printed[index] = run_command(commands[index]) }
+  saved = read_file_bytes("new")
+  scenarios.remove_file("new")
+  [Overlap { printed, saved }]
+}
+
+test "commands that overlap on a missing archive act as if they ran one at a time" with scenarios {
+  set_time_limit(120s)
+  commands = [
+    "pack new -n 1 -r 1",
+    each("pack new -n 2 -r 2", "add new drawn"),
+    each("resize new 3", "add new drawn"),
+    "add new drawn",
+  ]
+
+  with_archive(() => {
+    write_file("drawn", "flake\n#")
+    allowed = in_every_order(commands, [])
+    printed = simulate(
+      only: [],
+      () => tasks.map_index(commands.size, index => run_command(commands[index])),
+    )
+    expect allowed.has(Overlap { printed, saved: read_file_bytes("new") })
+  })
+}
