@@ -20,6 +20,8 @@
 13. An add that succeeds adds every drawing, and gives the same archive whichever way their lines
     end.
 14. An add or a resize never writes over flakes that it didn't read, short of the limit in README.md.
+15. Once an add has succeeded, no add or resize loses its flakes, however this program's commands
+    overlap.
 
 ## Other rules
 - A tied vote falls to air.
@@ -47,6 +49,8 @@
   mistake. Spaces are ignored even inside the word `flake`, but a byte-order mark is a mistake.
 - Once it has read its drawings, an `add` waits for any other that's saving or creating the same
   archive. A `pack` or a `resize` waits for such an add too, and all three wait for a `resize`.
+- A `pack` that creates an archive waits for other saves to that name, and they wait for it. If a
+  file comes to its name or goes from it while a `pack` works, it grows its flakes a second time.
 - Once it has its turn, an `add` or a `resize` takes a `touch` of the archive for a change, but not
   a `chmod` or a new hard link. If the archive goes while `add` reads its drawings, it creates one.
 - If `add` can't print its rows, the flakes stay added, and its message says so. They may also stay

@@ -66,7 +66,7 @@ leave them working on what's there then.
 
 **The limit:** they look once more after the new archive is on the disk, just before they rename it
 into place. The system can't do both in one step, so another program's change in that last instant,
-usually some microseconds, is lost. So is what a program writes afterwards to the old file, if it
+usually under a millisecond, is lost. So is what a program writes afterwards to the old file, if it
 still has that open. They go by the file's identity, size, time of modification and last four bytes,
 which are its checksum, and miss an edit that keeps all of those.
 
@@ -154,6 +154,8 @@ are only tested.
 - A resize happens whole or not at all under the same faults, and takes turns with adds, packs and
   other resizes. It makes the same bytes as a plain version. test/resize.sh tries real kills and
   races, and takes 500,000 flakes to a larger radius and back.
+- Packs, adds and resizes that overlap on a missing archive act as if they ran one at a time. That's
+  simulated with four at once, and test/slow_saves.sh holds up real syncs and renames.
 - An add or a resize saves nothing over an archive that has changed. That's simulated with nine kinds
   of change before each file operation, and test/meanwhile.sh tries a real `mv`, `rm`, `cp` and `ln`.
 - The same flakes make the same bytes by `pack`, by one add or by many.

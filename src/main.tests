@@ -101,7 +101,8 @@ test "a wrong request exits with 2, and a failed save with 3" with scenarios {
 }
 
 test "whatever fails, the archive is the old one or the new one" with scenarios {
-  with_archive(() => check_all_or_nothing("pack winter -n 2 -r 4", reads: ["rank winter"]))
+  name = each("winter", "new")
+  with_archive(() => check_all_or_nothing("pack {name} -n 2 -r 4", reads: ["rank {name}"]))
 }
 
 table Concurrent | arguments: Str {

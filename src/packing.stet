@@ -7,10 +7,10 @@ import ./archive
 import ./batches { Batch }
 import ./checksum { Checksum }
 import ./grid { Radius }
-import ./locking
 import ./nursery { Nursery }
 import ./ranking { Ranking }
 import ./record { Packer, Summary }
+import ./saving { Place }
 
 pub data Winter {
   flakes: Size = 100,   // how many flakes to grow
@@ -42,25 +42,19 @@ pub fn pack(winter: Winter, path: Path) -> Ranking fails io.Error {
   kind = io.stat(path)?.kind
   if kind == :pipe { return pack_in_memory(winter, path, :pipe) }
 
-  var ranking = Ranking(winter.radius), has_begun = false, lock: io.File? = none
-  locking.save(path, (edit out) => {
-    has_begun = true
-    grower = Nursery(winter.seed, winter.radius)
-    ranking = write(edit out, winter.radius, winter.run_count(), at => winter.run(grower, at))
-
-    // An add that's under way would undo this save. If the file can't be locked, there's none.
-    lock = locking.lock(path) catch _ { none }
-  }) catch e {
-    // A writer finds a device invalid, or a file that's named through /dev, but a bad path too.
-    if e.reason is :invalid and not has_begun and kind is some(found) and found != :folder {
+  place = Place.open(path) catch e {
+    // A device is invalid there, or a file that's named through /dev, but a bad path too.
+    if e.reason is :invalid and kind is some(found) and found != :folder {
       return pack_in_memory(winter, path, found)
     }
 
     fail e
   }
 
-  _ = take lock
-  ranking
+  grower = Nursery(winter.seed, winter.radius)
+  place.save((edit out) => {
+    write(edit out, winter.radius, winter.run_count(), at => winter.run(grower, at))
+  })
 }
 
 // Writes the archive that has these runs in order. They're made on all cores.

@@ -1,7 +1,8 @@
-// Replaces an archive whole or not at all, and never with a version of some other archive.
+// Saves archives whole or not at all, and keeps one save from undoing another.
 //
-// Commands take turns by a lock on the archive's file. Other programs ignore that, so just before
-// its rename, a save looks whether the file is still the one that it read.
+// Commands take turns by a lock on the archive's file. A save either holds that lock, or renames in
+// a way that fails if the name is taken. Other programs ignore the lock, so just before its rename,
+// an update looks whether the file is still the one that it read.
 import clock { Timer }
 import file_changes { Writer }
 import file_details
@@ -77,15 +78,39 @@ fn Held.check(self) fails io.Error {
 
 // A name in an open folder, where a path led. It stays put if a link on that path is moved, so
 // what's locked, read and replaced there are all one name.
-type Place { path: Path, target: Path, folder: io.File, name: FileName }
+pub type Place { path: Path, target: Path, folder: io.File, name: FileName }
 
-fn Place.open(path: Path) -> Place fails io.Error {
+pub fn Place.open(path: Path) -> Place fails io.Error {
   check_savable(path)
   target = file_details.resolve_link(path)
   name = target.name() else fail io.error(path, :invalid)
   match Disk.open_to_change(:path(target)) {
     :ok(folder) => Place { path, target, folder: io.File.of(folder, path.display()), name }
     :failed(reason) => fail io.error(path, reason)
+  }
+}
+
+// Saves what `fill` writes, in place of any file that's here. A draft is made either to replace a
+// file or to create one, so if one comes or goes meanwhile, `fill` is called again.
+pub fn Place.save<T: Owned>(self, fill: fn(edit Writer) -> T fails io.Error) -> T fails io.Error {
+  loop {
+    if @stat() is none {
+      (draft, made) = @draft(:nothing, fill) else continue
+      @publish(draft) catch io.Error { reason: :exists, .. } { continue }
+      return made
+    }
+
+    (draft, made) = @draft(:writable, fill) else continue
+    _lock: io.File? = @lock() catch e {
+      match e.reason {
+        :missing => continue
+        :unsupported => none  // On a disk without locks, no update can be under way.
+        else => fail e
+      }
+    }
+
+    @publish(draft)
+    return made
   }
 }
 
@@ -130,8 +155,8 @@ fn Place.lock(self) -> io.File fails io.Error {
 // A hidden file beside the archive, which is removed unless it's published.
 unique type Draft { file: io.File, id: FileId } cleanup Disk.unlink(id)
 
-// Writes and syncs a draft. Returns none, after a short wait, if another command is in the way
-// because it's trying to create the archive.
+// Writes and syncs a draft. Returns none, after a short wait, if another command's draft is in the
+// way. One that's to create the archive can't be begun beside another, nor another beside it.
 fn Place.draft<T: Owned, E>(
   self,
   overwrite: Overwrite,
