@@ -35,6 +35,7 @@ pub fn pack(winter: Winter, path: Path) -> Ranking fails io.Error {
   claim before send(_, _, bytes) { archive.is_whole(bytes) }
   claim before io.save(_, bytes, _) { archive.is_whole(bytes) }
   claim if succeeds { send returned _ or write returned _ }
+  claim never uses files except [files.read, send, Place.open, Place.save, write]
 
   // A write that fails partway isn't tried again from memory, where the winter may not fit.
   claim before pack_in_memory(_, _, _) { write never called }

@@ -20,6 +20,14 @@ pub fn update<T: Owned, E>(
   path: Path,
   rewrite: fn(take Archive, edit Writer) -> T fails E | io.Error | Damage,
 ) -> T fails E | io.Error | Damage {
+  claim before reading.open_plain(_) { io.File.lock returned _ }
+  claim if succeeds { Disk.publish returned :done }
+
+  // The file is found unchanged after every sync that comes before the rename.
+  claim before Disk.publish(_, _, _) {
+    io.File.sync returned _ and after io.File.sync(_) returned _ { Held.check returned _ }
+  }
+
   held = Place.open(path).hold() catch e {
     is_gone = e.reason is :missing | :not_folder | :is_folder | :not_file
     fail if is_gone { io.error(path, :changed) } else { e }
@@ -93,6 +101,16 @@ pub fn Place.open(path: Path) -> Place fails io.Error {
 // Saves what `fill` writes, in place of any file that's here. A draft is made either to replace a
 // file or to create one, so if one comes or goes meanwhile, `fill` is called again.
 pub fn Place.save<T: Owned>(self, fill: fn(edit Writer) -> T fails io.Error) -> T fails io.Error {
+  claim if succeeds { Disk.publish returned :done }
+
+  // A draft that could replace a file is only published with the lock, if the disk has locks.
+  claim before Disk.publish(_, _, _) {
+    last Disk.draft(_, _, overwrite) returned _
+      and (overwrite == :nothing
+        or Place.lock returned _
+        or Place.lock failed io.Error { reason: :unsupported, .. })
+  }
+
   loop {
     if @stat() is none {
       (draft, made) = @draft(:nothing, fill) else continue
