@@ -156,7 +156,7 @@ are only tested.
   races, and takes 500,000 flakes to a larger radius and back.
 - Packs, adds and resizes that overlap on a missing archive act as if they ran one at a time. That's
   simulated with four at once, and test/slow_saves.sh holds up real syncs and renames.
-- An add or a resize saves nothing over an archive that has changed. That's simulated with nine kinds
+- An add or a resize saves nothing over an archive that has changed. That's simulated with ten kinds
   of change before each file operation, and test/meanwhile.sh tries a real `mv`, `rm`, `cp` and `ln`.
 - The same flakes make the same bytes by `pack`, by one add or by many.
 - Every drawing is read, however its lines end, and a bad one is blamed on the line that a plain

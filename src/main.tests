@@ -606,6 +606,7 @@ type Change =
   | remove
   | rename_over
   | copy_over
+  | copy_twin_over
   | copy_over_in_disguise
   | copy_text_over
 
@@ -621,6 +622,7 @@ fn Change.make(self) {
     :remove => io.remove("top/a/winter")
     :rename_over => io.rename("top/a/other", "top/a/winter")
     :copy_over => file_changes.create("top/a/winter").add(io.read("other"))
+    :copy_twin_over => file_changes.create("top/a/winter").add(io.read("twin"))
     :copy_over_in_disguise => {
       before = io.stat("top/a/winter") else panic("it's there until it's changed")
       file_changes.create("top/a/winter").add(io.read("twin"))
@@ -738,7 +740,8 @@ test "whenever another program changes the archive, no flakes are written over" 
 test "a large archive that's copied over while it's checked isn't called damaged" with scenarios {
   set_time_limit(120s)
   command = each("add top/here/current drawn", "resize top/here/current 0")
-  with_archives_to_change(44_000, () => check_change(:copy_over, command))
+  change = each(Change.copy_over, :copy_twin_over)
+  with_archives_to_change(44_000, () => check_change(change, command))
 }
 
 test "links that move to and fro don't mix up two archives" with scenarios {
