@@ -136,6 +136,11 @@ are only tested.
   of the archive has passed, and `add` has read its drawings. Neither prints on standard output
   until its save has succeeded, except that `resize` saves nothing if the archive has that radius
   already. Only this order is proved. What the checks catch and what's saved are only tested.
+- **A save locks, and looks, before it renames.** `add` and `resize` take a lock before they read the
+  archive that they rewrite, and look at it again between their last sync of the new one and its
+  rename. `pack` takes a lock before any rename that could replace a file, unless the disk has no
+  locks. Again only the order is proved. That the lock keeps other commands out, and that the look
+  notices a change, are only tested.
 
 ## What's only tested
 - The round trip through a real file. That's tried on generated flakes with pieces of 1 to 256
