@@ -721,7 +721,11 @@ fn check_change(change: Change, command: Str) {
 
     if was_unsaved is none { break }
     if was_unsaved == true { last_before_save = operation }
-    if not allowed.has(outcome) { missed.push(operation) }
+    if not allowed.has(outcome) {
+      expect outcome.printed.exit_code == 0  // Only a save that goes ahead can be let off.
+      missed.push(operation)
+    }
+
     operation += 1
   }
 
