@@ -70,6 +70,20 @@ usually under a millisecond, is lost. So is what a program writes afterwards to 
 still has that open. They go by the file's identity, size, time of modification and last four bytes,
 which are its checksum, and miss an edit that keeps all of those.
 
+## Other limits
+- **If an `add` fails with a disk error, look before you repeat it.** When a save's last sync fails,
+  the new archive is already in place, but the message is the same as when nothing was saved. Run
+  `rank` to see whether your flakes are there, or you may add them twice.
+- **A killed save can leave a hidden file** beside the archive, with a name that ends in `.saving~`.
+  The next save to the same name usually removes it. But if the killed save began beside another,
+  its file can outlast later saves. You can delete it when no command is running.
+- **Other hard links to an archive keep the old flakes,** since a save puts a new file in the old
+  one's place. A symbolic link leads to the new file.
+- **A socket is refused as /dev/stdin,** with exit code 2. Some programs feed their children through
+  one, so use a pipe or a file there.
+- **`flock ARCHIVE` around an `add` waits forever,** since `add` needs that same lock. So do `pack`
+  and a `resize` to another radius. They take turns by themselves, and need no wrapper.
+
 ## Speed
 A winter of 5,000 flakes takes about 5 ms to pack, into 617 KB, and as long to unpack. These are the
 times for 500,000 flakes of radius 40, on four cores with AVX-512, with the output sent to /dev/null.
@@ -87,9 +101,9 @@ several times slower for each cell. One flake of the largest radius takes 2.7 GB
 core packs one at a time.
 
 Adding 5,000 drawings to those 500,000 flakes takes under a second, and so does widening them all by
-a ring. `add` reads about 100 MB of drawings a second, on one core, so one of the largest radius
-takes over a minute. It holds the new flakes in memory, packed, but neither their text nor the old
-archive.
+a ring. `add` reads about 100 MB of drawings a second, on one core. It holds the new flakes in memory,
+packed, but neither their text nor the old archive. Adding one random drawing of the largest radius
+was timed at six minutes and 5.5 GB.
 
 Resizing those 500,000 flakes from radius 40 to 60, or back, takes 0.6 s and under 15 MB. Narrowing
 from the largest radius takes 2.2 GB for each core.
