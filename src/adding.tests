@@ -1,7 +1,7 @@
 import system { FakeDisk }
 import ./flake { Flake }
 import ./grid { Radius }
-import ./helpers { SmallRadius, all_cells }
+import ./helpers { SmallRadius, archive_of, flake_with, ice_of }
 import ./samples { Sample }
 
 with Fs, Disk, FileInfo, FileControl = FakeDisk.new()
@@ -9,17 +9,7 @@ with Fs, Disk, FileInfo, FileControl = FakeDisk.new()
 // The plain version moves each flake to the largest grid by its cells' coordinates.
 fn plainly_packed(flakes: [Flake]) -> List<u8> {
   radius: Radius = flakes.map(flake => flake.radius).max() else 0
-  var records = List<u8>()
-  for flake in flakes {
-    var moved = Flake.empty(radius)
-    for cell in all_cells(flake.radius) {
-      if flake.is_ice(cell.number(flake.radius)) { moved.flip(cell.number(radius)) }
-    }
-
-    record.write(edit records, record.compress(moved), radius)
-  }
-
-  archive.encode(records, radius)
+  archive_of(flakes.map(flake => flake_with(ice_of(flake), radius)), radius)
 }
 
 test "drawings of any sizes make the plain version's archive, however they're dealt into adds" (

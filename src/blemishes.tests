@@ -1,3 +1,5 @@
+import ./helpers { ModestRadius }
+
 // A generator whose second draw is this one. The first chooses the number of attempts.
 fn rigged(draw: u64) -> Rng {
   inverse_of_9: u64 = 0x8e38_e38e_38e3_8e39
@@ -33,7 +35,6 @@ fn expect_plain_blemishes(rngs: [Rng], radius: Radius) {
   }
 }
 
-type ModestRadius = Int where 0 <= it <= 30
 type Seeds = List<u64> where it.size <= group_size
 
 test "the blemishes are the plain version's" (seeds: Seeds, radius: ModestRadius) {

@@ -1,4 +1,4 @@
-import ./helpers { SmallRadius, all_cells }
+import ./helpers { SmallRadius, all_cells, ice_of }
 import ./samples { Sample }
 
 fn drawing(flake: Flake) -> Text {
@@ -27,10 +27,6 @@ test "the smallest flake is just its centre" {
   expect drawing(flake) == ".\n"
 }
 
-fn ice(flake: Flake) -> List<Cell> {
-  all_cells(flake.radius).filter(cell => flake.is_ice(cell.number(flake.radius)))
-}
-
 test "a widened flake has its ice in the same cells" (
   sample: Sample,
   radius: SmallRadius,
@@ -38,7 +34,7 @@ test "a widened flake has its ice in the same cells" (
 ) {
   flake = sample.flake(radius)
   wider = flake.resized(radius + rings)
-  expect wider.radius == radius + rings and ice(wider) == ice(flake)
+  expect wider.radius == radius + rings and ice_of(wider) == ice_of(flake)
   expect wider.resized(radius) == flake
 }
 
@@ -48,7 +44,7 @@ test "one cell of ice fits just the grids that reach its ring, and stays where i
     flake.flip(cell.number(9))
     for radius in 0..=10 {
       expect flake.fits(radius) == (cell.ring() <= radius)
-      if flake.fits(radius) { expect ice(flake.resized(radius)) == [cell] }
+      if flake.fits(radius) { expect ice_of(flake.resized(radius)) == [cell] }
     }
   }
 }

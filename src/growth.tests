@@ -1,7 +1,6 @@
+import ./helpers { ModestRadius }
 import ./record
 import ./wedge
-
-type ModestRadius = Int where 0 <= it <= 50
 
 test "a seed repeats its winter, and flakes differ" {
   expect grow(7, 3, 20) == grow(7, 3, 20)

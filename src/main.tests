@@ -8,7 +8,7 @@ import server/scenarios {
   read_file_bytes, run_command, write_file,
 }
 import ./growth
-import ./record
+import ./helpers { archive_of }
 
 // Runs a test's commands on a machine where the file "winter" is an archive of three flakes.
 fn with_archive(scene: fn()) {
@@ -122,12 +122,8 @@ test "two commands at once act as if one ran after the other" (
 test "a winter of several batches makes the archive that one batch would" with scenarios {
   with_archive(() => {
     expect run_command("pack winter -n 1100 -r 3 -s 9").exit_code == 0
-    var records = List<u8>()
-    for index in 0..1100 {
-      record.write(edit records, record.compress(growth.grow(9, index, 3)), 3)
-    }
-
-    expect read_file_bytes("winter") == archive.encode(records, 3)
+    flakes = List.filled_by(1100, index => growth.grow(9, index, 3))
+    expect read_file_bytes("winter") == archive_of(flakes, 3)
   })
 }
 

@@ -1,19 +1,9 @@
 import system { FakeDisk }
 import ./flake { Flake }
-import ./helpers { SmallRadius }
+import ./helpers { SmallRadius, archive_of, records_of, wasteful_record }
 import ./samples { Sample }
-import ./wedge
 
 with Fs, Disk, FileInfo, FileControl = FakeDisk.new()
-
-fn records_of(flakes: [Flake]) -> List<u8> {
-  var records = List<u8>()
-  for flake in flakes {
-    record.write(edit records, record.compress(flake), flake.radius)
-  }
-
-  records
-}
 
 fn merged(parts: [Archive]) -> List<u8> { encoded(Merger.at_largest_radius(parts)) }
 
@@ -33,16 +23,14 @@ test "merging makes the archive that packing all the flakes at the largest radiu
     for flake in flakes { all.push(flake.resized(largest)) }
   }
 
-  expect merged(parts) == archive.encode(records_of(all), largest)
+  expect merged(parts) == archive_of(all, largest)
 }
 
 test "a record stays as it was stored, unless its radius grows" {
   flake = Sample { symmetry: :full, seed: 1, blemishes: [] }.flake(6)
-  var wasteful = List<u8>()
-  record.write(edit wasteful, wedge.fold(flake, :lopsided), 6)
+  wasteful = wasteful_record(flake)
   expect merged([Archive.of(wasteful, 6), Archive.of([], 6)]) == archive.encode(wasteful, 6)
-  expect merged([Archive.of(wasteful, 6), Archive.of([], 7)])
-    == archive.encode(records_of([flake.resized(7)]), 7)
+  expect merged([Archive.of(wasteful, 6), Archive.of([], 7)]) == archive_of([flake.resized(7)], 7)
 }
 
 test "small flakes that become large are packed a few at a time" {
@@ -61,6 +49,5 @@ test "a smaller radius is refused for the first flake that it would cut, whichev
   for edit flake in flakes[first..] { flake.flip(grid.Cell { q: 1, r: 1 }.number(3)) }
   parts = [Archive.of(records_of(flakes), 3)]
   expect encoded(Merger(parts, 1)) fails TooWide { index: first }
-  expect encoded(Merger(parts, 2))
-    == archive.encode(records_of(flakes.map(flake => flake.resized(2))), 2)
+  expect encoded(Merger(parts, 2)) == archive_of(flakes.map(flake => flake.resized(2)), 2)
 }

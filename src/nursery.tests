@@ -1,9 +1,10 @@
+import ./helpers { ModestRadius }
+
 fn expect_plain_growth(seed: u64, radius: Radius, batch: Batch) {
   expected = List.filled_by(batch.count, i => growth.grow(seed, batch.first + i, radius))
   expect Nursery(seed, radius).list(batch) == expected
 }
 
-type ModestRadius = Int where 0 <= it <= 50
 type FewFlakes = Int where 0 <= it <= 40
 
 test "the nursery grows the plain version's flakes" (

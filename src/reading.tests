@@ -1,6 +1,7 @@
 import crc
 import system { FakeDisk }
-import ./helpers { SmallRadius }
+import ./batches { all_flakes }
+import ./helpers { SmallRadius, archive_of }
 import ./packing
 import ./samples { Sample }
 import ./symmetry { Symmetry }
@@ -9,17 +10,10 @@ with Fs, Disk, FileInfo, FileControl = FakeDisk.new()
 
 const radius_offset = 12
 
-fn packed(flakes: [Flake], radius: Radius) -> List<u8> {
-  var records = List<u8>()
-  for flake in flakes { record.write(edit records, record.compress(flake), radius) }
-  archive.encode(records, radius)
-}
-
 fn one_of_each_symmetry() -> List<u8> {
-  packed(Symmetry.all.map(symmetry => Sample { symmetry, seed: 1, blemishes: [9, 70] }.flake(6)), 6)
+  flakes = Symmetry.all.map(symmetry => Sample { symmetry, seed: 1, blemishes: [9, 70] }.flake(6))
+  archive_of(flakes, 6)
 }
-
-const all_flakes = Batch { first: 0, count: 1000 }
 
 // Pieces this small split most records, and are smaller than some.
 fn opened(bytes: [u8], piece_size: Size = 20) -> Archive {
@@ -40,7 +34,7 @@ test "every flake comes back cell for cell" (
   batch_size: u8,
 ) {
   flakes = samples.map(sample => sample.flake(radius))
-  stored = opened(packed(flakes, radius), Int(piece_size) + 1)
+  stored = opened(archive_of(flakes, radius), Int(piece_size) + 1)
   expect stored.unpack(Batch { first: 0, count: flakes.size }, Int(batch_size) + 1) == flakes
 }
 

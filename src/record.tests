@@ -1,4 +1,4 @@
-import ./helpers { SmallRadius, all_cells }
+import ./helpers { SmallRadius, all_cells, flake_with, ice_of }
 import ./model
 import ./samples { Sample }
 
@@ -63,10 +63,5 @@ test "a tie between mirrors falls the same whichever way up a flake lies" {
 fn flaw_bytes(flake: Flake) -> Size { flaw_list.size(compress(flake).flaws.size, flake.radius) }
 
 fn moved(flake: Flake, move: model.Move) -> Flake {
-  var image = Flake.empty(flake.radius)
-  for cell in all_cells(flake.radius) {
-    if flake.is_ice(cell.number(flake.radius)) { image.flip(move.apply(cell).number(flake.radius)) }
-  }
-
-  image
+  flake_with(ice_of(flake).map(cell => move.apply(cell)), flake.radius)
 }

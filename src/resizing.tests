@@ -1,26 +1,13 @@
 import system { FakeDisk }
-import ./flake { Flake }
 import ./grid { Cell }
-import ./helpers { SmallRadius, all_cells }
+import ./helpers { SmallRadius, archive_of, flake_with, ice_of, wasteful_record }
 import ./samples { Sample }
-import ./wedge
 
 with Fs, Disk, FileInfo, FileControl = FakeDisk.new()
 
 // The plain version knows each flake by the coordinates of its ice.
 fn plainly_packed(flakes: [List<Cell>], radius: Radius) -> List<u8> {
-  var records = List<u8>()
-  for ice in flakes {
-    var flake = Flake.empty(radius)
-    for cell in ice { flake.flip(cell.number(radius)) }
-    record.write(edit records, record.compress(flake), radius)
-  }
-
-  archive.encode(records, radius)
-}
-
-fn ice_of(flake: Flake) -> List<Cell> {
-  all_cells(flake.radius).filter(cell => flake.is_ice(cell.number(flake.radius)))
+  archive_of(flakes.map(ice => flake_with(ice, radius)), radius)
 }
 
 fn resize_mine(radius: Radius) { _ = resize(reading.open_to_replace("mine"), "mine", radius) }
@@ -52,8 +39,7 @@ test "each resize makes the plain version's archive, or is refused if it would l
 
 test "at the archive's own radius, even a wasteful record keeps its bytes" {
   flake = Sample { symmetry: :full, seed: 1, blemishes: [] }.flake(6)
-  var wasteful = List<u8>()
-  record.write(edit wasteful, wedge.fold(flake, :lopsided), 6)
+  wasteful = wasteful_record(flake)
   io.save("mine", archive.encode(wasteful, 6))
   resize_mine(6)
   expect io.read("mine") == archive.encode(wasteful, 6)
