@@ -1,21 +1,10 @@
 #!/bin/sh
 # Tries `add` at its real size, and with the pipes, links, locks and kills of a real machine.
 set -eu
+. "$(dirname "$0")/helpers.sh"
 
-complain() {
-  echo "$1"
-  exit 1
-}
-
-# Takes an exit code, some words of the message, and the arguments of an add that should fail.
-expect_failure() {
-  code=0
-  timeout 20 "$PROGRAM" add "$3" "$4" > out 2> err || code=$?
-  [ "$code" = "$1" ] && grep -q "$2" err || complain "add $3 $4: got $code: $(cat err)"
-  test ! -s out
-}
-
-# The ticket's size. The new rows are the ranking's, though its columns have outgrown their titles.
+# Adds 5,000 drawings to 500,000 flakes. The new rows are the ranking's, though its columns have
+# outgrown their titles.
 "$PROGRAM" pack large.snow -n 500000 > /dev/null
 "$PROGRAM" grow -n 5000 -s 2 | timeout 20 "$PROGRAM" add large.snow /dev/stdin > shown
 "$PROGRAM" rank large.snow | awk 'NR == 1 || $2 > 500000' | cmp - shown
@@ -68,19 +57,21 @@ done
 
 mkfifo pipe
 mkdir folder
-for name in pipe /dev/null /dev/zero folder folder/; do expect_failure 2 "$name" "$name" wider; done
-cat old.snow | expect_failure 2 /dev/stdin /dev/stdin wider
-expect_failure 2 folder none.snow folder
-expect_failure 2 'line 1:' none.snow /dev/zero
-{ echo flake && yes '#' | tr -d '\n'; } 2> /dev/null | expect_failure 2 'line 2:' none.snow /dev/stdin
-expect_failure 3 none none.snow/ wider
+for name in pipe /dev/null /dev/zero folder folder/; do
+  expect_failure 2 "$name" add "$name" wider
+done
+
+cat old.snow | expect_failure 2 /dev/stdin add /dev/stdin wider
+expect_failure 2 folder add none.snow folder
+expect_failure 2 'line 1:' add none.snow /dev/zero
+{ echo flake && yes '#' | tr -d '\n'; } 2> /dev/null |
+  expect_failure 2 'line 2:' add none.snow /dev/stdin
+expect_failure 3 none add none.snow/ wider
 test ! -e none.snow
 
 # Rows that can't be printed don't undo the add, and none land in the archive.
 if [ -w /dev/full ]; then
-  code=0
-  "$PROGRAM" add old.snow wider > /dev/full 2> err || code=$?
-  [ "$code" = 3 ] && grep -q 'the flakes were added' err || complain "got $code: $(cat err)"
+  expect_lost_output 'the flakes were added' add old.snow wider
   cmp new.snow old.snow
 fi
 

@@ -1,11 +1,12 @@
 #!/bin/sh
 # Checks that a seed still gives the very bytes that it gave before the program was tuned.
 set -eu
+. "$(dirname "$0")/helpers.sh"
 
 # Takes a checksum, and compares it with that of standard input.
 expect_sum() {
   actual=$(cksum | cut -d ' ' -f 1)
-  [ "$actual" = "$1" ] || { echo "$2 of $winter: expected checksum $1, but got $actual"; exit 1; }
+  [ "$actual" = "$1" ] || complain "$2 of $winter: expected checksum $1, but got $actual"
 }
 
 # Takes the flakes, radius and seed, and the checksums of the archive, ranking and drawings.

@@ -1,11 +1,7 @@
 #!/bin/sh
 # Changes an archive with real programs, while an `add` or a `resize` of it is stopped halfway.
 set -eu
-
-complain() {
-  echo "$command: $1"
-  exit 1
-}
+. "$(dirname "$0")/helpers.sh"
 
 pid=
 trap '[ -z "$pid" ] || kill -KILL "$pid"' EXIT
@@ -29,10 +25,10 @@ stop_halfway() {
     kill -STOP "$pid" 2> /dev/null || :
     if "$4" && cmp -s "$1" here/winter.snow; then return; fi
     kill -CONT "$pid" 2> /dev/null || :
-    wait "$pid" || complain "$(cat err)"
+    wait "$pid" || complain "$command: $(cat err)"
   done
 
-  complain "it couldn't be stopped halfway"
+  complain "$command: it couldn't be stopped halfway"
 }
 
 # Lets the command go on, and takes the names that should be left.
@@ -42,9 +38,9 @@ expect_changed() {
   wait "$pid" || code=$?
   pid=
   wait
-  [ "$code" = 3 ] && grep -q 'the archive changed' err || complain "got $code: $(cat err)"
+  [ "$code" = 3 ] && grep -q 'the archive changed' err || complain "$command: got $code: $(cat err)"
   test ! -s out
-  [ "$(echo $(ls -A here))" = "$*" ] || complain "it left $(ls -A here)"
+  [ "$(echo $(ls -A here))" = "$*" ] || complain "$command: it left $(ls -A here)"
 }
 
 "$PROGRAM" pack large.snow -n 300000 > /dev/null

@@ -1,19 +1,7 @@
 #!/bin/sh
 # Tries `resize` at its real size, and with the pipes, links, locks and kills of a real machine.
 set -eu
-
-complain() {
-  echo "$1"
-  exit 1
-}
-
-# Takes an exit code, some words of the message, and the arguments of a resize that should fail.
-expect_failure() {
-  code=0
-  timeout 20 "$PROGRAM" resize "$3" "$4" > out 2> err || code=$?
-  [ "$code" = "$1" ] && grep -q "$2" err || complain "resize $3 $4: got $code: $(cat err)"
-  test ! -s out
-}
+. "$(dirname "$0")/helpers.sh"
 
 radius_of() {
   od -An -tu1 -j12 -N2 "$1" | awk 'NR == 1 { print $1 + 256 * $2 }'
@@ -41,8 +29,8 @@ mkdir late
 cp old.snow late/winter.snow
 "$PROGRAM" grow -n 1 -r 90 | "$PROGRAM" add late/winter.snow /dev/stdin > /dev/null
 cp late/winter.snow before.snow
-expect_failure 2 'flake 100001 has ice beyond radius 40' late/winter.snow 40
-(ulimit -f 100 && expect_failure 3 'too large' late/winter.snow 91)
+expect_failure 2 'flake 100001 has ice beyond radius 40' resize late/winter.snow 40
+(ulimit -f 100 && expect_failure 3 'too large' resize late/winter.snow 91)
 cmp before.snow late/winter.snow
 test "$(ls -A late)" = winter.snow
 
@@ -82,18 +70,16 @@ mkfifo pipe
 mkdir folder
 ln -s missing.snow dangling
 for name in pipe /dev/null /dev/zero folder folder/ missing.snow dangling; do
-  expect_failure 2 "$name" "$name" 40
+  expect_failure 2 "$name" resize "$name" 40
 done
 
-cat old.snow | expect_failure 2 /dev/stdin /dev/stdin 40
+cat old.snow | expect_failure 2 /dev/stdin resize /dev/stdin 40
 test ! -e missing.snow
 
 # A ranking that can't be printed doesn't undo the resize, and none of it lands in the archive.
 if [ -w /dev/full ]; then
   cp old.snow unprinted.snow
-  code=0
-  "$PROGRAM" resize unprinted.snow 60 > /dev/full 2> err || code=$?
-  [ "$code" = 3 ] && grep -q 'the archive was resized' err || complain "got $code: $(cat err)"
+  expect_lost_output 'the archive was resized' resize unprinted.snow 60
   cmp new.snow unprinted.snow
 fi
 

@@ -1,22 +1,7 @@
 #!/bin/sh
-# Tests the output and exit codes of the built program, $PROGRAM. It runs in an empty folder.
+# Tests the output and exit codes of the built program.
 set -eu
-
-# Runs a command, saves what it prints in the files out and err, and checks its exit code.
-expect_exit() {
-  expected_code=$1
-  shift
-  code=0
-  "$@" > out 2> err || code=$?
-  if [ "$code" != "$expected_code" ]; then
-    echo "$*: expected exit code $expected_code, but got $code: $(cat err)"
-    exit 1
-  fi
-}
-
-expect_text() {
-  grep -qF -- "$2" "$1" || { echo "expected '$2' in $1, but got: $(cat "$1")"; exit 1; }
-}
+. "$(dirname "$0")/helpers.sh"
 
 expect_exit 0 "$PROGRAM" pack winter.snow
 mv out ranking
@@ -31,9 +16,7 @@ expect_exit 0 "$PROGRAM" rank piped
 cmp winter.snow piped
 
 head -c 1000 winter.snow > cut.snow
-expect_exit 1 "$PROGRAM" rank cut.snow
-expect_text err 'cut short'
-test ! -s out
+expect_failure 1 'cut short' rank cut.snow
 
 # A large archive is read in pieces, and a pipe all at once.
 expect_exit 0 "$PROGRAM" pack large.snow --flakes 50000
@@ -42,15 +25,11 @@ cat large.snow | expect_exit 0 "$PROGRAM" rank /dev/stdin
 cmp ranking out
 
 head -c 5000000 large.snow > cut.snow
-expect_exit 1 "$PROGRAM" unpack cut.snow
-expect_text err 'cut short'
-test ! -s out
+expect_failure 1 'cut short' unpack cut.snow
 
 cp large.snow damaged.snow
 printf 'thaw' | dd of=damaged.snow bs=1 seek=5000000 conv=notrunc 2> /dev/null
-expect_exit 1 "$PROGRAM" unpack damaged.snow --flake 1
-expect_text err 'checksum is wrong'
-test ! -s out
+expect_failure 1 'checksum is wrong' unpack damaged.snow --flake 1
 
 # A reader that leaves early stops all the cores, quietly.
 { "$PROGRAM" unpack large.snow 2> err || echo $? > code; } | head -n 1 > out
@@ -60,13 +39,11 @@ test ! -s err
 # Output that can't be written is reported.
 if [ -w /dev/full ]; then
   for command in rank unpack; do
-    expect_exit 3 sh -c '"$0" "$1" large.snow > /dev/full' "$PROGRAM" "$command"
-    expect_text err 'the output is incomplete'
+    expect_lost_output 'the output is incomplete' "$command" large.snow
   done
 fi
 
-expect_exit 2 "$PROGRAM" rank missing
-expect_text err 'no such file or folder'
+expect_failure 2 'no such file or folder' rank missing
 
 expect_exit 0 "$PROGRAM" --help
 expect_text out usage

@@ -2,11 +2,9 @@
 # Overlaps two packs that create an archive with a resize and an add. strace holds up their system
 # calls, as a slow disk or a busy machine would.
 set -eu
+. "$(dirname "$0")/helpers.sh"
 
-if ! strace -o /dev/null true 2> /dev/null; then
-  echo "strace can't be used here" > "$SKIP_FILE"
-  exit 0
-fi
+strace -o /dev/null true 2> /dev/null || skip "strace can't be used here"
 
 # Takes some system calls, how long the first of them is held up, and the program's arguments.
 slowly() {
@@ -30,9 +28,9 @@ for calls in fsync /^rename; do
   resize=$!
   wait "$first_pack"
   number=$("$PROGRAM" add winter.snow drawn | awk 'NR == 2 { print $2 }')
-  wait "$resize" || { echo "slow $calls: the resize didn't get its turn"; exit 1; }
+  wait "$resize" || complain "slow $calls: the resize didn't get its turn"
 
   "$PROGRAM" resize winter.snow 60 > /dev/null
   "$PROGRAM" unpack winter.snow -f "$number" | tail -n +2 | cmp -s - expected ||
-    { echo "slow $calls: the added flake was lost"; exit 1; }
+    complain "slow $calls: the added flake was lost"
 done

@@ -1,11 +1,7 @@
 #!/bin/sh
 # Sends archives through pipes, descriptors and devices, which the simulated machine doesn't have.
 set -eu
-
-complain() {
-  echo "$1"
-  exit 1
-}
+. "$(dirname "$0")/helpers.sh"
 
 "$PROGRAM" pack winter.snow > ranking
 
@@ -61,10 +57,8 @@ expect_quiet_end 'grow -r 501'
 # A place that can't take the archive is refused before a winter is grown for it. This one would
 # take hours, though little memory before it's stopped.
 expect_early_refusal() {
-  code=0
-  timeout 10 "$PROGRAM" pack "$1" -n 100000000 -r 500 > shown 2> err || code=$?
-  [ "$code" = 3 ] || complain "pack $1: expected exit code 3, but got $code"
-  cmp nothing shown
+  expect_exit 3 timeout 10 "$PROGRAM" pack "$1" -n 100000000 -r 500
+  cmp nothing out
 }
 
 mkdir folder
@@ -83,12 +77,9 @@ expect_saved 'pipe & timeout 10 cat pipe > saved; wait $!' ranking
 # never end, so the program mustn't wait for them.
 expect_rest_unread() {
   for command in rank unpack; do
-    code=0
     { cat "$1" && head -c 50000000 /dev/zero && : > drained; } 2> /dev/null |
-      "$PROGRAM" "$command" /dev/stdin > shown 2> err || code=$?
-    [ "$code" = 1 ] && grep -q "$2" err || complain "$command $1: got $code: $(cat err)"
+      expect_failure 1 "$2" "$command" /dev/stdin
     [ ! -e drained ] || complain "$command $1: read the whole pipe before refusing it"
-    cmp nothing shown
   done
 }
 
