@@ -19,7 +19,7 @@ pub fn add_drawings(name: Str, text: Str) -> CommandResult {
 
 pub fn ranking_of(rows: [Str]) -> CommandResult {
   heading = "rank  flake  flaw bytes  flaws  wedge bytes  symmetry"
-  CommandResult { stdout: "{heading}\n{rows.join("\n")}\n" }
+  CommandResult { stdout: "{heading}\n{rows.map(row => "{row}\n").join("")}" }
 }
 
 pub fn failure(exit_code: Int, message: Str) -> CommandResult {

@@ -14,6 +14,8 @@ test "an archive that's cut short is refused, and none of it is printed" {
     expect run_command("rank cut") == refusal
     expect run_command("unpack cut") == refusal
     expect run_command("unpack cut -f 1") == refusal
+    write_file("cut", "SNO1")
+    expect run_command("rank cut") == refusal
   })
 }
 

@@ -158,6 +158,131 @@ pub const with_narrow_margin = """
 
   """
 
+// The six flakes of radius 9 that seed 22 grows.
+pub const winter_22 = """
+  flake 1
+           . . . . . . . . . .
+          . . . . . . . . . . .
+         . . . . . . . . . . . .
+        . . . # . . . . . # . . .
+       . . . . # # . . # # . . . .
+      . . . . # # . . . # # . . . .
+     . . . . . . # # # # . . . . . .
+    . . . . . . # # . # # . . . . . .
+   . . . . # . # . # # . # . # . . . .
+  . . . # # # # # # # # # . # # # . . .
+   . . . . # . # . # # . # . # . . . .
+    . . . . . . # # . # # . . . . . .
+     . . . . . . # # # # . . . . . .
+      . . . . # # . . . # # . . . .
+       . . . . # # . . # # . . . .
+        . . . # . . . . . # . . .
+         . . . . . . . . . . . .
+          . . . . . . . . . . .
+           . . . . . . . . . .
+  flake 2
+           # . . . . . . . . #
+          # # # . . . . . . # #
+         # # # # . . . . . # # .
+        # . # # # # # . # # . . .
+       # . . . # # # # # # # # . .
+      . . . # # # # # . # . # . # .
+     . . . . # # # # # # # . # # # .
+    . . . . . # . # # # # # # # # # .
+   . # # # . . # # # # # # # # # # # .
+  . # # # # # # # # # # # # # # # # # #
+   . # # # # # # # # # # # # # # # # #
+    . # # # # # # # # # # # # # # # #
+     . # # # # . # # # # . . # # # #
+      . # . . # # . # # # # # . # #
+       . . . # # # . . . # . . . .
+        . . . # # # # # # # # # .
+         . . # # # # . . # # # .
+          . # # # # # . . . # #
+           # # # # # . . . . #
+  flake 3
+           . . . . . . . . . .
+          . # # . . . . . # # .
+         . # # # . . . . # # # .
+        . . # # . . . . . # # . .
+       . . . . # . . . . # . . . .
+      . . . . . # . . . # . . . . .
+     . . . . . . # . . # . . . . . .
+    . . . . . . . # # # . . . . . . .
+   . # # . . . . # # # # . . . . # # .
+  . # # # # # # # # # # # # # # # # # .
+   . # # . . . . # # # # . . . . # # .
+    . . . . . . . # # # . . . . . . .
+     . . . . . . # . . # . . . . . .
+      . . . . . # . . . # . . . . .
+       . . . . # . . . . # . . . .
+        . . # # . . . . . # # . .
+         . # # # . . . . # # # .
+          . # # . . . . . # # .
+           . . . . . . . . . .
+  flake 4
+           . . . . . . . . . .
+          . # . # . . . # . # .
+         . . # # # . . # # # . .
+        . # # # # . . . # # # # .
+       . . # # # . . . . # # # . .
+      . . . . . # . . . # . . . . .
+     . . . . . . # . . # . . . . . .
+    . # # . . . . # # # . . . . # # .
+   . . # # . . . # # # # . . # # # . .
+  . # # # # # # # # # # # # # # # # # .
+   . # # # . . . # # # # . . . # # . .
+    . # # . . . . # # # . . . . # # .
+     . . . . . . # . . # . . . . . .
+      . . . . . # . . . # . . . . .
+       . . # # # . . . . # # # . .
+        . # # # # . . . # # # # .
+         . . # # # . . # # # . .
+          . # . # . . . # . # .
+           . . . . . . . . . .
+  flake 5
+           # . . . . . . . . #
+          . # . . # . . . . # .
+         . . # . # . . . . # . .
+        . . . # # . . . . # . . .
+       . . . . # . # . . # # # # .
+      . . . . . # # . # # . . . . .
+     . # . . . # # . . # # # . . . .
+    . . # . # . . # . # . . . . . . .
+   . . . # . # . . # # . . # . . . . .
+  # # # # # # # # # # # # # # # # # . #
+   . . . . . # . . # # . . # . # . . .
+    . . . . . . . # . # . . # . # . .
+     . . . . # # # . . # # . # . # .
+      . . . . . # # . # # . . . . .
+       . # # # # . . # . # . . . .
+        . . . # . . . . # # . . .
+         . . # . . . . # . # . .
+          . # . . . . # . . # .
+           # . . . . . . . . #
+  flake 6
+           # . . . . . . . . #
+          . # # . . . . . # # .
+         . # # # . . . . # # # .
+        . . # # . . . . . # # . .
+       . . . . # . . . . # . . . .
+      . . . . . # # . # # . . . . .
+     . . . . . # # # # # # . . . . .
+    . . . . . . # # . # # . . . . . .
+   . # # # . # # . # # . # # . . # # .
+  # # # # # # # # # # # # # # # # # # .
+   . # # . . # # . # # . # # . . # # .
+    . . . . . . # # . # # . . . . . .
+     . . . . . # # # # # # . . . . .
+      . . . . . # # . # # . . . . .
+       . . . . # . . . . # . . . .
+        . . # . . . . . . # # . .
+         . # # # . . . . # # # .
+          . # # . . . . . # # .
+           # . . . . . . . . #
+
+  """
+
 pub fn write_drawings() {
   write_file("speck", speck)
   write_file("star", large_star)

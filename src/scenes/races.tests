@@ -1,6 +1,9 @@
 // Runs the program's own commands at the same time.
+import sim
 import tasks
-import server/scenarios { CommandResult, check_concurrent, read_file_bytes, run_command }
+import server/scenarios {
+  CommandResult, check_concurrent, read_file_bytes, run_command, start_command,
+}
 import ../main { with_archive, with_machine }
 import ./pictures { write_drawings }
 
@@ -36,6 +39,33 @@ test "two commands that both create an archive don't undo each other" {
   with_machine(() => {
     write_drawings()
     check_concurrent(first, second)
+  })
+}
+
+// A pack that's creating the archive has no file there yet for the add to lock.
+test "an add that waits long to create an archive says what it's waiting for" {
+  with_machine(() => {
+    write_drawings()
+    var messages = List<Text>()
+    loop {
+      (_, seen) = sim.pause_at_file_operation(
+        messages.size + 1,
+        1m,
+        () => run_command("pack new -n 1"),
+        _ => {
+          adder = start_command("add new speck")
+          _ = adder.wait_for_exit(15s)
+          adder
+        },
+      )
+
+      adder = seen else break
+      expect adder.wait_for_exit(1m) == 0
+      messages.push(adder.stderr())
+      scenarios.remove_file("new")
+    }
+
+    expect messages.any(message => message.starts_with("waiting for the lock on new"))
   })
 }
 

@@ -2,9 +2,32 @@
 import server/scenarios { CommandResult, read_file_bytes, run_command }
 import ../growth
 import ../helpers { archive_of }
-import ../main { failure, with_archive, with_machine }
+import ../main { failure, ranking_of, with_archive, with_machine }
+import ./pictures { winter_22 }
 
 with scenarios
+
+test "a known winter is grown, packed, unpacked and replaced" {
+  with_machine(() => {
+    expect run_command("grow --flakes 6 --radius 9 --seed 22")
+      == CommandResult { stdout: winter_22 }
+    expect run_command("pack winter -n 6 -r 9 -s 22") == ranking_of([
+      "   1      3           1      0            4  six mirrors",
+      "   2      1           3      1            4  six mirrors",
+      "   3      4           4      2            4  six mirrors",
+      "   4      5           4      2            6  six turns",
+      "   5      6           5      3            4  six mirrors",
+      "   6      2           -      -           34  lopsided",
+    ])
+
+    expect run_command("resize winter 8") == failure(2, `"winter": flake 2 has ice beyond radius 8`)
+    third = winter_22.lines()[40..60].join("\n") + "\n"
+    expect run_command("unpack winter --flake 3") == CommandResult { stdout: third }
+    expect run_command("pack winter --flakes 0") == ranking_of([])
+    expect run_command("unpack winter --flake 1")
+      == failure(2, "there's no flake 1: the archive has 0")
+  })
+}
 
 test "rank prints from the archive what pack printed" {
   with_machine(() => {
@@ -37,9 +60,8 @@ test "unpack can draw one flake" {
 
 test "a winter without snow has an empty ranking" {
   with_archive(() => {
-    empty = CommandResult { stdout: "rank  flake  flaw bytes  flaws  wedge bytes  symmetry\n" }
-    expect run_command("pack winter -n 0") == empty
-    expect run_command("rank winter") == empty
+    expect run_command("pack winter -n 0") == ranking_of([])
+    expect run_command("rank winter") == ranking_of([])
     expect run_command("unpack winter") == CommandResult {}
   })
 }
@@ -60,5 +82,6 @@ test "a wrong request exits with 2, and a failed save with 3" {
     }
 
     expect run_command("pack no/x -n 1") == failure(3, `"no/x": no such file or folder`)
+    expect run_command("pack no/x") == failure(3, `"no/x": no such file or folder`)
   })
 }
