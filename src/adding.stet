@@ -7,11 +7,11 @@ import io
 import ./archive { Damage }
 import ./drawings { Mistake }
 import ./merging { Merger }
-import ./packing
 import ./ranking { Ranking }
 import ./reading { Archive }
 import ./record { Packer, TooWide }
 import ./saving
+import ./writing
 
 // A packer keeps a summary of each flake, which for a tiny one is larger than its drawing.
 const usual_part_size = 16_384
@@ -62,7 +62,7 @@ pub fn add(take drawn: List<Archive>, path: Path) -> Added fails io.Error | Dama
 // Returns none if another command creates it first. Until then, there's no file to lock.
 fn create(drawn: [Archive], path: Path) -> Added? {
   merger = Merger.at_largest_radius(drawn)
-  (bytes, ranking) = packing.encode(merger.radius, merger.run_count(), at => merger.run(at))
+  (bytes, ranking) = writing.encode(merger.radius, merger.run_count(), at => merger.run(at))
 
   // Unlike other saves, this one wouldn't follow a link to where the archive belongs.
   io.save_new(file_details.resolve_link(path), bytes) catch io.Error { reason: :exists, .. } {

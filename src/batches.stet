@@ -9,12 +9,6 @@ pub const most_flakes: Size = 1 << 56
 
 pub const all_flakes = Batch { first: 0, count: most_flakes }
 
-// The batch at this position, when `total` flakes are dealt `size` at a time.
-pub fn Batch.at(position: Size, size: Size, total: Size) -> Batch {
-  first = position * size
-  Batch { first, count: min(size, total - first) }
-}
-
 // Runs `work` on each position in `0..count`, on all cores, and passes the results to `add` in
 // order. Only a few are held at a time.
 pub fn fold<Total: Owned, Part: Copy + Owned, E: Copy>(

@@ -9,13 +9,14 @@ import ./drawings { Mistake }
 import ./flake { Flake }
 import ./grid { Radius }
 import ./nursery { Nursery }
-import ./packing { Winter }
+import ./packing
 import ./painting { Painter }
 import ./ranking { Ranking, too_many_flakes }
 import ./reading
 import ./record { TooWide }
 import ./resizing
 import ./turns
+import ./winter { Winter }
 
 // Stores each snowflake as one voted wedge and its flaws, and ranks flakes by their flaws' bytes.
 type Command =
@@ -242,8 +243,8 @@ fn bad_request(message: Str) -> Failure { Failure { exit_code: bad_request_code,
 fn grow(winter: Winter) {
   grower = Nursery(winter.seed, winter.radius)
   batch_size = painting.batch_size(winter.radius)
-  draw(winter.radius, winter.flakes.ceil_div(batch_size), position => {
-    batch = Batch.at(position, batch_size, winter.flakes)
+  draw(winter.radius, winter.batch_count(batch_size), position => {
+    batch = winter.batch(position, batch_size)
     flakes = grower.list(batch)
     Numbered { first_number: batch.first + 1, flakes }
   })

@@ -5,10 +5,10 @@ import ./archive { Damage }
 import ./batches
 import ./flaw_list { Invalid }
 import ./grid { Radius }
-import ./packing { Run }
 import ./ranking { Ranking }
 import ./reading { Archive, Stretch }
 import ./record { Layout, TooWide }
+import ./writing { Run }
 
 // Each of the parts' stretches becomes one run of the joined archive.
 pub type Merger {
@@ -25,7 +25,7 @@ pub fn Merger.new(parts: [Archive], radius: Radius) -> Merger fails io.Error | D
   var flake_counts = List<Size>(), sources = List<Source>()
   for part_index, each in parts {
     // A run's flakes are held on both grids, so it's the larger that limits how many it has.
-    batch_size = packing.batch_size(max(each.radius(), radius))
+    batch_size = writing.batch_size(max(each.radius(), radius))
     (stretches, count) = each.find(batches.all_flakes, batch_size)
     flake_counts.push(count)
     for stretch in stretches { sources.push(Source { part_index, stretch }) }
@@ -58,5 +58,5 @@ pub fn Merger.run(self, position: Size) -> Run fails io.Error | Damage | TooWide
 
 // Writes the joined archive, and returns its ranking.
 pub fn Merger.write(self, edit out: Writer) -> Ranking fails io.Error | Damage | TooWide {
-  packing.write(edit out, @radius, @run_count(), at => @run(at))
+  writing.write(edit out, @radius, @run_count(), at => @run(at))
 }

@@ -8,7 +8,7 @@ with Fs, Disk, FileInfo, FileControl = FakeDisk.new()
 fn merged(parts: [Archive]) -> List<u8> { encoded(Merger.at_largest_radius(parts)) }
 
 fn encoded(merger: Merger) -> List<u8> {
-  packing.encode(merger.radius, merger.run_count(), at => merger.run(at)).0
+  writing.encode(merger.radius, merger.run_count(), at => merger.run(at)).0
 }
 
 test "merging makes the archive that packing all the flakes at the largest radius would" (

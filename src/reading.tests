@@ -5,6 +5,7 @@ import ./helpers { SmallRadius, archive_of }
 import ./packing
 import ./samples { Sample }
 import ./symmetry { Symmetry }
+import ./winter { Winter }
 
 with Fs, Disk, FileInfo, FileControl = FakeDisk.new()
 
@@ -64,7 +65,7 @@ test "a pack to the same name doesn't disturb an archive that's open" {
   flakes = decode(one_of_each_symmetry())
   stored = opened(one_of_each_symmetry())
   (stretches, _) = stored.find(all_flakes, 3)
-  _ = packing.pack(packing.Winter { flakes: 2, radius: 4 }, "winter")
+  _ = packing.pack(Winter { flakes: 2, radius: 4 }, "winter")
   expect open("winter").radius() == 4
   expect stretches.flat_map(stretch => stored.flakes(stretch)) == flakes
 }
