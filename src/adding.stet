@@ -11,10 +11,10 @@ import ./ranking { Ranking }
 import ./reading { Archive }
 import ./record { Packer, TooWide }
 import ./saving
-import ./writing
 
-// A packer keeps a summary of each flake, which for a tiny one is larger than its drawing.
-const usual_part_size = 16_384
+// The most flakes that one of the small archives holds. A packer keeps a summary of each, which for
+// a tiny flake is larger than its drawing.
+const usual_flake_limit = 16_384
 
 // Fails unless the path is free, or is a plain file that holds a sound archive.
 pub fn check_place(path: Path) fails io.Error | Damage {
@@ -22,22 +22,22 @@ pub fn check_place(path: Path) fails io.Error | Damage {
 }
 
 // Returns archives that have the drawings' flakes in order, some with air around them already.
-pub fn pack_drawings(path: Path, part_size: Size = usual_part_size) -> List<Archive>
+pub fn pack_drawings(path: Path, flake_limit: Size = usual_flake_limit) -> List<Archive>
     fails io.Error | Mistake {
-  var input = drawings.open(path), parts = List<Archive>()
+  var input = drawings.open(path), archives = List<Archive>()
   var next = input.next(), radius = 0
   while next is some(first) {
     radius = max(radius, first.radius)
     var packer = Packer(radius, 1)
-    while next is some(flake) and flake.radius <= radius and packer.summaries.size < part_size {
+    while next is some(flake) and flake.radius <= radius and packer.summaries.size < flake_limit {
       if flake.radius == radius { packer.add(flake) } else { packer.add(flake.resized(radius)) }
       next = input.next()
     }
 
-    parts.push(Archive.of(packer.records, radius))
+    archives.push(Archive.of(packer.records, radius))
   }
 
-  parts
+  archives
 }
 
 // The whole archive's ranking, and how many of its flakes it had before.
@@ -62,7 +62,7 @@ pub fn add(take drawn: List<Archive>, path: Path) -> Added fails io.Error | Dama
 // Returns none if another command creates it first. Until then, there's no file to lock.
 fn create(drawn: [Archive], path: Path) -> Added? {
   merger = Merger.at_largest_radius(drawn)
-  (bytes, ranking) = writing.encode(merger.radius, merger.run_count(), at => merger.run(at))
+  (bytes, ranking) = merger.encode()
 
   // Unlike other saves, this one wouldn't follow a link to where the archive belongs.
   io.save_new(file_details.resolve_link(path), bytes) catch io.Error { reason: :exists, .. } {

@@ -14,7 +14,7 @@ fn plainly_packed(flakes: [Flake]) -> List<u8> {
 
 test "drawings of any sizes make the plain version's archive, however they're dealt into adds" (
   steps: List<(Sample, SmallRadius, Bool)>,
-  part_size: SmallRadius,
+  flake_limit: SmallRadius,
 ) {
   var flakes = List<Flake>(), text = List<u8>(), saved_count = 0
   for (sample, radius, ends_add) in steps {
@@ -25,7 +25,7 @@ test "drawings of any sizes make the plain version's archive, however they're de
     if not ends_add and flakes.size < steps.size { continue }
 
     io.save("drawn", replace(edit text, []))
-    expect add(pack_drawings("drawn", part_size + 1), "mine").old_count == saved_count
+    expect add(pack_drawings("drawn", flake_limit + 1), "mine").old_count == saved_count
     expect io.read("mine") == plainly_packed(flakes)
     saved_count = flakes.size
   }

@@ -190,17 +190,17 @@ fn unpack(file: cli.File, selection: Selection) {
     none => all_flakes
   }
 
-  (stretches, count) =
+  (found, count) =
     from_archive(file, () => packed.find(wanted, painting.batch_size(packed.radius())))
 
   if selection.flake is some(number) and number > count {
     fail bad_request("there's no flake {number}: the archive has {count}")
   }
 
-  draw(packed.radius(), stretches.size, position => {
-    stretch = stretches[position]
-    flakes = from_archive(file, () => packed.flakes(stretch))
-    Numbered { first_number: stretch.first + 1, flakes }
+  draw(packed.radius(), found.size, position => {
+    batch = found[position]
+    flakes = from_archive(file, () => packed.flakes(batch))
+    Numbered { first_number: batch.first + 1, flakes }
   })
 }
 
@@ -271,7 +271,7 @@ fn draw(
     batch = batch_at(position)
     for index, flake in batch.flakes {
       text.extend(painting.caption(batch.first_number + index))
-      flake.draw(line => print_in_pieces(edit text, line))
+      flake.draw(line => print_buffered(edit text, line))
     }
   }
 
@@ -279,7 +279,7 @@ fn draw(
 }
 
 // Adds to the text that's waiting, and prints it all once there's enough for a large write.
-fn print_in_pieces(edit waiting: List<u8>, more: [u8]) {
+fn print_buffered(edit waiting: List<u8>, more: [u8]) {
   waiting.extend(more)
   if waiting.size >= 64 * 1024 {
     print(waiting)

@@ -6,57 +6,65 @@ import ./batches
 import ./flaw_list { Invalid }
 import ./grid { Radius }
 import ./ranking { Ranking }
-import ./reading { Archive, Stretch }
+import ./reading { Archive, StoredBatch }
 import ./record { Layout, TooWide }
-import ./writing { Run }
+import ./writing { PackedBatch }
 
-// Each of the parts' stretches becomes one run of the joined archive.
+// Each batch that's stored in the archives becomes one batch of the joined archive.
 pub type Merger {
-  parts: [Archive],
+  archives: [Archive],
   pub readonly radius: Radius,
-  pub readonly flake_counts: List<Size>,  // of each part
+  pub readonly flake_counts: List<Size>,  // of each archive
   sources: List<Source>,
 }
 
-type Source { part_index: Size, stretch: Stretch }
+type Source { archive_index: Size, batch: StoredBatch }
 
-// Checks each part whole.
-pub fn Merger.new(parts: [Archive], radius: Radius) -> Merger fails io.Error | Damage {
+// Checks each archive whole.
+pub fn Merger.new(archives: [Archive], radius: Radius) -> Merger fails io.Error | Damage {
   var flake_counts = List<Size>(), sources = List<Source>()
-  for part_index, each in parts {
-    // A run's flakes are held on both grids, so it's the larger that limits how many it has.
+  for archive_index, each in archives {
+    // A batch's flakes are held on both grids, so it's the larger that limits how many it has.
     batch_size = writing.batch_size(max(each.radius(), radius))
-    (stretches, count) = each.find(batches.all_flakes, batch_size)
+    (found, count) = each.find(batches.all_flakes, batch_size)
     flake_counts.push(count)
-    for stretch in stretches { sources.push(Source { part_index, stretch }) }
+    for batch in found { sources.push(Source { archive_index, batch }) }
   }
 
-  Merger { parts, radius, flake_counts, sources }
+  Merger { archives, radius, flake_counts, sources }
 }
 
-// The largest of the parts' radii has room for every flake.
-pub fn Merger.at_largest_radius(parts: [Archive]) -> Merger fails io.Error | Damage {
-  Merger(parts, parts.map(each => each.radius()).max() else panic("there's something to merge"))
+// The largest of the archives' radii has room for every flake.
+pub fn Merger.at_largest_radius(archives: [Archive]) -> Merger fails io.Error | Damage {
+  largest = archives.map(each => each.radius()).max() else panic("there's something to merge")
+  Merger(archives, largest)
 }
 
-pub fn Merger.run_count(self) -> Size { @sources.size }
+pub fn Merger.batch_count(self) -> Size { @sources.size }
 
-// A flake that's too wide is reported by its index in its own part.
-pub fn Merger.run(self, position: Size) -> Run fails io.Error | Damage | TooWide {
+// A flake that's too wide is reported by its index in its own archive.
+pub fn Merger.batch(self, position: Size) -> PackedBatch fails io.Error | Damage | TooWide {
   source = @sources[position]
-  stored = @parts[source.part_index]
-  bytes = stored.records(source.stretch)
+  stored = @archives[source.archive_index]
+  bytes = stored.records(source.batch)
   (records, summaries) = Layout(stored.radius()).refit(bytes, @radius) catch problem {
     match problem {
       Invalid(_) => fail Damage.bad_flake
-      TooWide(flake) => fail TooWide { index: source.stretch.first + flake.index }
+      TooWide(flake) => fail TooWide { index: source.batch.first + flake.index }
     }
   }
 
-  Run(records, summaries)
+  PackedBatch(records, summaries)
 }
 
 // Writes the joined archive, and returns its ranking.
 pub fn Merger.write(self, edit out: Writer) -> Ranking fails io.Error | Damage | TooWide {
-  writing.write(edit out, @radius, @run_count(), at => @run(at))
+  writing.write(edit out, @radius, @batch_count(), at => @batch(at))
+}
+
+// Returns the joined archive's bytes, and its ranking.
+pub fn Merger.encode(self) -> (List<u8>, Ranking) fails io.Error | Damage | TooWide {
+  claim if succeeds { archive.is_whole(result.0) }
+
+  writing.encode(@radius, @batch_count(), at => @batch(at))
 }

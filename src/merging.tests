@@ -5,25 +5,21 @@ import ./samples { Sample }
 
 with Fs, Disk, FileInfo, FileControl = FakeDisk.new()
 
-fn merged(parts: [Archive]) -> List<u8> { encoded(Merger.at_largest_radius(parts)) }
-
-fn encoded(merger: Merger) -> List<u8> {
-  writing.encode(merger.radius, merger.run_count(), at => merger.run(at)).0
-}
+fn merged(archives: [Archive]) -> List<u8> { Merger.at_largest_radius(archives).encode().0 }
 
 test "merging makes the archive that packing all the flakes at the largest radius would" (
   first: (List<Sample>, SmallRadius),
   second: (List<Sample>, SmallRadius),
 ) {
   largest = max(first.1, second.1)
-  var parts = List<Archive>(), all = List<Flake>()
+  var archives = List<Archive>(), all = List<Flake>()
   for (samples, radius) in [first, second] {
     flakes = samples.map(sample => sample.flake(radius))
-    parts.push(Archive.of(records_of(flakes), radius))
+    archives.push(Archive.of(records_of(flakes), radius))
     for flake in flakes { all.push(flake.resized(largest)) }
   }
 
-  expect merged(parts) == archive_of(all, largest)
+  expect merged(archives) == archive_of(all, largest)
 }
 
 test "a record stays as it was stored, unless its radius grows" {
@@ -34,20 +30,20 @@ test "a record stays as it was stored, unless its radius grows" {
 }
 
 test "small flakes that become large are packed a few at a time" {
-  parts = [Archive.of(records_of(List.filled(50, Flake.empty(0))), 0), Archive.of([], 65_535)]
-  expect Merger.at_largest_radius(parts).run_count() == 50
+  archives = [Archive.of(records_of(List.filled(50, Flake.empty(0))), 0), Archive.of([], 65_535)]
+  expect Merger.at_largest_radius(archives).batch_count() == 50
 }
 
 test "large flakes that become small are unfolded a few at a time" {
-  parts = [Archive.of(records_of(List.filled(3, Flake.empty(700))), 700)]
-  expect Merger(parts, 0).run_count() == 3
+  archives = [Archive.of(records_of(List.filled(3, Flake.empty(700))), 700)]
+  expect Merger(archives, 0).batch_count() == 3
 }
 
-test "a smaller radius is refused for the first flake that it would cut, whichever run has it" {
+test "a smaller radius is refused for the first flake that it would cut, in any batch" {
   first = each(0, 511, 512, 1099)
   var flakes = List.filled(1100, Flake.empty(3))
   for edit flake in flakes[first..] { flake.flip(grid.Cell { q: 1, r: 1 }.number(3)) }
-  parts = [Archive.of(records_of(flakes), 3)]
-  expect encoded(Merger(parts, 1)) fails TooWide { index: first }
-  expect encoded(Merger(parts, 2)) == archive_of(flakes.map(flake => flake.resized(2)), 2)
+  archives = [Archive.of(records_of(flakes), 3)]
+  expect Merger(archives, 1).encode() fails TooWide { index: first }
+  expect Merger(archives, 2).encode().0 == archive_of(flakes.map(flake => flake.resized(2)), 2)
 }

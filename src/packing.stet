@@ -8,7 +8,7 @@ import ./ranking { Ranking }
 import ./record { Packer }
 import ./saving { Place }
 import ./winter { Winter }
-import ./writing { Run }
+import ./writing { PackedBatch }
 
 // Saves the archive whole or not at all, and returns its ranking.
 pub fn pack(winter: Winter, path: Path) -> Ranking fails io.Error {
@@ -61,9 +61,9 @@ fn send(path: Path, kind: FileKind, bytes: [u8]) {
   if kind == :pipe { io.save_or_print(path, add => add(bytes)) } else { io.save(path, bytes) }
 }
 
-fn grow_and_pack(grower: Nursery, batch: Batch) -> Run {
+fn grow_and_pack(grower: Nursery, batch: Batch) -> PackedBatch {
   var packer = Packer(grower.radius, batch.count)
   grower.grow(batch, flake => packer.add(flake))
   (records, summaries) = packer.finish()
-  Run(records, summaries)
+  PackedBatch(records, summaries)
 }

@@ -157,46 +157,46 @@ pub fn Archive.rank(self) -> Ranking fails io.Error | Damage {
 }
 
 // Where a batch's records were found, and their checksum at the time.
-pub type Stretch { pub readonly first: Size, offset: Size, checksum: Checksum }
+pub type StoredBatch { pub readonly first: Size, offset: Size, checksum: Checksum }
 
-pub fn Archive.has(self, stretch: Stretch) -> Bool {
-  stretch.offset + stretch.checksum.size <= @records_end
+pub fn Archive.has(self, batch: StoredBatch) -> Bool {
+  batch.offset + batch.checksum.size <= @records_end
 }
 
 // Checks the whole archive. Returns how many flakes it has, and where the wanted ones are, in
-// stretches of at most `batch_size`.
-pub fn Archive.find(self, wanted: Batch, batch_size: Size) -> (List<Stretch>, Size)
+// batches of at most `batch_size`.
+pub fn Archive.find(self, wanted: Batch, batch_size: Size) -> (List<StoredBatch>, Size)
     fails io.Error | Damage {
   require batch_size > 0
   claim never panics
   claim if succeeds {
-    every stretch in result.0 { @has(stretch) }
+    every batch in result.0 { @has(batch) }
   }
 
   @check(
-    List<Stretch>(),
-    (piece, take flakes) => @stretches(piece, flakes, wanted, batch_size),
+    List<StoredBatch>(),
+    (piece, take flakes) => @batches_in(piece, flakes, wanted, batch_size),
     (edit all, take more) => all.append(more),
   )
 }
 
-fn Archive.stretches(
+fn Archive.batches_in(
   self,
   piece: Piece,
   flakes: [Summary],
   wanted: Batch,
   batch_size: Size,
-) -> List<Stretch> {
+) -> List<StoredBatch> {
   proved require batch_size > 0 and flakes.sum(flake => @layout.size(flake)) == piece.bytes.size
   claim never panics
-  claim every stretch in result {
-    stretch.offset + stretch.checksum.size <= piece.offset + piece.bytes.size
+  claim every batch in result {
+    batch.offset + batch.checksum.size <= piece.offset + piece.bytes.size
   }
 
   first = max(wanted.first - piece.first, 0)
   end = min(wanted.first + wanted.count - piece.first, flakes.size)
-  var stretches = List<Stretch>()
-  if first >= end { return stretches }
+  var found = List<StoredBatch>()
+  if first >= end { return found }
 
   var at = @layout.total_size(flakes[..first]), index = first
   while index < end {
@@ -207,28 +207,28 @@ fn Archive.stretches(
     next = min(index + batch_size, end)
     size = @layout.total_size(flakes[index..next])
     checksum = Checksum.of(piece.bytes[at..at + size])
-    stretches.push(Stretch { first: piece.first + index, offset: piece.offset + at, checksum })
+    found.push(StoredBatch { first: piece.first + index, offset: piece.offset + at, checksum })
     (index, at) = (next, at + size)
   }
 
-  stretches
+  found
 }
 
-// Reads a stretch again, and fails if the file has been overwritten since it was checked.
-pub fn Archive.records(self, stretch: Stretch) -> List<u8> fails io.Error {
-  require @has(stretch)
+// Reads a batch again, and fails if the file has been overwritten since it was checked.
+pub fn Archive.records(self, batch: StoredBatch) -> List<u8> fails io.Error {
+  require @has(batch)
   claim never panics
 
-  bytes = @source.read(stretch.offset, stretch.checksum.size)
-  if @source is :file(file) and Checksum.of(bytes) != stretch.checksum { fail file.error(:changed) }
+  bytes = @source.read(batch.offset, batch.checksum.size)
+  if @source is :file(file) and Checksum.of(bytes) != batch.checksum { fail file.error(:changed) }
   bytes
 }
 
-pub fn Archive.flakes(self, stretch: Stretch) -> List<Flake> fails io.Error | Damage {
-  require @has(stretch)
+pub fn Archive.flakes(self, batch: StoredBatch) -> List<Flake> fails io.Error | Damage {
+  require @has(batch)
   claim never panics
 
-  @layout.unfold(@records(stretch)) catch Invalid {} { fail Damage.bad_flake }
+  @layout.unfold(@records(batch)) catch Invalid {} { fail Damage.bad_flake }
 }
 
 // Some whole records, with the index of the first one's flake.
@@ -241,11 +241,11 @@ type Progress { flake_count: Size = 0, offset: Size = header_size, read_size: Si
 
 // Checks every record and the checksum. Each piece is passed to `inspect` on any core, and the
 // results to `add` in order. Returns the total and the number of flakes.
-fn Archive.check<Total: Owned, Part: Copy + Owned>(
+fn Archive.check<Total: Owned, Finding: Copy + Owned>(
   self,
   take initial: Total,
-  inspect: concurrent fn(Piece, take List<Summary>) -> Part,
-  add: concurrent fn(edit Total, take Part),
+  inspect: concurrent fn(Piece, take List<Summary>) -> Finding,
+  add: concurrent fn(edit Total, take Finding),
 ) -> (Total, Size) fails io.Error | Damage {
   ((total, crc), progress) = cores.fold_stream(
     Progress { read_size: @piece_size },
@@ -253,9 +253,9 @@ fn Archive.check<Total: Owned, Part: Copy + Owned>(
     :in_order,
     (initial, Checksum {}.crc),
     (take piece) => (inspect(piece, @layout.check(piece.bytes)), Checksum.of(piece.bytes)),
-    (edit sums, take part) => {
-      sums.1 = part.1.crc_after(sums.1)
-      add(edit sums.0, take part.0)
+    (edit sums, take finding) => {
+      sums.1 = finding.1.crc_after(sums.1)
+      add(edit sums.0, take finding.0)
     },
   ) catch Invalid {} {
     // Most damage makes some flake impossible, so the checksum gets the first say.

@@ -23,7 +23,7 @@ fn opened(bytes: [u8], piece_size: Size = 20) -> Archive {
 }
 
 fn Archive.unpack(self, wanted: Batch, batch_size: Size) -> List<Flake> {
-  @find(wanted, batch_size).0.flat_map(stretch => @flakes(stretch))
+  @find(wanted, batch_size).0.flat_map(batch => @flakes(batch))
 }
 
 fn decode(bytes: [u8]) -> List<Flake> { opened(bytes).unpack(all_flakes, 3) }
@@ -44,7 +44,7 @@ test "any one flake can be found, wherever the pieces fall" {
   stored = opened(one_of_each_symmetry(), each(1, 50, 1000))
   for first, flake in flakes {
     expect stored.unpack(Batch { first, count: 1 }, 3) == [flake]
-    expect stored.find(Batch { first, count: 1 }, 3).0.map(stretch => stretch.first) == [first]
+    expect stored.find(Batch { first, count: 1 }, 3).0.map(batch => batch.first) == [first]
   }
 
   expect stored.find(Batch { first: 16, count: 1 }, 3) == ([], 16)
@@ -53,21 +53,21 @@ test "any one flake can be found, wherever the pieces fall" {
 test "a file that's overwritten or cut after its check isn't drawn" {
   bytes = one_of_each_symmetry()
   stored = opened(bytes)
-  (stretches, _) = stored.find(all_flakes, 3)
+  (found, _) = stored.find(all_flakes, 3)
   writer = io.open_to_write("winter")
   writer.write_at(header_size + 1, [~bytes[header_size + 1]])
-  expect stored.flakes(stretches[0]) fails io.Error { reason: :changed, .. }
+  expect stored.flakes(found[0]) fails io.Error { reason: :changed, .. }
   writer.resize(header_size)
-  expect stored.flakes(stretches[1]) fails io.Error { reason: :changed, .. }
+  expect stored.flakes(found[1]) fails io.Error { reason: :changed, .. }
 }
 
 test "a pack to the same name doesn't disturb an archive that's open" {
   flakes = decode(one_of_each_symmetry())
   stored = opened(one_of_each_symmetry())
-  (stretches, _) = stored.find(all_flakes, 3)
+  (found, _) = stored.find(all_flakes, 3)
   _ = packing.pack(Winter { flakes: 2, radius: 4 }, "winter")
   expect open("winter").radius() == 4
-  expect stretches.flat_map(stretch => stored.flakes(stretch)) == flakes
+  expect found.flat_map(batch => stored.flakes(batch)) == flakes
 }
 
 test "an archive that's cut short anywhere is refused" {
@@ -112,9 +112,9 @@ test "a forged archive is refused, or else unfolds" {
   for at in radius_offset..bytes.size - checksum_size {
     for byte in [u8(0), 1, 15, 0x80, 0xff] {
       stored = opened(forged(bytes, at, byte))
-      (stretches, _) = stored.find(all_flakes, 3) catch :bad_flake { continue }
-      for stretch in stretches {
-        expect stored.flakes(stretch).all(flake => flake.radius == stored.radius())
+      (found, _) = stored.find(all_flakes, 3) catch :bad_flake { continue }
+      for batch in found {
+        expect stored.flakes(batch).all(flake => flake.radius == stored.radius())
       }
     }
   }

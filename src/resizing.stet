@@ -26,7 +26,7 @@ pub fn resize(checked: Archive, path: Path, radius: Radius) -> Ranking
   }
 
   saving.update(path, (take saved, edit out) => {
-    parts = [saved]
-    Merger(parts, radius).write(edit out)
+    archives = [saved]
+    Merger(archives, radius).write(edit out)
   })
 }

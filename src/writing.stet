@@ -14,12 +14,12 @@ const max_batch_size = 512
 // The disk is given this much at a time while the cores work, so the last sync has little to do.
 const sync_interval = 4 << 20
 
-// Writes the archive that has these runs in order. They're made on all cores.
+// Writes the archive that has these batches in order. They're made on all cores.
 pub fn write<E: Copy>(
   edit out: Writer,
   radius: Radius,
-  run_count: Size,
-  run_at: concurrent fn(Size) -> Run fails E,
+  batch_count: Size,
+  batch_at: concurrent fn(Size) -> PackedBatch fails E,
 ) -> Ranking {
   // The header is filled in after the last byte is added, with the size that the file then has.
   claim if succeeds { Writer.rewrite(at: 0) returned _ }
@@ -29,63 +29,63 @@ pub fn write<E: Copy>(
   }
 
   out.add(archive.header(0, radius))  // The size isn't known until the end.
-  packed = pack_into(out.take(), radius, run_count, run_at, (edit writer, records) => {
+  written = pack_into(out.take(), radius, batch_count, batch_at, (edit writer, records) => {
     before = writer.position()
     writer.add(records)
     if writer.position() / sync_interval > before / sync_interval { writer.sync() }
   })
 
-  out = take packed.sink
+  out = take written.sink
   out.add([0; archive.checksum_size])
   records_size = Size(out.position() - archive.header_size - archive.checksum_size)
   header = archive.header(records_size, radius)
   out.rewrite(0, header)
-  out.rewrite(archive.header_size + records_size, archive.trailer(header, packed.checksum))
-  packed.ranking
+  out.rewrite(archive.header_size + records_size, archive.trailer(header, written.checksum))
+  written.ranking
 }
 
 // Returns the bytes that `write` would write.
 pub fn encode<E: Copy>(
   radius: Radius,
-  run_count: Size,
-  run_at: concurrent fn(Size) -> Run fails E,
+  batch_count: Size,
+  batch_at: concurrent fn(Size) -> PackedBatch fails E,
 ) -> (List<u8>, Ranking) {
   claim if succeeds { archive.is_whole(result.0) }
 
-  packed =
-    pack_into(List<u8>(), radius, run_count, run_at, (edit all, records) => all.extend(records))
-  (archive.encode(packed.sink, radius), packed.ranking)
+  written =
+    pack_into(List<u8>(), radius, batch_count, batch_at, (edit all, records) => all.extend(records))
+  (archive.encode(written.sink, radius), written.ranking)
 }
 
-type Packed<Sink> { sink: Sink, checksum: Checksum, ranking: Ranking }
+type Written<Sink> { sink: Sink, checksum: Checksum, ranking: Ranking }
 
 fn pack_into<Sink: Owned, E: Copy>(
   take sink: Sink,
   radius: Radius,
-  run_count: Size,
-  run_at: concurrent fn(Size) -> Run fails E,
+  batch_count: Size,
+  batch_at: concurrent fn(Size) -> PackedBatch fails E,
   add: concurrent fn(edit Sink, [u8]) fails E,
-) -> Packed<Sink> {
+) -> Written<Sink> {
   batches.fold(
-    run_count,
-    Packed { sink, checksum: Checksum {}, ranking: Ranking(radius) },
-    run_at,
-    (edit packed, take run) => {
-      add(edit packed.sink, run.records)
-      packed.checksum = packed.checksum.followed_by(run.checksum)
-      packed.ranking.add(run.summaries)
+    batch_count,
+    Written { sink, checksum: Checksum {}, ranking: Ranking(radius) },
+    batch_at,
+    (edit written, take batch) => {
+      add(edit written.sink, batch.records)
+      written.checksum = written.checksum.followed_by(batch.checksum)
+      written.ranking.add(batch.summaries)
     },
   )
 }
 
-// One batch's part of the archive.
-pub type Run { records: List<u8>, checksum: Checksum, summaries: List<Summary> }
+// A batch's records, ready to be written and ranked.
+pub type PackedBatch { records: List<u8>, checksum: Checksum, summaries: List<Summary> }
 
-pub fn Run.new(take records: List<u8>, take summaries: List<Summary>) -> Run {
-  Run { checksum: Checksum.of(records), records, summaries }
+pub fn PackedBatch.new(take records: List<u8>, take summaries: List<Summary>) -> PackedBatch {
+  PackedBatch { checksum: Checksum.of(records), records, summaries }
 }
 
-// How many flakes are best packed in one run.
+// How many flakes are best packed in one batch.
 pub fn batch_size(radius: Radius) -> Size {
   (batch_cells / grid.cell_count(radius)).clamp(1, max_batch_size)
 }

@@ -10,7 +10,7 @@ set -eu
 "$PROGRAM" rank large.snow | awk 'NR == 1 || $2 > 500000' | cmp - shown
 test "$(wc -l < shown)" -eq 5001
 
-# More drawings than one part holds, and larger ones than are drawn the fast way.
+# More drawings than `add` packs together, and larger ones than are drawn the fast way.
 for winter in '-n 40000 -r 5' '-n 2 -r 700'; do
   rm -f added.snow
   "$PROGRAM" pack packed.snow $winter > ranking
