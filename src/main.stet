@@ -15,7 +15,7 @@ import ./ranking { Ranking, too_many_flakes }
 import ./reading
 import ./record { TooWide }
 import ./resizing
-import ./turns
+import ./ordered_output
 import ./winter { Winter }
 
 // Stores each snowflake as one voted wedge and its flaws, and ranks flakes by their flaws' bytes.
@@ -258,7 +258,7 @@ fn draw(
   batch_at: concurrent fn(Size) -> Numbered fails Failure,
 ) {
   if Painter.of(radius) is some(painter) {
-    turns.run(batch_count, (position, edit pictures) => {
+    ordered_output.run(batch_count, (position, edit pictures) => {
       batch = batch_at(position)
       painter.paint(edit pictures, batch.first_number, batch.flakes)
     }, print)

@@ -8,23 +8,23 @@ fn Lines.add(edit self, more: [u8]) { @text.extend(more) }
 
 fn Lines.written(self) -> List<u8> { @text }
 
-// Each piece is its position. Earlier pieces take longer, so that they're ready out of order.
+// Each buffer gets its position. Earlier ones take longer, so that they're ready out of order.
 fn write_digits(count: Size, bad_fill: Size? = none, bad_emit: Size? = none) {
   run(
     count,
-    (position, edit piece) => {
+    (position, edit buffer) => {
       _ = tasks.sleep(1ms * (count - position))
       if position == bad_fill { fail Broken { position } }
-      piece.extend("{position}")
+      buffer.extend("{position}")
     },
-    piece => {
-      if bad_emit is some(position) and piece == "{position}".bytes { fail Broken { position } }
-      Page.add(piece)
+    buffer => {
+      if bad_emit is some(position) and buffer == "{position}".bytes { fail Broken { position } }
+      Page.add(buffer)
     },
   )
 }
 
-test "cores that run at once emit their pieces in order" with Page = Lines {} {
+test "cores that run at once emit their buffers in order" with Page = Lines {} {
   count = each(0, 1, 9)
   simulate(only: [], () => write_digits(count))
   expect Page.written() == "012345678".bytes[..count]
@@ -38,7 +38,7 @@ test "a failure stops every core, and nothing after it is emitted" with Page = L
   expect Page.written() == "01234".bytes
 }
 
-test "so does a piece that can't be made" with Page = Lines {} {
+test "so does a buffer that can't be filled" with Page = Lines {} {
   simulate(only: [], () => {
     expect write_digits(9, bad_fill: 5) fails Broken { position: 5 }
   })
