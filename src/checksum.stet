@@ -1,16 +1,22 @@
 // The CRC-32 of some bytes, in a form that lets the pieces of a file be summed in any order.
 import crc
 
-pub data Checksum { crc: u32 = 0, size: Size = 0 }
+pub data Checksum { crc: u32, size: Size }
 
 pub fn Checksum.of(bytes: [u8]) -> Checksum {
   Checksum { crc: crc.crc32(0, bytes), size: bytes.size }
 }
 
-// The checksum of these bytes and then those.
-pub fn Checksum.followed_by(self, later: Checksum) -> Checksum {
-  Checksum { crc: later.crc_after(@crc), size: @size + later.size }
-}
+// The checksum of bytes that come a few at a time. It doesn't count them, since the proof that
+// reading never panics couldn't show that such a sum stays in range.
+pub type RunningChecksum { crc: u32 }
+
+pub fn RunningChecksum.new() -> RunningChecksum { RunningChecksum { crc: 0 } }
+
+pub fn RunningChecksum.add(edit self, next: Checksum) { @crc = next.crc_after(@crc) }
+
+// `size` is how many bytes were added in all.
+pub fn RunningChecksum.finish(self, size: Size) -> Checksum { Checksum { crc: @crc, size } }
 
 // The CRC of some earlier bytes and then these. A CRC is the remainder of a polynomial, and each
 // byte that follows multiplies the earlier ones by x^8.

@@ -1,3 +1,10 @@
+fn Checksum.followed_by(self, later: Checksum) -> Checksum {
+  var running = RunningChecksum()
+  running.add(self)
+  running.add(later)
+  running.finish(@size + later.size)
+}
+
 test "joined checksums are the checksum of the joined bytes" (first: List<u8>, second: List<u8>) {
   expect Checksum.of(first).followed_by(Checksum.of(second)) == Checksum.of(first + second)
 }

@@ -3,7 +3,7 @@ import cores
 import io
 import ./archive { Damage, checksum_size, header_size }
 import ./batches { Batch }
-import ./checksum { Checksum }
+import ./checksum { Checksum, RunningChecksum }
 import ./flake { Flake }
 import ./flaw_list { Invalid }
 import ./grid { Radius }
@@ -70,14 +70,14 @@ pub fn open_plain(take file: io.File) -> Archive fails io.Error | Damage {
 
 // Fails unless the path is a plain file that holds a sound archive.
 pub fn open_to_replace(path: Path) -> Archive fails io.Error | Damage {
-  claim if succeeds { Archive.find returned _ }
+  claim if succeeds { Archive.check returned _ }
 
   found = io.stat(path) else fail io.error(path, :missing)
   if found.kind == :folder { fail io.error(path, :is_folder) }
   if found.kind != :file { fail io.error(path, :not_file) }
   {
     opened = open(path)
-    _ = opened.find(Batch { first: 0, count: 0 }, 1)
+    opened.check()
     opened
   } catch problem {
     // An archive that's being overwritten can look wrong in any way.
@@ -144,11 +144,21 @@ fn Source.read(self, offset: Size, size: Size) -> List<u8> fails io.Error {
 
 pub fn Archive.radius(self) -> Radius { @layout.radius }
 
+// Checks every record and the checksum.
+pub fn Archive.check(self) fails io.Error | Damage {
+  claim never panics
+  claim if succeeds { Archive.check_and_fold returned _ }
+
+  _ = @check_and_fold(Nothing {}, (_, _) => Nothing {}, (edit _, _) => {})
+}
+
+data Nothing {}
+
 // Checks the whole archive, and ranks its flakes.
 pub fn Archive.rank(self) -> Ranking fails io.Error | Damage {
   claim never panics except [ranking.too_many_flakes]
 
-  (ranked, _) = @check(
+  (ranked, _) = @check_and_fold(
     Ranking(@radius()),
     (_, take flakes) => flakes,
     (edit all, take flakes) => all.add(flakes),
@@ -173,7 +183,7 @@ pub fn Archive.find(self, wanted: Batch, batch_size: Size) -> (List<StoredBatch>
     every batch in result.0 { @has(batch) }
   }
 
-  @check(
+  @check_and_fold(
     List<StoredBatch>(),
     (piece, take flakes) => @batches_in(piece, flakes, wanted, batch_size),
     (edit all, take more) => all.append(more),
@@ -239,32 +249,39 @@ type Piece { first: Size, offset: Size, bytes: List<u8> }
 type Progress { flake_count: Size = 0, offset: Size = header_size, read_size: Size }
   claim @flake_count <= @offset and @read_size > 0
 
+// What one piece came to, and what all the pieces so far have.
+type Inspected<Finding> { finding: Finding, checksum: Checksum }
+type Tally<Total> { total: Total, checksum: RunningChecksum }
+
 // Checks every record and the checksum. Each piece is passed to `inspect` on any core, and the
 // results to `add` in order. Returns the total and the number of flakes.
-fn Archive.check<Total: Owned, Finding: Copy + Owned>(
+fn Archive.check_and_fold<Total: Owned, Finding: Copy + Owned>(
   self,
   take initial: Total,
   inspect: concurrent fn(Piece, take List<Summary>) -> Finding,
   add: concurrent fn(edit Total, take Finding),
 ) -> (Total, Size) fails io.Error | Damage {
-  ((total, crc), progress) = cores.fold_stream(
+  (tally, progress) = cores.fold_stream(
     Progress { read_size: @piece_size },
     (edit progress) => @next_piece(edit progress),
     :in_order,
-    (initial, Checksum {}.crc),
-    (take piece) => (inspect(piece, @layout.check(piece.bytes)), Checksum.of(piece.bytes)),
-    (edit sums, take finding) => {
-      sums.1 = finding.1.crc_after(sums.1)
-      add(edit sums.0, take finding.0)
+    Tally { total: initial, checksum: RunningChecksum() },
+    (take piece) => Inspected {
+      finding: inspect(piece, @layout.check(piece.bytes)),
+      checksum: Checksum.of(piece.bytes),
+    },
+    (edit so_far, take next) => {
+      so_far.checksum.add(next.checksum)
+      add(edit so_far.total, take next.finding)
     },
   ) catch Invalid {} {
     // Most damage makes some flake impossible, so the checksum gets the first say.
-    @check_trailer(@records_crc())
+    @check_trailer(@records_checksum())
     fail Damage.bad_flake
   }
 
-  @check_trailer(crc)
-  (total, progress.flake_count)
+  @check_trailer(tally.checksum)
+  (take tally.total, progress.flake_count)
 }
 
 fn Archive.next_piece(self, edit progress: Progress) -> Piece? fails io.Error | Invalid {
@@ -289,17 +306,18 @@ fn Archive.next_piece(self, edit progress: Progress) -> Piece? fails io.Error | 
   }
 }
 
-fn Archive.records_crc(self) -> u32 fails io.Error {
-  var crc = Checksum {}.crc
+// Sums the records without looking at what they hold.
+fn Archive.records_checksum(self) -> RunningChecksum fails io.Error {
+  var running = RunningChecksum()
   for offset in header_size..@records_end by @piece_size {
-    crc = Checksum.of(@source.read(offset, min(@piece_size, @records_end - offset))).crc_after(crc)
+    running.add(Checksum.of(@source.read(offset, min(@piece_size, @records_end - offset))))
   }
 
-  crc
+  running
 }
 
-fn Archive.check_trailer(self, crc: u32) fails io.Error | Damage {
-  records = Checksum { crc, size: @records_end - header_size }
+fn Archive.check_trailer(self, running: RunningChecksum) fails io.Error | Damage {
+  records = running.finish(@records_end - header_size)
   if @source.read(@records_end, checksum_size) != archive.trailer(@header, records) {
     fail Damage.bad_checksum
   }

@@ -2,7 +2,7 @@
 import file_changes { Writer }
 import ./archive
 import ./batches
-import ./checksum { Checksum }
+import ./checksum { Checksum, RunningChecksum }
 import ./grid { Radius }
 import ./ranking { Ranking }
 import ./record { Summary }
@@ -40,7 +40,8 @@ pub fn write<E: Copy>(
   records_size = Size(out.position() - archive.header_size - archive.checksum_size)
   header = archive.header(records_size, radius)
   out.rewrite(0, header)
-  out.rewrite(archive.header_size + records_size, archive.trailer(header, written.checksum))
+  trailer = archive.trailer(header, written.checksum.finish(records_size))
+  out.rewrite(archive.header_size + records_size, trailer)
   written.ranking
 }
 
@@ -57,7 +58,7 @@ pub fn encode<E: Copy>(
   (archive.encode(written.sink, radius), written.ranking)
 }
 
-type Written<Sink> { sink: Sink, checksum: Checksum, ranking: Ranking }
+type Written<Sink> { sink: Sink, checksum: RunningChecksum, ranking: Ranking }
 
 fn pack_into<Sink: Owned, E: Copy>(
   take sink: Sink,
@@ -68,11 +69,11 @@ fn pack_into<Sink: Owned, E: Copy>(
 ) -> Written<Sink> {
   batches.fold(
     batch_count,
-    Written { sink, checksum: Checksum {}, ranking: Ranking(radius) },
+    Written { sink, checksum: RunningChecksum(), ranking: Ranking(radius) },
     batch_at,
     (edit written, take batch) => {
       add(edit written.sink, batch.records)
-      written.checksum = written.checksum.followed_by(batch.checksum)
+      written.checksum.add(batch.checksum)
       written.ranking.add(batch.summaries)
     },
   )
