@@ -2,7 +2,6 @@
 //
 // The final radius isn't known until the last drawing. So the drawings are first packed into small
 // archives in memory, and those are then merged with the one that's saved.
-import file_details
 import io
 import ./archive { Damage }
 import ./drawings { Mistake }
@@ -50,24 +49,15 @@ pub fn add(take drawn: List<Archive>, path: Path) -> Added fails io.Error | Dama
   claim before io.save_new(_, bytes, _) { archive.is_whole(bytes) }
   claim never uses files except [files.read, io.save_new, saving.update, Merger.write]
 
-  if io.stat(path) is none and create(drawn, path) is some(added) { return added }
+  // If another command creates the archive first, the flakes are added to that one.
+  if io.stat(path) is none {
+    (bytes, ranking) = Merger.at_largest_radius(drawn).encode()
+    if saving.create(path, bytes) { return Added { ranking, old_count: 0 } }
+  }
 
   saving.update(path, (take saved, edit out) => {
     drawn.insert(0, saved)
     merger = Merger.at_largest_radius(drawn)
     Added { ranking: merger.write(edit out), old_count: merger.flake_counts[0] }
   })
-}
-
-// Returns none if another command creates it first. Until then, there's no file to lock.
-fn create(drawn: [Archive], path: Path) -> Added? {
-  merger = Merger.at_largest_radius(drawn)
-  (bytes, ranking) = merger.encode()
-
-  // Unlike other saves, this one wouldn't follow a link to where the archive belongs.
-  io.save_new(file_details.resolve_link(path), bytes) catch io.Error { reason: :exists, .. } {
-    return none
-  }
-
-  Added { ranking, old_count: 0 }
 }

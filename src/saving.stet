@@ -1,4 +1,9 @@
-// Saves archives whole or not at all, and keeps one save from undoing another.
+// Saves archives whole or not at all, and keeps one save from undoing another. These are the ways:
+//
+//   Place.save    `pack` replaces any file, or creates one
+//   Stream.send   `pack` writes to a pipe or a device
+//   create        `add` creates an archive
+//   update        `add` or `resize` replaces the archive that it read
 //
 // Commands take turns by a lock on the archive's file. A save either holds that lock, or renames in
 // a way that fails if the name is taken. Other programs ignore the lock, so just before its rename,
@@ -11,7 +16,85 @@ import system { Disk, FileId, FileName, Fs, OpenMode, Overwrite }
 import ./archive { Damage, checksum_size }
 import ./reading { Archive }
 
-const retry_delay = 2ms
+part saving/place
+
+// What a path that's given to `pack` leads to.
+pub type Destination = place(Place) | stream(Stream)
+
+// A file's kind doesn't settle this, as /dev/stdout may lead to a plain file. So apart from a pipe,
+// a stream is any file that's there, but can't be replaced by a rename.
+pub fn Destination.of(path: Path) -> Destination fails io.Error {
+  kind = io.stat(path)?.kind
+  if kind == :pipe { return :stream(Stream { path, is_pipe: true }) }
+
+  place = Place.open(path) catch e {
+    if e.reason != :invalid or kind is none or kind == :folder { fail e }
+    return :stream(Stream { path, is_pipe: false })
+  }
+
+  :place(place)
+}
+
+// A pipe or a device, which can only be written in order.
+pub type Stream { path: Path, is_pipe: Bool }
+
+// `io.save` refuses most pipes, and `io.save_or_print` most devices.
+pub fn Stream.send(self, bytes: [u8]) fails io.Error {
+  claim if succeeds { io.save returned _ or io.save_or_print returned _ }
+
+  if @is_pipe { io.save_or_print(@path, add => add(bytes)) } else { io.save(@path, bytes) }
+}
+
+// Saves what `fill` writes, in place of any file that's here. A draft is made either to replace a
+// file or to create one, so if one comes or goes meanwhile, `fill` is called again.
+pub fn Place.save<T: Owned>(self, fill: fn(edit Writer) -> T fails io.Error) -> T fails io.Error {
+  claim if succeeds { Disk.publish returned :done }
+
+  // A draft that could replace a file is only published with the lock, if the disk has locks.
+  claim before Disk.publish(_, _, _) {
+    last Disk.draft(_, _, overwrite) returned _
+      and (overwrite == :nothing
+        or Place.lock returned _
+        or Place.lock failed io.Error { reason: :unsupported, .. })
+  }
+
+  loop {
+    if @stat() is none {
+      (draft, made) = @draft(:nothing, fill) else continue
+      @publish(draft) catch io.Error { reason: :exists, .. } { continue }
+      return made
+    }
+
+    (draft, made) = @draft(:writable, fill) else continue
+    _lock: io.File? = @lock() catch e {
+      match e.reason {
+        :missing => continue
+        :unsupported => none  // On a disk without locks, no update can be under way.
+        else => fail e
+      }
+    }
+
+    @publish(draft)
+    return made
+  }
+}
+
+// Saves a new file. Returns false, and saves nothing, if another comes to that name first.
+//
+// `Place.save` creates a file by the same steps, and each waits for the other. They differ in that
+// this one is the library's, which says what it's waiting for after ten seconds, as a lock does.
+// It needs all the bytes at once, and an add's flakes are in memory already. A winter may not fit
+// there, so `pack` writes a draft of its own, and waits in silence.
+pub fn create(path: Path, bytes: [u8]) -> Bool fails io.Error {
+  claim if succeeds and result { io.save_new returned _ }
+
+  // Unlike other saves, this one wouldn't follow a link to where the archive belongs.
+  io.save_new(file_details.resolve_link(path), bytes) catch io.Error { reason: :exists, .. } {
+    return false
+  }
+
+  true
+}
 
 // Waits for its turn, and replaces the archive with what `rewrite` makes of it. Fails with
 // `changed`, and saves nothing, if the archive is moved, removed, replaced or overwritten
@@ -82,124 +165,4 @@ fn Held.check(self) fails io.Error {
     and @place.stat() == @stamp.stat
 
   if not is_unchanged { fail @file.error(:changed) }
-}
-
-// A name in an open folder, where a path led. It stays put if a link on that path is moved, so
-// what's locked, read and replaced there are all one name.
-pub type Place { path: Path, target: Path, folder: io.File, name: FileName }
-
-pub fn Place.open(path: Path) -> Place fails io.Error {
-  check_savable(path)
-  target = file_details.resolve_link(path)
-  name = target.name() else fail io.error(path, :invalid)
-  match Disk.open_to_change(:path(target)) {
-    :ok(folder) => Place { path, target, folder: io.File.of(folder, path.display()), name }
-    :failed(reason) => fail io.error(path, reason)
-  }
-}
-
-// Saves what `fill` writes, in place of any file that's here. A draft is made either to replace a
-// file or to create one, so if one comes or goes meanwhile, `fill` is called again.
-pub fn Place.save<T: Owned>(self, fill: fn(edit Writer) -> T fails io.Error) -> T fails io.Error {
-  claim if succeeds { Disk.publish returned :done }
-
-  // A draft that could replace a file is only published with the lock, if the disk has locks.
-  claim before Disk.publish(_, _, _) {
-    last Disk.draft(_, _, overwrite) returned _
-      and (overwrite == :nothing
-        or Place.lock returned _
-        or Place.lock failed io.Error { reason: :unsupported, .. })
-  }
-
-  loop {
-    if @stat() is none {
-      (draft, made) = @draft(:nothing, fill) else continue
-      @publish(draft) catch io.Error { reason: :exists, .. } { continue }
-      return made
-    }
-
-    (draft, made) = @draft(:writable, fill) else continue
-    _lock: io.File? = @lock() catch e {
-      match e.reason {
-        :missing => continue
-        :unsupported => none  // On a disk without locks, no update can be under way.
-        else => fail e
-      }
-    }
-
-    @publish(draft)
-    return made
-  }
-}
-
-type GivenUp {}
-
-// The library knows which paths can't take a new file, such as those in /dev, and can say why. But
-// its saves can't be tied to an open folder, so one is only begun.
-fn check_savable(path: Path) fails io.Error {
-  file_changes.save_by_writer(path, (edit _) => fail GivenUp {}) catch problem {
-    if problem is io.Error(e) and e.reason != :busy { fail e }
-  }
-}
-
-fn Place.error(self, reason: system.FsError) -> io.Error { io.error(@path, reason) }
-
-fn Place.stat(self) -> io.Stat? fails io.Error {
-  match Fs.stat_path(:in_parent(@folder.handle.id(), @target)) {
-    :ok(stat) => stat
-    :failed(:missing) => none
-    :failed(reason) => fail @error(reason)
-  }
-}
-
-fn Place.open_file(self, mode: OpenMode) -> io.File fails io.Error {
-  match Disk.open(:in_parent(@folder.handle.id(), @target), mode, :default) {
-    :ok(handle) => io.File.of(handle, @path.display())
-    :failed(reason) => fail @error(reason)
-  }
-}
-
-// Waits for the lock on the file that's here, and holds it until the result is dropped.
-fn Place.lock(self) -> io.File fails io.Error {
-  loop {
-    file = @open_file(:write)  // A reader may not take the lock.
-    file.lock()
-
-    // Whoever had the lock may have saved a new file here, and then that's the one to lock.
-    if @stat() is some(current) and current.is_same_file(file.stat()) { return file }
-  }
-}
-
-// A hidden file beside the archive, which is removed unless it's published.
-unique type Draft { file: io.File, id: FileId } cleanup Disk.unlink(id)
-
-// Writes and syncs a draft. Returns none, after a short wait, if another command's draft is in the
-// way. One that's to create the archive can't be begun beside another, nor another beside it.
-fn Place.draft<T: Owned, E>(
-  self,
-  overwrite: Overwrite,
-  fill: fn(edit Writer) -> T fails E | io.Error,
-) -> (Draft, T)? fails E | io.Error {
-  draft = match Disk.draft(@folder.handle, @name.bytes, overwrite, none) {
-    :ok(handle) => Draft { id: handle.id(), file: io.File.of(handle, @path.display()) }
-    :failed(:busy) if Timer.sleep(retry_delay) == :woke => return none
-    :failed(reason) => fail @error(reason)
-  }
-
-  var made: T? = none
-  file_changes.write_from(draft.file, 0, (edit out) => { made = fill(edit out) })
-  draft.file.sync()
-  (draft, made else panic("a write that succeeds has called `fill`"))
-}
-
-// Gives a draft this name, for good.
-fn Place.publish(self, take draft: Draft) fails io.Error {
-  match Disk.publish(draft.id, even_if_canceled: false, stays_open: false) {
-    :done => draft.cancel_cleanup()
-    :failed(reason) => fail @error(reason)
-    else => fail @error(:other)
-  }
-
-  // Some disks can't sync a folder, and nor can a user who may not read it.
-  @folder.sync() catch io.Error { reason: :invalid | :unsupported, .. } {}
 }
