@@ -16,8 +16,8 @@ import ./saving
 const usual_flake_limit = 16_384
 
 // Fails unless the path is free, or is a plain file that holds a sound archive.
-pub fn check_place(path: Path) fails io.Error | Damage {
-  _ = reading.open_to_replace(path) catch io.Error { reason: :missing, .. } { return }
+pub fn check_old_archive(path: Path) fails io.Error | Damage {
+  _ = saving.open_to_replace(path) catch io.Error { reason: :missing, .. } { return }
 }
 
 // Returns archives that have the drawings' flakes in order, some with air around them already.

@@ -15,6 +15,7 @@ import ./ranking { Ranking, too_many_flakes }
 import ./reading
 import ./record { TooWide }
 import ./resizing
+import ./saving
 import ./ordered_output
 import ./winter { Winter }
 
@@ -77,14 +78,17 @@ fn pack(winter: Winter, file: cli.File) {
 
 fn add(drawings_file: cli.File, file: cli.File) {
   // No file changes until the archive and the drawings have passed.
-  claim before adding.add(_, _) { adding.check_place returned _ and read_drawings returned _ }
+  claim before adding.add(_, _) {
+    adding.check_old_archive returned _ and read_drawings returned _
+  }
+
   claim never uses files except [files.read, adding.add]
 
   // Nothing is printed until the archive has been saved.
   claim before io.write_stdout(_) { adding.add returned _ }
   claim never uses Console except [io.write_stdout]
 
-  from_archive_to_replace(file, () => adding.check_place(file.path()))
+  from_archive_to_replace(file, () => adding.check_old_archive(file.path()))
   drawn = read_drawings(drawings_file)
   outlet = Outlet.apart_from(file.path())
   added = adding.add(drawn, file.path()) catch problem {
@@ -119,18 +123,18 @@ fn read_drawings(file: cli.File) -> List<reading.Archive> {
 
 fn resize(file: cli.File, radius: Radius) {
   // No file changes until the archive has passed.
-  claim before resizing.resize(_, _, _) { reading.open_to_replace returned _ }
+  claim before resizing.resize(_, _, _) { saving.open_to_replace returned _ }
   claim never uses files except [files.read, resizing.resize]
 
   // Nothing is printed until the archive has its radius.
   claim before io.write_stdout(_) { resizing.resize returned _ }
   claim never uses Console except [io.write_stdout]
 
-  checked = from_archive_to_replace(file, () => reading.open_to_replace(file.path()))
+  checked = from_archive_to_replace(file, () => saving.open_to_replace(file.path()))
   outlet = Outlet.apart_from(file.path())
   ranked = resizing.resize(checked, file.path(), radius) catch problem {
     fail match problem {
-      io.Error(e) if e.reason is :changed | :missing => archive_changed(file)
+      io.Error(e) if e.reason is :changed => archive_changed(file)
       io.Error(e) => failed_write(e, "{e}")
       Damage(damage) => refusal(file, damage)
       TooWide(flake) =>

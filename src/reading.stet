@@ -68,24 +68,6 @@ pub fn open_plain(take file: io.File) -> Archive fails io.Error | Damage {
   Archive(:file(file), size, usual_piece_size)
 }
 
-// Fails unless the path is a plain file that holds a sound archive.
-pub fn open_to_replace(path: Path) -> Archive fails io.Error | Damage {
-  claim if succeeds { Archive.check returned _ }
-
-  found = io.stat(path) else fail io.error(path, :missing)
-  if found.kind == :folder { fail io.error(path, :is_folder) }
-  if found.kind != :file { fail io.error(path, :not_file) }
-  {
-    opened = open(path)
-    opened.check()
-    opened
-  } catch problem {
-    // An archive that's being overwritten can look wrong in any way.
-    if io.stat(path) != found { fail io.error(path, :changed) }
-    fail problem
-  }
-}
-
 // Reads a file to its end. A pipe may have none, so this stops once more bytes couldn't make it an
 // archive.
 fn read_in_order(file: io.File) -> List<u8> fails io.Error | Damage {

@@ -1,5 +1,4 @@
 // Gives an archive another radius.
-import file_details
 import io
 import ./archive { Damage }
 import ./grid { Radius }
@@ -17,16 +16,13 @@ pub fn resize(checked: Archive, path: Path, radius: Radius) -> Ranking
   claim if succeeds and checked.radius() != radius { saving.update returned _ }
   claim never uses files except [files.read, io.sync_parent, saving.update, Merger.write]
 
-  if checked.radius() == radius {
-    // An earlier resize may have been killed just before its last sync.
-    io.sync_parent(file_details.resolve_link(path))
-
-    // It has passed its check once, so it can only fail now if it's been overwritten.
-    return checked.rank() catch Damage(_) { fail io.error(path, :changed) }
+  {
+    if checked.radius() == radius { return saving.keep(checked, path) }
+    saving.update(path, (take saved, edit out) => {
+      archives = [saved]
+      Merger(archives, radius).write(edit out)
+    })
+  } catch io.Error(e) {
+    fail saving.gone_as_change(e, path, :resizing)
   }
-
-  saving.update(path, (take saved, edit out) => {
-    archives = [saved]
-    Merger(archives, radius).write(edit out)
-  })
 }

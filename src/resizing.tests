@@ -10,7 +10,7 @@ fn plainly_packed(flakes: [List<Cell>], radius: Radius) -> List<u8> {
   archive_of(flakes.map(ice => flake_with(ice, radius)), radius)
 }
 
-fn resize_mine(radius: Radius) { _ = resize(reading.open_to_replace("mine"), "mine", radius) }
+fn resize_mine(radius: Radius) { _ = resize(saving.open_to_replace("mine"), "mine", radius) }
 
 test "each resize makes the plain version's archive, or is refused if it would lose ice" (
   samples: List<(Sample, SmallRadius)>,

@@ -4,6 +4,7 @@
 //   Stream.send   `pack` writes to a pipe or a device
 //   create        `add` creates an archive
 //   update        `add` or `resize` replaces the archive that it read
+//   keep          `resize` finds that the archive has its radius already
 //
 // Commands take turns by a lock on the archive's file. A save either holds that lock, or renames in
 // a way that fails if the name is taken. Other programs ignore the lock, so just before its rename,
@@ -14,9 +15,10 @@ import file_details
 import io
 import system { Disk, FileId, FileName, Fs, OpenMode, Overwrite }
 import ./archive { Damage, checksum_size }
+import ./ranking { Ranking }
 import ./reading { Archive }
 
-part saving/place
+part saving/place, saving/changes
 
 // What a path that's given to `pack` leads to.
 pub type Destination = place(Place) | stream(Stream)
@@ -111,19 +113,12 @@ pub fn update<T: Owned, E>(
     io.File.sync returned _ and after io.File.sync(_) returned _ { Held.check returned _ }
   }
 
-  held = Place.open(path).hold() catch e {
-    is_gone = e.reason is :missing | :not_folder | :is_folder | :not_file
-    fail if is_gone { io.error(path, :changed) } else { e }
-  }
-
+  held = Held.wait_for(path)
   loop {
-    attempt = held.place.draft(
-      :writable,
-      (edit out) => rewrite(held.read(), edit out),
-    ) catch problem {
-      held.check()  // An archive that's being overwritten can look wrong in any way.
-      fail problem
-    }
+    attempt = look_on_failure(
+      () => held.check(),
+      () => held.place.draft(:writable, (edit out) => rewrite(held.read(), edit out)),
+    )
 
     (draft, made) = take attempt else continue
 
@@ -134,35 +129,9 @@ pub fn update<T: Owned, E>(
   }
 }
 
-// An archive's file while it's this command's turn, and its stamp from before it was read.
-type Held { place: Place, file: io.File, stamp: Stamp }
-
-// A file's size and time don't show every change, as `cp -p` may keep both.
-data Stamp { stat: io.Stat, checksum: List<u8>? }
-
-fn Stamp.of(file: io.File) -> Stamp fails io.Error {
-  stat = file.stat()
-  Stamp { stat, checksum: file.read_exact(max(stat.size - checksum_size, 0), checksum_size) }
-}
-
-fn Place.hold(take self) -> Held fails io.Error {
-  file = @lock()
-  Held { stamp: Stamp.of(file), file, place: self }
-}
-
-// The archive gets a handle of its own, since closing the held one would end the lock.
-fn Held.read(self) -> Archive fails io.Error | Damage {
-  file = @place.open_file(:read)
-  if file.stat() != @stamp.stat { fail file.error(:changed) }
-  reading.open_plain(file)
-}
-
-// Fails unless both the user's path and the name that's to be replaced still lead to the file, and
-// it's as it was.
-fn Held.check(self) fails io.Error {
-  is_unchanged = io.stat(@place.path) == @stamp.stat
-    and Stamp.of(@file) == @stamp
-    and @place.stat() == @stamp.stat
-
-  if not is_unchanged { fail @file.error(:changed) }
+// Leaves an archive that needs no change as it is, and returns its ranking. It takes no turn.
+pub fn keep(checked: Archive, path: Path) -> Ranking fails io.Error {
+  // An earlier save may have been killed just before its last sync.
+  io.sync_parent(file_details.resolve_link(path))
+  rank_again(checked, path)
 }
