@@ -43,7 +43,7 @@ pub fn pack_drawings(path: Path, flake_limit: Size = usual_flake_limit) -> List<
 pub data Added { ranking: Ranking, old_count: Size }
 
 // Saves the archive with the drawn flakes after its own, whole or not at all.
-pub fn add(take drawn: List<Archive>, path: Path) -> Added fails io.Error | Damage | TooWide {
+pub fn add(path: Path, take drawn: List<Archive>) -> Added fails io.Error | Damage | TooWide {
   claim if succeeds { io.save_new returned _ or saving.update returned _ }
 
   claim before io.save_new(_, bytes, _) { archive.is_whole(bytes) }

@@ -25,7 +25,7 @@ test "drawings of any sizes make the plain version's archive, however they're de
     if not ends_add and flakes.size < steps.size { continue }
 
     io.save("drawn", replace(edit text, []))
-    expect add(pack_drawings("drawn", flake_limit + 1), "mine").old_count == saved_count
+    expect add("mine", pack_drawings("drawn", flake_limit + 1)).old_count == saved_count
     expect io.read("mine") == plainly_packed(flakes)
     saved_count = flakes.size
   }

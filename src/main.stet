@@ -1,11 +1,10 @@
 // The command line. This is the only module that prints.
 import cli
 import io
-import system
 import ./adding
-import ./archive { Damage }
 import ./batches { Batch, all_flakes, most_flakes }
 import ./drawings { Mistake }
+import ./failures { Failure, about, bad_request, failed_write, lost_output, on_archive }
 import ./flake { Flake }
 import ./grid { Radius }
 import ./nursery { Nursery }
@@ -13,7 +12,6 @@ import ./packing
 import ./painting { Painter }
 import ./ranking { Ranking, too_many_flakes }
 import ./reading
-import ./record { TooWide }
 import ./resizing
 import ./saving
 import ./ordered_output
@@ -37,32 +35,16 @@ type FlakeNumber = Int where it >= 1
 Command is cli.Cli
 Selection is cli.Cli { flake as "-f --flake" }
 
-type Failure { exit_code: u8, message: Text? }
-
-// Says what was done before the failure, and stays done.
-fn Failure.although(self, done: Str) -> Failure {
-  Failure { ..self, message: @message.map(why => "{done}, but {why}") }
-}
-
-const refused_code: u8 = 1
-const bad_request_code: u8 = 2
-const write_failed_code: u8 = 3
-const closed_pipe_code: u8 = 141  // as a shell reports SIGPIPE
-
 fn main() -> u8 {
   command = cli.read<Command>("snowflake") catch e { return cli.report(e) }
-  run(command) catch failure {
-    message = failure.message else return failure.exit_code
-    return io.report(failure.exit_code, "snowflake: {system.unquoted_line(message)}")
-  }
-
+  run(command) catch failure { return failure.report() }
   0
 }
 
 fn run(command: Command) {
   match command {
-    :pack(file, winter) => pack(winter, file)
-    :add(file, drawings_file) => add(drawings_file, file)
+    :pack(file, winter) => pack(file, winter)
+    :add(file, drawings_file) => add(file, drawings_file)
     :resize(file, radius) => resize(file, radius)
     :rank(file) => rank(file)
     :unpack(file, selection) => unpack(file, selection)
@@ -70,13 +52,13 @@ fn run(command: Command) {
   }
 }
 
-fn pack(winter: Winter, file: cli.File) {
+fn pack(file: cli.File, winter: Winter) {
   outlet = Outlet.apart_from(file.path())
-  ranked = packing.pack(winter, file.path()) catch e { fail failed_write(e, "{e}") }
+  ranked = packing.pack(file.path(), winter) catch e { fail failed_write(e, "{e}") }
   outlet.print(ranked)
 }
 
-fn add(drawings_file: cli.File, file: cli.File) {
+fn add(file: cli.File, drawings_file: cli.File) {
   // No file changes until the archive and the drawings have passed.
   claim before adding.add(_, _) {
     adding.check_old_archive returned _ and read_drawings returned _
@@ -88,17 +70,10 @@ fn add(drawings_file: cli.File, file: cli.File) {
   claim before io.write_stdout(_) { adding.add returned _ }
   claim never uses Console except [io.write_stdout]
 
-  from_archive_to_replace(file, () => adding.check_old_archive(file.path()))
-  drawn = read_drawings(drawings_file)
+  on_archive(file, :checking, () => adding.check_old_archive(file.path()))
+  var drawn = read_drawings(drawings_file)
   outlet = Outlet.apart_from(file.path())
-  added = adding.add(drawn, file.path()) catch problem {
-    fail match problem {
-      io.Error(e) if e.reason is :changed => archive_changed(file)
-      io.Error(e) => failed_write(e, "{e}")
-      Damage(damage) => refusal(file, damage)
-      TooWide(_) => panic("an add never moves a flake to a smaller grid")
-    }
-  }
+  added = on_archive(file, :replacing, () => adding.add(file.path(), replace(edit drawn, [])))
 
   // Without this word, the same flakes might well be added again.
   outlet.print(added.ranking, unlisted: added.old_count) catch failure {
@@ -110,14 +85,11 @@ fn read_drawings(file: cli.File) -> List<reading.Archive> {
   drawn = adding.pack_drawings(file.path()) catch problem {
     fail bad_request(match problem {
       io.Error(e) => "{e}"
-      Mistake(mistake) => "\"{file.text()}\": line {mistake.line}: {mistake.problem}"
+      Mistake(mistake) => about(file, "line {mistake.line}: {mistake.problem}")
     })
   }
 
-  if drawn.is_empty() {
-    fail bad_request("\"{file.text()}\": there's no drawing in it")
-  }
-
+  if drawn.is_empty() { fail bad_request(about(file, "there's no drawing in it")) }
   drawn
 }
 
@@ -130,18 +102,9 @@ fn resize(file: cli.File, radius: Radius) {
   claim before io.write_stdout(_) { resizing.resize returned _ }
   claim never uses Console except [io.write_stdout]
 
-  checked = from_archive_to_replace(file, () => saving.open_to_replace(file.path()))
+  checked = on_archive(file, :checking, () => saving.open_to_replace(file.path()))
   outlet = Outlet.apart_from(file.path())
-  ranked = resizing.resize(checked, file.path(), radius) catch problem {
-    fail match problem {
-      io.Error(e) if e.reason is :changed => archive_changed(file)
-      io.Error(e) => failed_write(e, "{e}")
-      Damage(damage) => refusal(file, damage)
-      TooWide(flake) =>
-        bad_request("\"{file.text()}\": flake {flake.index + 1} has ice beyond radius {radius}")
-    }
-  }
-
+  ranked = on_archive(file, :replacing, () => resizing.resize(checked, file.path(), radius))
   outlet.print(ranked) catch failure { fail failure.although("the archive was resized") }
 }
 
@@ -178,7 +141,7 @@ fn rank(file: cli.File) {
   claim never uses Console except [io.write_stdout]
   claim never uses files except [files.read]
 
-  ranked = from_archive(file, () => reading.open(file.path()).rank())
+  ranked = on_archive(file, :reading, () => reading.open(file.path()).rank())
   ranked.print(print)
 }
 
@@ -188,14 +151,14 @@ fn unpack(file: cli.File, selection: Selection) {
   claim never uses Console except [io.write_stdout]
   claim never uses files except [files.read]
 
-  packed = from_archive(file, () => reading.open(file.path()))
+  packed = on_archive(file, :reading, () => reading.open(file.path()))
   wanted = match selection.flake {
     some(number) => Batch { first: min(number - 1, most_flakes), count: 1 }
     none => all_flakes
   }
 
   (found, count) =
-    from_archive(file, () => packed.find(wanted, painting.batch_size(packed.radius())))
+    on_archive(file, :reading, () => packed.find(wanted, painting.batch_size(packed.radius())))
 
   if selection.flake is some(number) and number > count {
     fail bad_request("there's no flake {number}: the archive has {count}")
@@ -203,46 +166,10 @@ fn unpack(file: cli.File, selection: Selection) {
 
   draw(packed.radius(), found.size, position => {
     batch = found[position]
-    flakes = from_archive(file, () => packed.flakes(batch))
+    flakes = on_archive(file, :reading, () => packed.flakes(batch))
     Numbered { first_number: batch.first + 1, flakes }
   })
 }
-
-// Runs a step that reads the archive, and words its failure.
-fn from_archive<T: Owned>(file: cli.File, step: fn() -> T fails io.Error | Damage) -> T
-    fails Failure {
-  step() catch problem {
-    fail match problem {
-      io.Error(e) => bad_request("{e}")
-      Damage(damage) => refusal(file, damage)
-    }
-  }
-}
-
-// The same for the first check of an archive that's to be replaced, where a change stops the save.
-fn from_archive_to_replace<T: Owned>(file: cli.File, step: fn() -> T fails io.Error | Damage) -> T
-    fails Failure {
-  step() catch problem {
-    fail match problem {
-      io.Error(e) if e.reason is :changed => archive_changed(file)
-      io.Error(e) => bad_request("{e}")
-      Damage(damage) => refusal(file, damage)
-    }
-  }
-}
-
-fn archive_changed(file: cli.File) -> Failure {
-  Failure {
-    exit_code: write_failed_code,
-    message: "\"{file.text()}\": the archive changed meanwhile, so nothing was saved",
-  }
-}
-
-fn refusal(file: cli.File, damage: Damage) -> Failure {
-  Failure { exit_code: refused_code, message: "\"{file.text()}\": {damage.message}" }
-}
-
-fn bad_request(message: Str) -> Failure { Failure { exit_code: bad_request_code, message } }
 
 fn grow(winter: Winter) {
   grower = Nursery(winter.seed, winter.radius)
@@ -297,14 +224,4 @@ fn print(text: [u8]) {
 
 fn print_to_stderr(text: [u8]) {
   if Stderr.write(text) is :failed(reason) { fail lost_output(io.error("/dev/stderr", reason)) }
-}
-
-fn lost_output(e: io.Error) -> Failure { failed_write(e, "the output is incomplete: {e}") }
-
-fn failed_write(e: io.Error, message: Str) -> Failure {
-  if e.reason is :closed {
-    return Failure { exit_code: closed_pipe_code, message: none }
-  }
-
-  Failure { exit_code: write_failed_code, message }
 }

@@ -50,7 +50,7 @@ pub fn Merger.batch(self, position: Size) -> PackedBatch fails io.Error | Damage
   (records, summaries) = Layout(stored.radius()).refit(bytes, @radius) catch problem {
     match problem {
       Invalid(_) => fail Damage.bad_flake
-      TooWide(flake) => fail TooWide { index: source.batch.first + flake.index }
+      TooWide(flake) => fail TooWide { ..flake, index: source.batch.first + flake.index }
     }
   }
 

@@ -44,6 +44,6 @@ test "a smaller radius is refused for the first flake that it would cut, in any 
   var flakes = List.filled(1100, Flake.empty(3))
   for edit flake in flakes[first..] { flake.flip(grid.Cell { q: 1, r: 1 }.number(3)) }
   archives = [Archive.of(records_of(flakes), 3)]
-  expect Merger(archives, 1).encode() fails TooWide { index: first }
+  expect Merger(archives, 1).encode() fails TooWide { index: first, radius: 1 }
   expect Merger(archives, 2).encode().0 == archive_of(flakes.map(flake => flake.resized(2)), 2)
 }

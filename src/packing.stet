@@ -10,7 +10,7 @@ import ./winter { Winter }
 import ./writing { PackedBatch }
 
 // Saves the archive whole or not at all, and returns its ranking.
-pub fn pack(winter: Winter, path: Path) -> Ranking fails io.Error {
+pub fn pack(path: Path, winter: Winter) -> Ranking fails io.Error {
   // Whichever way it's saved, the header gives the size of the whole file. So any cut is caught.
   claim before Stream.send(_, bytes) { archive.is_whole(bytes) }
   claim before io.save(_, bytes, _) { archive.is_whole(bytes) }

@@ -65,7 +65,7 @@ test "a pack to the same name doesn't disturb an archive that's open" {
   flakes = decode(one_of_each_symmetry())
   stored = opened(one_of_each_symmetry())
   (found, _) = stored.find(all_flakes, 3)
-  _ = packing.pack(Winter { flakes: 2, radius: 4 }, "winter")
+  _ = packing.pack("winter", Winter { flakes: 2, radius: 4 })
   expect open("winter").radius() == 4
   expect found.flat_map(batch => stored.flakes(batch)) == flakes
 }

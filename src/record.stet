@@ -410,8 +410,8 @@ inline fn Layout.unfold_one(self, bytes: [u8], start: Size, edit flaws: List<Siz
   (flake, outline.flaws.end)
 }
 
-// The flake at this index has ice beyond the grid that it was to be moved to.
-pub data TooWide { index: Size }
+// The flake at this index has ice beyond the radius that it was to be given.
+pub data TooWide { index: Size, radius: Radius }
 
 // Returns the same flakes' records for another grid, and their summaries. On the same grid, they
 // stay as they were stored.
@@ -445,7 +445,7 @@ pub fn Layout.refit(self, take bytes: List<u8>, radius: Radius) -> (List<u8>, Li
   for index, flake in flakes {
     invariant packer.flakes == flakes[..index].map(done => done.resized(radius))
 
-    if not flake.fits(radius) { fail TooWide { index } }
+    if not flake.fits(radius) { fail TooWide { index, radius } }
     packer.add(flake.resized(radius))
   }
 

@@ -23,7 +23,7 @@ test "each resize makes the plain version's archive, or is refused if it would l
   for radius in radii {
     before = io.read("mine")
     if flakes.find_where(ice => ice.any(cell => cell.ring() > radius)) is some(index) {
-      expect resize_mine(radius) fails TooWide { index }
+      expect resize_mine(radius) fails TooWide { index, radius }
       expect io.read("mine") == before
     } else {
       resize_mine(radius)
