@@ -1,20 +1,20 @@
-// The command line. This is the only module that prints.
+// The command line, and the order of each command's steps.
 import cli
 import io
 import ./adding
 import ./batches { Batch, all_flakes, most_flakes }
 import ./drawings { Mistake }
-import ./failures { Failure, about, bad_request, failed_write, lost_output, on_archive }
-import ./flake { Flake }
+import ./failures { about, bad_request, failed_write, on_archive }
+import ./gallery { Numbered }
 import ./grid { Radius }
 import ./nursery { Nursery }
+import ./output { Outlet, print }
 import ./packing
-import ./painting { Painter }
-import ./ranking { Ranking, too_many_flakes }
+import ./painting
+import ./ranking { too_many_flakes }
 import ./reading
 import ./resizing
 import ./saving
-import ./ordered_output
 import ./winter { Winter }
 
 // Stores each snowflake as one voted wedge and its flaws, and ranks flakes by their flaws' bytes.
@@ -108,31 +108,6 @@ fn resize(file: cli.File, radius: Radius) {
   outlet.print(ranked) catch failure { fail failure.although("the archive was resized") }
 }
 
-// Where a command that saves an archive prints its ranking.
-type Outlet = stdout | stderr | nowhere
-
-// This has to be asked before the save, which puts a new file in the old one's place.
-fn Outlet.apart_from(archive_path: Path) -> Outlet {
-  if not would_spoil("/dev/stdout", archive_path) { return :stdout }
-  if would_spoil("/dev/stderr", archive_path) { :nowhere } else { :stderr }
-}
-
-fn Outlet.print(self, ranked: Ranking, unlisted: Size = 0) {
-  match self {
-    :stdout => ranked.print(unlisted, print)
-    :stderr => ranked.print(unlisted, print_to_stderr)
-    :nowhere => {}
-  }
-}
-
-// Whether what's printed to the stream would land in the archive. A terminal or /dev/null keeps
-// neither. A path that can't be looked up can't be saved to, which is reported then.
-fn would_spoil(stream: Path, archive_path: Path) -> Bool {
-  (io.is_same_file(stream, archive_path) and io.stat(archive_path)?.kind != :char_device) catch _ {
-    false
-  }
-}
-
 fn rank(file: cli.File) {
   claim never panics except [too_many_flakes]
 
@@ -164,7 +139,7 @@ fn unpack(file: cli.File, selection: Selection) {
     fail bad_request("there's no flake {number}: the archive has {count}")
   }
 
-  draw(packed.radius(), found.size, position => {
+  gallery.draw(packed.radius(), found.size, position => {
     batch = found[position]
     flakes = on_archive(file, :reading, () => packed.flakes(batch))
     Numbered { first_number: batch.first + 1, flakes }
@@ -174,54 +149,9 @@ fn unpack(file: cli.File, selection: Selection) {
 fn grow(winter: Winter) {
   grower = Nursery(winter.seed, winter.radius)
   batch_size = painting.batch_size(winter.radius)
-  draw(winter.radius, winter.batch_count(batch_size), position => {
+  gallery.draw(winter.radius, winter.batch_count(batch_size), position => {
     batch = winter.batch(position, batch_size)
     flakes = grower.list(batch)
     Numbered { first_number: batch.first + 1, flakes }
   })
-}
-
-data Numbered { first_number: Size, flakes: List<Flake> }
-
-fn draw(
-  radius: Radius,
-  batch_count: Size,
-  batch_at: concurrent fn(Size) -> Numbered fails Failure,
-) {
-  if Painter.of(radius) is some(painter) {
-    ordered_output.run(batch_count, (position, edit pictures) => {
-      batch = batch_at(position)
-      painter.paint(edit pictures, batch.first_number, batch.flakes)
-    }, print)
-
-    return
-  }
-
-  var text = List<u8>()
-  for position in 0..batch_count {
-    batch = batch_at(position)
-    for index, flake in batch.flakes {
-      text.extend(painting.caption(batch.first_number + index))
-      flake.draw(line => print_buffered(edit text, line))
-    }
-  }
-
-  print(text)
-}
-
-// Adds to the text that's waiting, and prints it all once there's enough for a large write.
-fn print_buffered(edit waiting: List<u8>, more: [u8]) {
-  waiting.extend(more)
-  if waiting.size >= 64 * 1024 {
-    print(waiting)
-    waiting.clear()
-  }
-}
-
-fn print(text: [u8]) {
-  io.write_stdout(text) catch e { fail lost_output(e) }
-}
-
-fn print_to_stderr(text: [u8]) {
-  if Stderr.write(text) is :failed(reason) { fail lost_output(io.error("/dev/stderr", reason)) }
 }
