@@ -44,16 +44,7 @@ pub spec fn cheapest(flake: Flake) -> Symmetry {
   Symmetry.all.first_where(symmetry => is_cheapest(symmetry, flake)) else :lopsided
 }
 
-// Folds a flake by whichever symmetry gives the smallest record.
-pub fn compress(flake: Flake) -> Folded {
-  claim result.is_fold_of(flake) and is_cheapest(result.symmetry, flake)
-
-  var folded = Folded.empty()
-  Layout(flake.radius).compress(flake, Survey.of(flake), edit folded)
-  folded
-}
-
-// The same, but it reuses an earlier flake's lists.
+// Folds a flake by whichever symmetry gives the smallest record, into the lists that `folded` has.
 pub simd fn Layout.compress(self, flake: Flake, survey: Survey, edit folded: Folded) {
   proved require survey.describes(flake) and flake.radius == @radius
   claim never panics

@@ -2,6 +2,13 @@ import ./helpers { SmallRadius, all_cells, flake_with, ice_of }
 import ./model
 import ./samples { Sample }
 
+// Folds one flake by its cheapest symmetry, in lists of its own.
+pub fn compress(flake: Flake) -> Folded {
+  var folded = Folded.empty()
+  Layout(flake.radius).compress(flake, wedge.survey_of(flake), edit folded)
+  folded
+}
+
 fn encoded(folded: Folded, radius: Radius) -> List<u8> {
   var out = List<u8>()
   write(edit out, folded, radius)

@@ -112,16 +112,8 @@ pub spec fn Folded.is_fold_of(self, flake: Flake) -> Bool {
 
 pub fn Folded.empty() -> Folded { Folded { symmetry: :full, wedge: [], flaws: [] } }
 
-pub fn fold(flake: Flake, symmetry: Symmetry) -> Folded {
-  claim never panics
-  claim result.symmetry == symmetry and result.is_fold_of(flake)
-
-  var folded = Folded.empty()
-  folded.refill(flake, Survey.of(flake), symmetry)
-  folded
-}
-
-// Does what `fold` does, but reuses the lists.
+// Holds a flake's votes under one symmetry, and keeps its wedge and flaws in place of the last
+// flake's, in the same lists.
 pub inline fn Folded.refill(edit self, flake: Flake, survey: Survey, symmetry: Symmetry) {
   proved require survey.describes(flake)
   claim never panics
@@ -174,19 +166,19 @@ pub spec fn is_unfolding(flake: Flake, symmetry: Symmetry, wedge: [u8], flaws: [
 }
 
 // Every flake comes back cell for cell, under every symmetry.
-pub proof fn unfolding_undoes_folding(flake: Flake, symmetry: Symmetry) {
-  spec folded = fold(flake, symmetry)
-  claim unfold(symmetry, folded.wedge, folded.flaws, flake.radius) == flake
+pub proof fn unfolding_undoes_folding(flake: Flake, folded: Folded) {
+  require folded.is_fold_of(flake)
+  claim unfold(folded.symmetry, folded.wedge, folded.flaws, flake.radius) == flake
 
   only_one_unfolding(
     flake,
-    unfold(symmetry, folded.wedge, folded.flaws, flake.radius),
-    symmetry,
+    unfold(folded.symmetry, folded.wedge, folded.flaws, flake.radius),
+    folded.symmetry,
     folded.wedge,
   )
 }
 
-// No other wedge can give the flake with fewer flaws.
+// No other wedge can give the flake with fewer flaws than `Folded.refill` lists.
 pub proof fn no_wedge_leaves_fewer_flaws(
   flake: Flake,
   symmetry: Symmetry,
@@ -196,7 +188,7 @@ pub proof fn no_wedge_leaves_fewer_flaws(
   require wedge.size == size(symmetry, flake.radius)
   require every flaw in flaws { flaw < grid.cell_count(flake.radius) }
   claim if unfold(symmetry, wedge, flaws, flake.radius) == flake {
-    flaws.size >= fold(flake, symmetry).flaws.size
+    flaws.size >= outvoted(flake, symmetry).size
   }
 
   if unfold(symmetry, wedge, flaws, flake.radius) == flake {

@@ -4,6 +4,19 @@ import ./helpers { SmallRadius }
 import ./model
 import ./samples { Sample }
 
+pub fn survey_of(flake: Flake) -> Survey {
+  var survey = Survey.empty()
+  survey.refill(flake)
+  survey
+}
+
+// Folds one flake, in lists of its own.
+pub fn fold(flake: Flake, symmetry: Symmetry) -> Folded {
+  var folded = Folded.empty()
+  folded.refill(flake, survey_of(flake), symmetry)
+  folded
+}
+
 fn Folded.unfold(self, radius: Radius) -> Flake {
   require @wedge.size == size(@symmetry, radius)
   require every flaw in @flaws { flaw < grid.cell_count(radius) }
@@ -22,7 +35,7 @@ test "the vote matches the model's" (sample: Sample, radius: SmallRadius, symmet
   folded = fold(flake, symmetry)
   expect folded.flaws == expected.flaws
   expect folded.wedge.size == (expected.wedge_cells + 7) / 8
-  expect count_flaws(flake, Survey.of(flake))[Int(symmetry)] == expected.flaws.size
+  expect count_flaws(flake, survey_of(flake))[Int(symmetry)] == expected.flaws.size
 }
 
 test "a lone cell comes back from the centre, a mirror line or anywhere else" {
@@ -86,11 +99,11 @@ fn patchy_flake(seed: u16, radius: Radius) -> Flake {
 
 fn expect_plain_folding(flake: Flake, symmetry: Symmetry) {
   expected = plainly_fold(flake, symmetry)
-  expect count_flaws(flake, Survey.of(flake))[Int(symmetry)] == expected.flaws.size
+  expect count_flaws(flake, survey_of(flake))[Int(symmetry)] == expected.flaws.size
   expect expected.unfold(flake.radius) == flake
 
   var reused = Folded { symmetry: :lopsided, wedge: List.filled(99, u8(0xff)), flaws: [1, 2] }
-  reused.refill(flake, Survey.of(flake), symmetry)
+  reused.refill(flake, survey_of(flake), symmetry)
   expect reused == expected
 }
 

@@ -21,17 +21,9 @@ spec fn BlockSurvey.describes(self, flake: Flake, first: Int) -> Bool {
   }
 }
 
-pub fn Survey.of(flake: Flake) -> Survey {
-  claim result.describes(flake)
-
-  var survey = Survey.empty()
-  survey.refill(flake)
-  survey
-}
-
 pub fn Survey.empty() -> Survey { Survey { blocks: [], mixed_count: 0 } }
 
-// Does what `Survey.of` does, but reuses the list.
+// Surveys a flake in place of the last one, in the same list.
 pub simd fn Survey.refill(edit self, flake: Flake) {
   claim never panics
   claim @describes(flake)
@@ -61,7 +53,7 @@ inline fn BlockSurvey.of(flake: Flake, first: Size) -> BlockSurvey {
   BlockSurvey { solid, mixed: masks.bitmask_x64(k => row[k] != 0) & ~solid }
 }
 
-// How many flaws `fold` would list under each symmetry, by its position in the table.
+// How many flaws the flake would have under each symmetry, by its position in the table.
 pub simd fn count_flaws(flake: Flake, survey: Survey) -> [Int; 16] {
   proved require survey.describes(flake)
   claim never panics
