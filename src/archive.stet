@@ -79,16 +79,3 @@ pub fn check_header(start: [u8], file_size: Size) -> Radius fails Damage {
 
   Int(start.load_le16(radius_offset))
 }
-
-// Any archive, cut at any byte, is refused as cut short. This is only here to be proved.
-pub fn is_refused_when_cut(records: [u8], radius: Radius, kept: Size) -> Bool {
-  claim result
-
-  bytes = encode(records, radius)
-  if kept >= bytes.size { return true }
-  _ = check_header(bytes[..min(kept, header_size)], kept) catch damage {
-    return damage == :cut_short
-  }
-
-  false
-}

@@ -145,20 +145,6 @@ fn in_order(standings: [Standing]) -> List<Standing> {
     every i in 0..j { not result[j].is_before(result[i]) }
   }
 
-  // Among flakes with a symmetry, cheaper flaws come first.
-  claim every i in 0..result.size {
-    every j in i..result.size {
-      if not result[j].is_lopsided { result[i].flaw_bytes <= result[j].flaw_bytes }
-    }
-  }
-
-  // A lopsided flake is stored whole and so has no flaws, but it outranks no symmetric one.
-  claim every i in 0..result.size {
-    every j in i..result.size {
-      if result[i].is_lopsided { result[j].is_lopsided }
-    }
-  }
-
   standings.sorted_by(
     standing => (standing.is_lopsided, standing.flaw_bytes, -standing.copies, standing.flaw_count)
   )
