@@ -23,12 +23,8 @@
 - A tied vote falls to air.
 - If two symmetries store a flake in as many bytes, the stronger one is kept. If they're as strong,
   it's the earlier one in the table in src/symmetry.stet, even if the other's flaws cost less.
-- A flake is lopsided if storing it whole is smaller than any symmetry. It ranks after all the
-  others, in the archive's order, and shows no flaws.
-- The ranking goes by the flaws' bytes, however weak the symmetry.
 - Flaws that cost the same rank by the stronger symmetry, then fewer flaws, then the earlier flake.
-- The flaws' bytes include their count, so a flawless flake costs 1 byte.
-- A symmetry's name gives its first mirror line, in degrees anticlockwise from the horizontal.
+  Lopsided flakes keep the archive's order.
 - `rank` reports what the archive stores, and doesn't hold the votes again.
 - About one flake in four grows in uneven air, and has a weaker symmetry or none.
 - A grown flake depends only on the seed, the radius and its number.
